@@ -1,0 +1,66 @@
+// When something happened. A written time stands for every instant that it could mean, so two
+// records are only in order if no reading of them says otherwise.
+import time
+import zone { LocalTime, Zone }
+
+pub data When {
+  earliest: Moment,
+  latest: Moment,
+  written: Text,  // as the user wrote it, for the report
+} where earliest <= latest
+
+pub spec fn could_be(when: When, instant: Moment) -> Bool {
+  when.earliest <= instant <= when.latest
+}
+
+// Returns false both for a time that's later and for one that's too vague to put in order.
+pub fn When.is_before(self, other: When) -> Bool {
+  claim result == every mine: Moment {
+    every theirs: Moment {
+      if could_be(self, mine) and could_be(other, theirs) { mine < theirs }
+    }
+  }
+
+  prove could_be(self, @latest) and could_be(other, other.earliest)
+  @latest < other.earliest
+}
+
+// Reads a day, a minute or a second on the ride's clocks, or a range of two of those.
+pub fn parse(written: Str, clocks: Zone) -> When? {
+  (from, to) = written.cut_text("..")
+  (earliest, _) = try bounds(from, clocks)
+  (_, latest) = try bounds(to else from, clocks)
+  if latest < earliest { return none }
+  When { earliest, latest, written }
+}
+
+// Returns the first and last instants of a day, a minute or a second.
+fn bounds(written: Str, clocks: Zone) -> (Moment, Moment)? {
+  (day, time_of_day) = written.cut('T')
+  date = try time.Date.parse(day)
+  clock = time_of_day else {
+    (_, last) = try readings(date, "23:59:59.999", clocks)
+    return (clocks.start_of_day(date), last)
+  }
+
+  to_the_end = if clock.size == "HH:MM".size {
+    ":59.999"
+  } else if clock.size == "HH:MM:SS".size {
+    ".999"
+  } else {
+    return none
+  }
+
+  (first, _) = try readings(date, clock, clocks)
+  (_, last) = try readings(date, "{clock}{to_the_end}", clocks)
+  (first, last)
+}
+
+// Returns the earlier and the later instant that a local time may mean. They differ only in the
+// hour when the clocks change.
+fn readings(date: time.Date, clock: Str, clocks: Zone) -> (Moment, Moment)? {
+  match clocks.to_moment(LocalTime { date, time: try time.TimeOfDay.parse(clock) }) {
+    :unique(instant) => (instant, instant)
+    :ambiguous(earlier, later) | :skipped(earlier, later) => (earlier, later)
+  }
+}

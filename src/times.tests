@@ -1,0 +1,61 @@
+import tzdata
+
+fn in_new_york(written: Str) -> When? {
+  parse(written, tzdata.load("America/New_York") else panic("the zone is built in"))
+}
+
+fn is_in_order(first: Str, second: Str) -> Bool {
+  earlier = in_new_york(first) else panic("not a time")
+  earlier.is_before(in_new_york(second) else panic("not a time"))
+}
+
+fn is_vague(first: Str, second: Str) -> Bool {
+  not is_in_order(first, second) and not is_in_order(second, first)
+}
+
+test "neighboring days, minutes and seconds are in order" {
+  expect is_in_order("2026-12-31", "2027-01-01")
+  expect is_in_order("2027-01-01T23:59:59", "2027-01-02")
+  expect is_in_order("2027-01-01", "2027-01-02T00:00:00")
+  expect is_in_order("2027-01-01T10:00", "2027-01-01T10:01")
+  expect is_in_order("2027-01-01T10:00:00", "2027-01-01T10:00:01")
+  expect is_in_order("2027-01-01..2027-01-03T08:00", "2027-01-03T08:01")
+}
+
+test "times that are equal or overlap are too vague to put in order" {
+  expect is_vague("2027-01-01T10:00:00", "2027-01-01T10:00:00")
+  expect is_vague("2027-01-01", "2027-01-01T00:00:00")
+  expect is_vague("2027-01-01", "2027-01-01T23:59:59")
+  expect is_vague("2027-01-01T10:00", "2027-01-01T10:00:59")
+  expect is_vague("2027-01-01..2027-01-03", "2027-01-03T23:59")
+}
+
+test "the hour in which the clocks change can't be put in order" {
+  expect is_vague("2026-11-01T01:10", "2026-11-01T01:50")
+  expect is_in_order("2026-11-01T00:59", "2026-11-01T01:00")
+  expect is_in_order("2026-11-01T01:59", "2026-11-01T02:00")
+  expect is_vague("2026-03-08T02:30", "2026-03-08T03:15")
+}
+
+test "a time is on the ride's clocks" {
+  expect in_new_york("2027-01-01T10:00")?.earliest == time.parse("2027-01-01T15:00:00Z")
+}
+
+test "anything else isn't a time" {
+  written = each(
+    "",
+    "yesterday",
+    "2027-02-29",
+    "2027-1-5",
+    "2027-01-05T",
+    "2027-01-05T10",
+    "2027-01-05T24:00",
+    "2027-01-05T10:00Z",
+    "2027-01-05T10:00:00.5",
+    "2027-01-05..",
+    "..2027-01-05",
+    "2027-01-05..2027-01-04",
+    "2027-01-01..2027-01-02..2027-01-03",
+  )
+  expect in_new_york(written) is none
+}
