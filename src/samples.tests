@@ -1,0 +1,37 @@
+// A small ride for the tests of the rules, whose times are hours from the start of 1970.
+import ./components { Component, Components }
+import ./rides { Repair, Ride, Test }
+import ./times { When }
+
+pub const train = 0
+pub const brakes = 1
+pub const pad = 2
+pub const seat = 3
+
+pub fn between(first_hour: Int, last_hour: Int) -> When {
+  When {
+    earliest: Moment.from_seconds(first_hour * 3600),
+    latest: Moment.from_seconds(last_hour * 3600),
+    written: "{first_hour}..{last_hour}",
+  }
+}
+
+pub fn hour(n: Int) -> When { between(n, n) }
+
+pub fn repair_of(touched: Size, when: When) -> Repair {
+  Repair { name: "repair", when, touches: [touched] }
+}
+
+pub fn test_of(covered: Size, passes: [When], failures: [When] = []) -> Test {
+  Test { name: "test", covers: [covered], passes, failures }
+}
+
+pub fn ride_with(tests: [Test], repairs: [Repair]) -> Ride {
+  list: List<Component> = [
+    Component { name: "train", assemblies: [] },
+    Component { name: "brakes", assemblies: [train] },
+    Component { name: "pad", assemblies: [brakes] },
+    Component { name: "seat", assemblies: [train] },
+  ]
+  Ride { components: Components { list }, tests, repairs }
+}

@@ -1,0 +1,94 @@
+// Decides whether a required test has a pass that still counts, and if not, why.
+import ./rides { Repair, Ride, Test }
+import ./times { When }
+
+pub data Standing {
+  pass: When?,                // the pass whose earliest possible time is the latest
+  last_failure: When?,        // the failure that may be the latest
+  undermined_by: List<Size>,  // repairs that aren't certainly before `pass`
+}
+
+// Whether the repair touched anything that the test covers, be it a part inside a covered assembly,
+// or an assembly around a covered part.
+pub spec fn disturbs(ride: Ride, repair: Repair, test: Test) -> Bool {
+  any touched in repair.touches { ride.components.overlaps(touched, test.covers) }
+}
+
+pub spec fn undermines(ride: Ride, repair: Repair, test: Test, pass: When) -> Bool {
+  disturbs(ride, repair, test) and repair.when.latest >= pass.earliest
+}
+
+pub spec fn counts(ride: Ride, test: Test, pass: When) -> Bool {
+  (every repair in ride.repairs { not undermines(ride, repair, test, pass) })
+    and every failure in test.failures { failure.latest < pass.earliest }
+}
+
+pub spec fn is_satisfied(ride: Ride, test: Test) -> Bool {
+  any pass in test.passes { counts(ride, test, pass) }
+}
+
+// Whether `standing` has the test's best pass, its last failure, and exactly the repairs that
+// undermine that pass.
+pub spec fn describes(standing: Standing, ride: Ride, test: Test) -> Bool {
+  is_best_pass(standing.pass, test)
+    and is_last_failure(standing.last_failure, test)
+    and (every at in standing.undermined_by { at < ride.repairs.size })
+    and every at, repair in ride.repairs {
+      standing.undermined_by.has(at)
+        == (standing.pass is some(pass) and undermines(ride, repair, test, pass))
+    }
+}
+
+pub spec fn is_best_pass(best: When?, test: Test) -> Bool {
+  pass = best else return test.passes.size == 0
+  test.passes.has(pass) and every other in test.passes { other.earliest <= pass.earliest }
+}
+
+pub spec fn is_last_failure(last: When?, test: Test) -> Bool {
+  failure = last else return test.failures.size == 0
+  test.failures.has(failure) and every other in test.failures { other.latest <= failure.latest }
+}
+
+pub fn standing_of(ride: Ride, test: Test) -> Standing {
+  claim describes(result, ride, test)
+  claim (result.counting_pass() is not none) == is_satisfied(ride, test)
+  claim if result.counting_pass() is some(pass) { counts(ride, test, pass) }
+
+  pass: When? = test.passes.max_by(each => each.earliest)
+  standing = Standing {
+    pass,
+    last_failure: test.failures.max_by(each => each.latest),
+    undermined_by: if pass is some(best) { undermining_repairs(ride, test, best) } else { [] },
+  }
+
+  // If any pass counts then this one does, since it's after all that the others are after.
+  prove if standing.pass is some(best) and is_satisfied(ride, test) { counts(ride, test, best) }
+  prove if standing.undermined_by.size > 0 { standing.undermined_by.has(standing.undermined_by[0]) }
+  standing
+}
+
+fn undermining_repairs(ride: Ride, test: Test, pass: When) -> List<Size> {
+  claim every at in result { at < ride.repairs.size }
+  claim every at, repair in ride.repairs { result.has(at) == undermines(ride, repair, test, pass) }
+
+  is_exposed = ride.components.overlapping(test.covers)
+  var found = List<Size>()
+  for at, repair in ride.repairs {
+    if not repair.when.is_before(pass) and repair.touches.any(part => is_exposed[part]) {
+      found.push(at)
+    }
+  }
+
+  found
+}
+
+// Returns the test's last failure, unless that was certainly before `pass`.
+pub fn Standing.failure_against(self, pass: When) -> read When? {
+  failure = try @last_failure
+  if failure.is_before(pass) { none } else { failure }
+}
+
+pub fn Standing.counting_pass(self) -> read When? {
+  pass = try @pass
+  if @undermined_by.is_empty() and @failure_against(pass) is none { pass } else { none }
+}

@@ -1,0 +1,34 @@
+import ./samples { between, brakes, hour, pad, repair_of, ride_with, seat, test_of, train }
+
+fn standing(required: Test, repairs: [Repair] = []) -> Standing {
+  standing_of(ride_with([required], repairs), required)
+}
+
+test "a test that has never passed doesn't count" {
+  expect standing(test_of(brakes, [])).counting_pass() is none
+}
+
+test "a later repair to a covered part, or inside or around it, undermines a pass" {
+  repairs = [repair_of(pad, hour(1)), repair_of(each(train, brakes, pad), hour(3))]
+  found = standing(test_of(brakes, [hour(2)]), repairs)
+  expect found.counting_pass() is none and found.undermined_by == [1]
+}
+
+test "a repair elsewhere leaves a pass alone" {
+  expect standing(test_of(brakes, [hour(2)]), [repair_of(seat, hour(3))]).counting_pass() == hour(2)
+}
+
+test "a repair that may have been later undermines a pass" {
+  repair = repair_of(pad, each(hour(2), between(1, 2), between(0, 9)))
+  expect standing(test_of(brakes, [hour(2)]), [repair]).undermined_by == [0]
+}
+
+test "a failure outweighs a pass unless it was certainly earlier" {
+  failures = [each(hour(2), hour(3), between(0, 2)), hour(1)]
+  expect standing(test_of(brakes, [hour(2)], failures)).counting_pass() is none
+}
+
+test "a new pass counts, wherever it's listed and whatever vaguer ones there are" {
+  required = test_of(brakes, [between(0, 9), hour(5), hour(1)], [hour(2)])
+  expect standing(required, [repair_of(pad, hour(4))]).counting_pass() == hour(5)
+}
