@@ -6,7 +6,33 @@ pub data Test { name: Text, covers: List<Size>, passes: List<When>, failures: Li
 
 pub data Repair { name: Text, when: When, touches: List<Size>, note: Text = "" }
 
-pub data Ride { components: Components, tests: List<Test>, repairs: List<Repair> }
+pub data Defect {
+  name: Text,
+  when: When,
+  component: Size?,   // none if it names one that has no record
+  fixes: List<Size>,  // the repairs that name it
+  depends_on: List<Size>,
+  has_missing_dependency: Bool = false,  // it also depends on a defect that has no record
+  note: Text = "",
+}
+
+pub data Ride {
+  components: Components,
+  tests: List<Test>,
+  repairs: List<Repair>,
+  // A defect comes after those that it depends on. Where a circle makes that impossible, it can't
+  // close.
+  defects: List<Defect>,
+}
   where every repair in repairs {
     every part in repair.touches { part < components.list.size }
-  }
+  },
+    every defect in defects {
+      if defect.component is some(part) { part < components.list.size }
+    },
+    every defect in defects {
+      every fix in defect.fixes { fix < repairs.size }
+    },
+    every defect in defects {
+      every other in defect.depends_on { other < defects.size }
+    }

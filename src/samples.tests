@@ -1,6 +1,6 @@
 // A small ride for the tests of the rules, whose times are hours from the start of 1970.
 import ./components { Component, Components }
-import ./rides { Repair, Ride, Test }
+import ./rides { Defect, Repair, Ride, Test }
 import ./times { When }
 
 pub const train = 0
@@ -26,12 +26,16 @@ pub fn test_of(covered: Size, passes: [When], failures: [When] = []) -> Test {
   Test { name: "test", covers: [covered], passes, failures }
 }
 
-pub fn ride_with(tests: [Test], repairs: [Repair]) -> Ride {
+pub fn defect_on(component: Size, when: When, fixes: [Size], depends_on: [Size] = []) -> Defect {
+  Defect { name: "defect", when, component, fixes, depends_on }
+}
+
+pub fn ride_with(tests: [Test], repairs: [Repair], defects: [Defect] = []) -> Ride {
   list: List<Component> = [
     Component { name: "train", assemblies: [] },
     Component { name: "brakes", assemblies: [train] },
     Component { name: "pad", assemblies: [brakes] },
     Component { name: "seat", assemblies: [train] },
   ]
-  Ride { components: Components { list }, tests, repairs }
+  Ride { components: Components { list }, tests, repairs, defects }
 }

@@ -51,20 +51,13 @@ pub spec fn is_last_failure(last: When?, test: Test) -> Bool {
 
 pub fn standing_of(ride: Ride, test: Test) -> Standing {
   claim describes(result, ride, test)
-  claim (result.counting_pass() is not none) == is_satisfied(ride, test)
-  claim if result.counting_pass() is some(pass) { counts(ride, test, pass) }
 
   pass: When? = test.passes.max_by(each => each.earliest)
-  standing = Standing {
+  Standing {
     pass,
     last_failure: test.failures.max_by(each => each.latest),
     undermined_by: if pass is some(best) { undermining_repairs(ride, test, best) } else { [] },
   }
-
-  // If any pass counts then this one does, since it's after all that the others are after.
-  prove if standing.pass is some(best) and is_satisfied(ride, test) { counts(ride, test, best) }
-  prove if standing.undermined_by.size > 0 { standing.undermined_by.has(standing.undermined_by[0]) }
-  standing
 }
 
 fn undermining_repairs(ride: Ride, test: Test, pass: When) -> List<Size> {
@@ -91,4 +84,14 @@ pub fn Standing.failure_against(self, pass: When) -> read When? {
 pub fn Standing.counting_pass(self) -> read When? {
   pass = try @pass
   if @undermined_by.is_empty() and @failure_against(pass) is none { pass } else { none }
+}
+
+pub proof fn counting_pass_decides(standing: Standing, ride: Ride, test: Test) {
+  require describes(standing, ride, test)
+  claim (standing.counting_pass() is not none) == is_satisfied(ride, test)
+  claim if standing.counting_pass() is some(pass) { counts(ride, test, pass) }
+
+  // If any pass counts then the best one does, since it's after all that the others are after.
+  prove if standing.pass is some(best) and is_satisfied(ride, test) { counts(ride, test, best) }
+  prove if standing.undermined_by.size > 0 { standing.undermined_by.has(standing.undermined_by[0]) }
 }
