@@ -16,13 +16,20 @@ pub data Defect {
   note: Text = "",
 }
 
+pub type Source = ride_file | history_file
+
+// Something wrong with the records themselves. It has no line if it's about the whole file.
+pub data Problem { source: Source, line: Int?, message: Text }
+
 pub data Ride {
+  name: Text,
   components: Components,
   tests: List<Test>,
   repairs: List<Repair>,
   // A defect comes after those that it depends on. Where a circle makes that impossible, it can't
   // close.
   defects: List<Defect>,
+  problems: List<Problem> = [],
 }
   where every repair in repairs {
     every part in repair.touches { part < components.list.size }

@@ -37,5 +37,5 @@ pub fn ride_with(tests: [Test], repairs: [Repair], defects: [Defect] = []) -> Ri
     Component { name: "pad", assemblies: [brakes] },
     Component { name: "seat", assemblies: [train] },
   ]
-  Ride { components: Components { list }, tests, repairs, defects }
+  Ride { name: "sample", components: Components { list }, tests, repairs, defects }
 }

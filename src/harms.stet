@@ -1,0 +1,59 @@
+// What must never happen to the people on the ride. These claims use none of the rules' own
+// definitions, apart from what's inside what, so they don't share a mistake in those.
+import ./rides { Ride }
+import ./times { When, could_be }
+import ./verdicts { judge }
+
+spec fn might_be_no_earlier(event: When, pass: When) -> Bool {
+  any happened: Moment {
+    any passed: Moment {
+      could_be(event, happened) and could_be(pass, passed) and passed <= happened
+    }
+  }
+}
+
+// Nobody rides on a part that was worked on, or that failed, after a test of it last passed.
+pub proof fn no_part_is_left_untested(ride: Ride, test_at: Size) {
+  require test_at < ride.tests.size
+
+  spec test = ride.tests[test_at]
+  claim if judge(ride).is_cleared {
+    any pass in test.passes {
+      (every failure in test.failures { not might_be_no_earlier(failure, pass) })
+        and every repair in ride.repairs {
+          every part in 0..ride.components.list.size {
+            if ride.components.is_within_any(part, repair.touches)
+                and ride.components.is_within_any(part, test.covers) {
+              not might_be_no_earlier(repair.when, pass)
+            }
+          }
+        }
+    }
+  }
+}
+
+// Nobody rides on a defect that wasn't repaired, or whose repair wasn't tested.
+pub proof fn no_defect_is_left(ride: Ride, defect_at: Size) {
+  require defect_at < ride.defects.size
+
+  spec defect = ride.defects[defect_at]
+  claim if judge(ride).is_cleared {
+    defect.component is some(part) and any fix in defect.fixes {
+      not might_be_no_earlier(defect.when, ride.repairs[fix].when) and any test in ride.tests {
+        ride.components.is_within_any(part, test.covers)
+          and any pass in test.passes { not might_be_no_earlier(ride.repairs[fix].when, pass) }
+      }
+    }
+  }
+}
+
+// Defects can't vouch for each other in a circle. In `chain`, each depends on the next.
+pub proof fn no_circle_is_cleared(ride: Ride, chain: [Size]) {
+  require chain.size >= 2, every at in chain { at < ride.defects.size }
+  require every i in 1..chain.size { ride.defects[chain[i - 1]].depends_on.has(chain[i]) }
+  claim if judge(ride).is_cleared { chain[chain.size - 1] < chain[0] }
+  claim if chain[chain.size - 1] == chain[0] { not judge(ride).is_cleared }
+  decreases chain.size
+
+  if chain.size > 2 { no_circle_is_cleared(ride, chain[..chain.size - 1]) }
+}

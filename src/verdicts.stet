@@ -1,0 +1,55 @@
+// The gate itself: may the ride reopen?
+import ./defects { Finding, are_standings_of, findings_of, has_closed }
+import ./rides { Ride }
+import ./standings { Standing, counting_pass_decides, is_satisfied, standing_of }
+
+pub data Verdict {
+  is_cleared: Bool,
+  needed_tests: List<Size>,
+  open_defects: List<Size>,
+  standings: List<Standing>,  // one for each test
+  findings: List<Finding>,    // one for each defect
+}
+
+// A ride with no required tests is taken to be one whose records are missing.
+pub spec fn may_reopen(ride: Ride) -> Bool {
+  ride.problems.size == 0
+    and ride.tests.size > 0
+    and (every test in ride.tests { is_satisfied(ride, test) })
+    and every at in 0..ride.defects.size { has_closed(ride, at) }
+}
+
+pub fn judge(ride: Ride) -> Verdict {
+  claim result.is_cleared == may_reopen(ride)
+  claim every at, test in ride.tests { result.needed_tests.has(at) == not is_satisfied(ride, test) }
+  claim every at in 0..ride.defects.size { result.open_defects.has(at) == not has_closed(ride, at) }
+  claim are_standings_of(result.standings, ride)
+
+  standings = ride.tests.map(test => standing_of(ride, test))
+  prove every at, test in ride.tests {
+    (standings[at].counting_pass() is not none) == is_satisfied(ride, test)
+  } by {
+    counting_pass_decides(standings[at], ride, test)
+  }
+
+  findings = findings_of(ride, standings)
+  needed_tests = positions_where(standings, standing => standing.counting_pass() is none)
+  open_defects = positions_where(findings, finding => not finding.is_closed)
+  is_cleared = ride.problems.is_empty()
+    and not ride.tests.is_empty()
+    and needed_tests.is_empty()
+    and open_defects.is_empty()
+  Verdict { is_cleared, needed_tests, open_defects, standings, findings }
+}
+
+fn positions_where<T>(items: [T], is_wanted: fn(T) -> Bool) -> List<Size> {
+  claim every at, item in items { result.has(at) == is_wanted(item) }
+  claim result.is_empty() == not items.any(is_wanted)
+
+  var positions = List<Size>()
+  for at, item in items {
+    if is_wanted(item) { positions.push(at) }
+  }
+
+  positions
+}
