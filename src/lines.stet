@@ -1,0 +1,118 @@
+// The layout that both files share: `ride NAME`, then a record on each line, and then `end`.
+import ./rides { Problem, Source }
+
+pub data Mistake { message: Text }
+
+// One record, which is read a word at a time.
+pub type Line { pub readonly number: Int, pub readonly note: Str, words: List<Str>, at: Size = 0 }
+
+// Calls `read_record` on each record, and returns the ride's name. A line with a mistake becomes a
+// problem, and the rest are still read, so that one run reports them all.
+pub fn read_file(
+  text: Str,
+  source: Source,
+  edit problems: List<Problem>,
+  read_record: fn(edit Line) fails Mistake,
+) -> Text? {
+  var ride_name: Text? = none, is_first = true, has_ended = false
+  for index, raw in text.trim_prefix("\u{feff}").lines() {
+    number = index + 1
+    {
+      content = content_of(raw) else continue
+      was_first = replace(edit is_first, false)
+      if has_ended {
+        problems.push(Problem { source, line: number, message: "this is after `end`" })
+      }
+
+      if content == "end" {
+        has_ended = true
+      } else if content.words().first() == "ride" {
+        if not was_first {
+          fail Mistake { message: "`ride` can only be the first record" }
+        }
+
+        name = content.words().list()[1..].join(" ")
+        if not name.is_empty() { ride_name = name }
+      } else {
+        var line = Line.parse(number, content)
+        read_record(edit line)
+      }
+    } catch mistake {
+      problems.push(Problem { source, line: number, message: mistake.message })
+    }
+  }
+
+  if ride_name is none {
+    problems.push(Problem { source, line: none, message: "it doesn't begin with `ride NAME`" })
+  }
+
+  if not has_ended {
+    message = "it doesn't finish with `end`, so records may be missing"
+    problems.push(Problem { source, line: none, message })
+  }
+
+  ride_name
+}
+
+// Returns none for a blank line or a comment. Only a whole line can be a comment, or a name such as
+// #2 would silently drop the rest of a repair.
+fn content_of(raw: Str) -> Str? {
+  // An editor may show a stray CR as a line break, and what follows as a record of its own.
+  if raw.chars.any(c => c != '\t' and c.is_unsafe_to_print()) {
+    fail Mistake { message: "the line has a control character" }
+  }
+
+  content = raw.trim()
+  if content.is_empty() or content.starts_with("#") { none } else { content }
+}
+
+fn Line.parse(number: Int, content: Str) -> Line {
+  (record, quoted) = content.cut('"')
+  (note, after) = (quoted else "\"").cut('"')
+  if after != "" {
+    fail Mistake { message: "a note goes last, inside one pair of quotes" }
+  }
+
+  var words = List<Str>()
+  for index, piece in record.split(',').list() {
+    if index > 0 { words.push(",") }
+    for word in piece.words() { words.push(word) }
+  }
+
+  Line { number, note, words }
+}
+
+// Moves past `keyword` if it comes next.
+pub fn Line.accept(edit self, keyword: Str) -> Bool {
+  if @words.get(@at) != keyword { return false }
+  @at += 1
+  true
+}
+
+pub fn Line.keyword(edit self, keyword: Str) {
+  if not @accept(keyword) { fail @expected("`{keyword}`") }
+}
+
+// `what` describes the word, for the message if there's none.
+pub fn Line.word(edit self, what: Str) -> Text {
+  word = @words.get(@at) else fail @expected(what)
+  if word == "," { fail @expected(what) }
+  @at += 1
+  word
+}
+
+// Reads one or more words with commas between them, and leaves out any that are repeated.
+pub fn Line.list(edit self, what: Str) -> List<Text> {
+  var words = Set.of([@word(what)])
+  while @accept(",") { words.add(@word(what)) }
+  words.keys()
+}
+
+pub fn Line.finish(self) {
+  if @at < @words.size { fail @expected("the end of the record") }
+}
+
+pub fn Line.expected(self, what: Str) -> Mistake {
+  found = @words.get(@at) else return Mistake { message: "expected {what}, but the record ends" }
+  Mistake { message: "expected {what}, but found `{found}`" }
+}
