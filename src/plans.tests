@@ -1,0 +1,51 @@
+fn problems_in(records: [Str]) -> List<Text> {
+  plan = read_plan("ride R\n{records.join("\n")}\nend")
+  plan.problems.map(each => "{each.line else 0}: {each.message}")
+}
+
+// The added records begin on line 5.
+fn problems_adding(records: Str) -> List<Text> {
+  problems_in(["zone UTC", "component brakes", "test stop covers brakes", records])
+}
+
+test "records may name components that come later" {
+  plan = read_plan("""
+    ride R
+    test stop covers brakes
+    component pad in brakes
+    component brakes in train
+    component train
+    zone Europe/London
+    end
+    """)
+  expect plan.problems.is_empty() and plan.clocks.name() == "Europe/London"
+  expect plan.components.list.map(each => "{each.name}{each.assemblies}")
+    == ["train[]", "brakes[0]", "pad[1]"]
+  expect plan.tests["stop"].covers == [1]
+}
+
+test "a ride needs one time zone and a test" {
+  expect problems_in([])
+    == ["0: it has no time zone, such as `zone UTC`", "0: it has no required tests"]
+  expect problems_adding("zone UTC") == ["5: the ride already has a time zone"]
+  expect problems_in(["zone Mars"]).has("2: `Mars` isn't a time zone, such as Europe/London or UTC")
+}
+
+test "a name has to have exactly one record" {
+  expect problems_adding(each("component pad in Brakes", "test hold covers brakes, Brakes"))
+    == ["5: there's no record of component `Brakes`"]
+  expect problems_adding("component brakes") == ["5: there's already a component called `brakes`"]
+  expect problems_adding("test stop covers brakes") == ["5: there's already a test called `stop`"]
+}
+
+test "a test has to cover something" {
+  expect problems_adding("test hold") == ["5: expected `covers`, but the record ends"]
+  expect problems_adding("test hold covers") == ["5: expected a component, but the record ends"]
+}
+
+test "components can't be inside themselves" {
+  expect problems_adding("component a in a")
+    == ["5: components are inside each other in a circle: a"]
+  expect problems_adding("component a in b\ncomponent c in a\ncomponent b in brakes, a")
+    == ["5: components are inside each other in a circle: a, b"]
+}
