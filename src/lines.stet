@@ -108,6 +108,11 @@ pub fn Line.list(edit self, what: Str) -> List<Text> {
   words.keys()
 }
 
+// Reads a list if `keyword` comes next.
+pub fn Line.list_after(edit self, keyword: Str, what: Str) -> List<Text> {
+  if @accept(keyword) { @list(what) } else { [] }
+}
+
 pub fn Line.finish(self) {
   if @at < @words.size { fail @expected("the end of the record") }
 }

@@ -57,7 +57,7 @@ fn Draft.add(edit self, edit line: Line) {
       else fail Mistake { message: "`{name}` isn't a time zone, such as Europe/London or UTC" }
   } else if line.accept("component") {
     name = line.word("the component's name")
-    assemblies: List<Text> = if line.accept("in") { line.list("an assembly") } else { [] }
+    assemblies = line.list_after("in", "an assembly")
     line.finish()
     add_new(edit @components, "component", name, Declaration {
       line: line.number,

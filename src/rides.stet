@@ -22,7 +22,7 @@ pub type Source = ride_file | history_file
 pub data Problem { source: Source, line: Int?, message: Text }
 
 pub data Ride {
-  name: Text,
+  name: Text?,
   components: Components,
   tests: List<Test>,
   repairs: List<Repair>,

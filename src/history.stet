@@ -1,0 +1,182 @@
+// Reads the history file, and joins its defects, repairs and results to the ride's plan.
+import graph
+import zone { Zone }
+import ./lines { Line, Mistake }
+import ./ordering
+import ./plans { Plan, add_new }
+import ./rides { Defect, Problem, Repair, Ride, Test }
+import ./times { When }
+
+// These three are records as they were written, with their names not yet looked up.
+data DefectLine { line: Int, when: When, component: Text, depends_on: List<Text>, note: Text }
+data RepairLine { line: Int, when: When, touches: List<Text>, fixes: List<Text>, note: Text }
+data ResultLine { line: Int, when: When, test: Text, has_passed: Bool }
+
+data History {
+  defects: Map<Text, DefectLine> = Map(),
+  repairs: Map<Text, RepairLine> = Map(),
+  results: List<ResultLine> = [],
+}
+
+// Keeps all that can be understood, so that a ride with problems in its records still gets a
+// report.
+pub fn read_ride(plan: Plan, text: Str, now: Moment) -> Ride {
+  var history = History {}, problems = plan.problems
+  name = lines.read_file(text, :history_file, edit problems, (edit line) => {
+    history.add(edit line, plan.clocks, now)
+  })
+
+  if plan.name is some(planned) and name is some(recorded) and planned != recorded {
+    problems.push(problem(none, "it's the history of `{recorded}`, and not of `{planned}`"))
+  }
+
+  tests = tests_of(plan, history, edit problems)
+  repairs = repairs_of(plan, history, edit problems)
+  defects = defects_of(plan, history, repairs, edit problems)
+  problems.sort_by(each => (Int(each.source), each.line else 0))
+  Ride { name: plan.name, components: plan.components, tests, repairs, defects, problems }
+}
+
+fn History.add(edit self, edit line: Line, clocks: Zone, now: Moment) {
+  written = line.word("a time")
+  when = times.parse(written, clocks) else fail Mistake {
+    message: "`{written}` isn't a time, such as 2027-01-05 or 2027-01-05T14:30",
+  }
+
+  // A mistyped year on a pass would otherwise put it after every repair to come.
+  if when.earliest > now { fail Mistake { message: "{written} is in the future" } }
+
+  if line.accept("defect") {
+    name = line.word("the defect's name")
+    line.keyword("on")
+    component = line.word("a component")
+    depends_on = line.list_after("depends-on", "a defect")
+    line.finish()
+    defect = DefectLine { line: line.number, when, component, depends_on, note: line.note }
+    add_new(edit @defects, "defect", name, defect)
+  } else if line.accept("repair") {
+    name = line.word("the repair's name")
+    line.keyword("touches")
+    touches = line.list("a component")
+    fixes = line.list_after("fixes", "a defect")
+    line.finish()
+    repair = RepairLine { line: line.number, when, touches, fixes, note: line.note }
+    add_new(edit @repairs, "repair", name, repair)
+  } else {
+    has_passed = line.accept("pass")
+    if not has_passed and not line.accept("fail") {
+      fail line.expected("`defect`, `repair`, `pass` or `fail`")
+    }
+
+    test = line.word("a test")
+    line.finish()
+    @results.push(ResultLine { line: line.number, when, test, has_passed })
+  }
+}
+
+fn tests_of(plan: Plan, history: History, edit problems: List<Problem>) -> List<Test> {
+  var tests = plan.tests.values()
+  for run in history.results {
+    at = plan.tests.position(run.test) else {
+      problems.push(no_record(run.line, "test", run.test))
+      continue
+    }
+
+    if run.has_passed { tests[at].passes.push(run.when) } else { tests[at].failures.push(run.when) }
+  }
+
+  tests
+}
+
+fn repairs_of(plan: Plan, history: History, edit problems: List<Problem>) -> List<Repair> {
+  history.repairs.map((name, repair) => Repair {
+    name,
+    when: repair.when,
+    touches: repair.touches.filter_map(
+      each => find_component(plan, each, repair.line, edit problems)
+    ),
+    note: repair.note,
+  })
+}
+
+fn defects_of(
+  plan: Plan,
+  history: History,
+  repairs: [Repair],
+  edit problems: List<Problem>,
+) -> List<Defect> {
+  var defects = history.defects.map((name, defect) => {
+    depends_on =
+      defect.depends_on.filter_map(each => history.find_defect(each, defect.line, edit problems))
+    Defect {
+      name,
+      when: defect.when,
+      component: find_component(plan, defect.component, defect.line, edit problems),
+      fixes: [],
+      has_missing_dependency: depends_on.size < defect.depends_on.size,
+      depends_on,
+      note: defect.note,
+    }
+  })
+
+  for repair_at, repair in repairs {
+    written = history.repairs.value_at(repair_at)
+    for name in written.fixes {
+      at = history.find_defect(name, written.line, edit problems) else continue
+      if defects[at].component is some(part) and not works_on(plan, repair, part) {
+        part_name = plan.components.list[part].name
+        message = "{repair.name} fixes {name}, but doesn't touch its component `{part_name}`"
+        problems.push(problem(written.line, message))
+      } else {
+        defects[at].fixes.push(repair_at)
+      }
+    }
+  }
+
+  in_dependency_order(defects, history, edit problems)
+}
+
+// Whether the repair touched the component, a part inside it or an assembly around it. If a fix
+// didn't, one of its names is probably mistyped, and the tests of what it really touched would
+// stand.
+fn works_on(plan: Plan, repair: Repair, component: Size) -> Bool {
+  around = graph.reachable([component], at => plan.components.list[at].assemblies)
+  repair.touches.any(touched => around.has(touched))
+    or graph.reachable(repair.touches, at => plan.components.list[at].assemblies).has(component)
+}
+
+fn in_dependency_order(
+  defects: [Defect],
+  history: History,
+  edit problems: List<Problem>,
+) -> List<Defect> {
+  sorted = ordering.of(defects.map(defect => defect.depends_on))
+  for circle in sorted.circles {
+    names = circle.map(at => defects[at].name).join(", ")
+    line = history.defects.value_at(circle[0]).line
+    problems.push(problem(line, "defects depend on each other in a circle: {names}"))
+  }
+
+  sorted.order.map(at => Defect {
+    ..defects[at],
+    depends_on: defects[at].depends_on.map(other => sorted.positions[other]),
+  })
+}
+
+fn find_component(plan: Plan, name: Str, line: Int, edit problems: List<Problem>) -> Size? {
+  if plan.component_positions.get(name) is some(at) { return at }
+  problems.push(no_record(line, "component", name))
+  none
+}
+
+fn History.find_defect(self, name: Str, line: Int, edit problems: List<Problem>) -> Size? {
+  if @defects.position(name) is some(at) { return at }
+  problems.push(no_record(line, "defect", name))
+  none
+}
+
+fn no_record(line: Int, kind: Str, name: Str) -> Problem {
+  problem(line, "there's no record of {kind} `{name}`")
+}
+
+fn problem(line: Int?, message: Str) -> Problem { Problem { source: :history_file, line, message } }

@@ -1,0 +1,94 @@
+import time
+import ./plans { read_plan }
+
+const plan_text = """
+  ride R
+  zone Asia/Tokyo
+  component train
+  component brakes in train
+  component pad in brakes
+  component seat in train
+  test stop covers brakes
+  end
+  """
+
+// It's 21:00 on 6 January in Tokyo.
+fn ride_from(text: Str) -> Ride {
+  read_ride(read_plan(plan_text), text, time.parse("2027-01-06T12:00:00Z") else panic("a time"))
+}
+
+// The records begin on line 2.
+fn ride_of(records: [Str]) -> Ride { ride_from("ride R\n{records.join("\n")}\nend") }
+
+fn problems_in(records: [Str]) -> List<Text> {
+  ride_of(records).problems.map(each => "{each.line else 0}: {each.message}")
+}
+
+test "records are joined by name, in whatever order they're written" {
+  ride = ride_of([
+    "2027-01-04 pass stop",
+    `2027-01-03 repair R-1 touches pad, seat fixes D-2, D-1 "new pad"`,
+    "2027-01-01 defect D-2 on brakes depends-on D-1",
+    "2027-01-02 defect D-1 on pad",
+    "2027-01-01 fail stop",
+  ])
+  expect ride.problems.is_empty()
+  expect ride.defects.map(each => "{each.name} {each.fixes} {each.depends_on}")
+    == ["D-1 [0] []", "D-2 [0] [0]"]
+  expect ride.repairs[0].touches.map(at => ride.components.list[at].name) == ["pad", "seat"]
+  expect ride.repairs[0].note == "new pad"
+  expect ride.tests[0].passes.map(each => each.written) == ["2027-01-04"]
+  expect ride.tests[0].failures.map(each => each.written) == ["2027-01-01"]
+}
+
+test "a name with no record is a problem" {
+  expect problems_in([
+    "2027-01-01 fail stpo",
+    "2027-01-01 defect D-1 on pda depends-on D-9",
+    "2027-01-02 repair R-1 touches pda fixes D-8",
+  ])
+    == [
+      "2: there's no record of test `stpo`",
+      "3: there's no record of defect `D-9`",
+      "3: there's no record of component `pda`",
+      "4: there's no record of component `pda`",
+      "4: there's no record of defect `D-8`",
+    ]
+}
+
+test "a name can't be used twice" {
+  expect problems_in(["2027-01-01 defect D on pad", "2027-01-02 defect D on seat"])
+    == ["3: there's already a defect called `D`"]
+  expect problems_in(["2027-01-01 repair R touches pad", "2027-01-02 repair R touches seat"])
+    == ["3: there's already a repair called `R`"]
+}
+
+test "a record needs a time that has come, and a kind" {
+  expect problems_in(["2027-01-06T21:00 pass stop", "2027-01-06 pass stop"]).is_empty()
+  expect problems_in(["2027-01-06T21:01 pass stop"]) == ["2: 2027-01-06T21:01 is in the future"]
+  expect problems_in(["repair R touches pad"])
+    == ["2: `repair` isn't a time, such as 2027-01-05 or 2027-01-05T14:30"]
+  expect problems_in(["2027-01-01 failed stop"])
+    == ["2: expected `defect`, `repair`, `pass` or `fail`, but found `failed`"]
+}
+
+test "a fix has to touch the defect's component, or something inside or around it" {
+  defect = "2027-01-01 defect D on brakes"
+  touched = each("pad", "brakes", "train", "seat, pad")
+  expect problems_in([defect, "2027-01-02 repair R touches {touched} fixes D"]).is_empty()
+  expect problems_in([defect, "2027-01-02 repair R touches seat fixes D"])
+    == ["3: R fixes D, but doesn't touch its component `brakes`"]
+}
+
+test "a circle of defects is named" {
+  expect problems_in([
+    "2027-01-01 defect A on pad depends-on B",
+    "2027-01-01 defect B on pad depends-on C",
+    "2027-01-01 defect C on pad depends-on B",
+  ]) == ["3: defects depend on each other in a circle: B, C"]
+}
+
+test "another ride's history is a problem" {
+  expect ride_from("ride S\n2027-01-01 pass stop\nend").problems.map(each => each.message)
+    == ["it's the history of `S`, and not of `R`"]
+}
