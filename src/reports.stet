@@ -1,0 +1,131 @@
+// Puts a verdict into words.
+import printf
+import ./defects { Finding }
+import ./rides { Defect, Problem, Ride, Test }
+import ./standings { Standing }
+import ./times { When }
+import ./verdicts { Verdict }
+
+pub data FileNames { ride: Str, history: Str }
+
+pub fn report(ride: Ride, verdict: Verdict, files: FileNames) -> Text {
+  claim result.starts_with("CLEARED") == verdict.is_cleared
+
+  name = ride.name else "the ride"
+  details = details_of(ride, verdict, files)
+  if verdict.is_cleared {
+    "CLEARED: {name} may reopen.\n{details}"
+  } else {
+    "BLOCKED: {name} may not reopen.\n{details}"
+  }
+}
+
+pub fn unreadable(reason: Str) -> Text {
+  "BLOCKED: the records can't be read.\n\n  {printf.replace_control_chars(reason)}\n"
+}
+
+fn details_of(ride: Ride, verdict: Verdict, files: FileNames) -> Text {
+  problems = ride.problems.map(problem => problem_entry(problem, files))
+  open = verdict.open_defects
+    .sorted_by(at => (ride.defects[at].when.earliest, ride.defects[at].name[..]))
+    .map(at => defect_entry(ride, verdict, ride.defects[at], verdict.findings[at]))
+  needed = verdict.needed_tests.map(at => test_entry(ride, ride.tests[at], verdict.standings[at]))
+
+  var counting = List<Text>()
+  for at, standing in verdict.standings {
+    pass = standing.counting_pass() else continue
+    counting.push(entry("{ride.tests[at].name}, passed {pass.written}", []))
+  }
+
+  section("Problems in the records (until they're mended, the lists below may be wrong)", problems)
+    + section("Open defects", open)
+    + section("Tests still needed", needed)
+    + section("Tests that count", counting)
+    + "\nDefects closed: {ride.defects.size - open.size} of {ride.defects.size}\n"
+}
+
+fn section(title: Str, entries: [Text]) -> Text {
+  if entries.is_empty() { "" } else { "\n{title}:\n{entries.join("")}" }
+}
+
+fn entry(heading: Str, reasons: [Text]) -> Text {
+  "  {heading}\n{reasons.map(reason => "    - {reason}\n").join("")}"
+}
+
+fn problem_entry(problem: Problem, files: FileNames) -> Text {
+  file = printf.replace_control_chars(match problem.source {
+    :ride_file => files.ride
+    :history_file => files.history
+  })
+
+  place = if problem.line is some(line) { "{file}:{line}" } else { file }
+  entry("{place}: {problem.message}", [])
+}
+
+fn defect_entry(ride: Ride, verdict: Verdict, defect: Defect, finding: Finding) -> Text {
+  var reasons = List<Text>()
+  if not finding.is_repaired {
+    if defect.fixes.is_empty() { reasons.push("it hasn't been repaired") }
+    for at in defect.fixes {
+      fix = ride.repairs[at]
+      order = if fix.when.is_before(defect.when) { "is before" } else { too_vague }
+      reasons.push("repair {fix.name} ({fix.when.written}) {order} the time that it was found")
+    }
+  }
+
+  if finding.covering.is_empty() {
+    reasons.push("no test covers its component")
+  } else if not finding.is_repaired or finding.retest is :needed {
+    tests = finding.covering.map(at => ride.tests[at].name).join(" or ")
+    after = if finding.is_repaired { "that counts" } else { "after a repair" }
+    reasons.push("it needs a pass {after}, from {tests}")
+  } else if finding.retest is :outweighed(at) {
+    failure = verdict.standings[at].last_failure else panic("only a failure outweighs a pass")
+    reasons.push("it needs a pass after the failure of {ride.tests[at].name} ({failure.written})")
+  }
+
+  for at in finding.waiting_for {
+    reasons.push("it depends on {ride.defects[at].name}, which is open")
+  }
+
+  if defect.has_missing_dependency { reasons.push("it depends on a defect that has no record") }
+
+  part = defect.component.map(at => ride.components.list[at].name) else "an unknown component"
+  entry("{defect.name} on {part}, found {defect.when.written}{quoted(defect.note)}", reasons)
+}
+
+fn test_entry(ride: Ride, test: Test, standing: Standing) -> Text {
+  pass = standing.pass else {
+    failure = standing.last_failure else return entry(test.name, ["it has no recorded result"])
+    return entry(test.name, ["it failed ({failure.written}), and has never passed"])
+  }
+
+  var reasons = List<Text>()
+  if standing.failure_against(pass) is some(failure) {
+    reasons.push("a failure ({failure.written}) {order_against(failure, pass)}")
+  }
+
+  is_exposed = ride.components.overlapping(test.covers)
+  for at in standing.undermined_by.sorted_by(each => ride.repairs[each].when.earliest) {
+    repair = ride.repairs[at]
+    parts =
+      repair.touches.filter(part => is_exposed[part]).map(part => ride.components.list[part].name)
+    reasons.push(
+      "repair {repair.name} to {parts.join(", ")} ({repair.when.written}) "
+        + "{order_against(repair.when, pass)}{quoted(repair.note)}"
+    )
+  }
+
+  entry("{test.name}, whose pass ({pass.written}) doesn't count", reasons)
+}
+
+const too_vague = "can't be put in order with"
+
+// For an event that isn't certainly before the pass.
+fn order_against(event: When, pass: When) -> Text {
+  if pass.is_before(event) { "came after that pass" } else { "{too_vague} that pass" }
+}
+
+fn quoted(note: Str) -> Text {
+  if note.is_empty() { "" } else { ": \"{note}\"" }
+}

@@ -1,0 +1,108 @@
+import time
+import ./history { read_ride }
+import ./plans { read_plan }
+import ./verdicts { judge }
+
+const plan_text = """
+  ride Comet
+  zone UTC
+  component brakes
+  component pad in brakes
+  component sign
+  test stop covers brakes
+  test wear covers pad
+  end
+  """
+
+fn report_on(records: [Str]) -> Text {
+  now = time.parse("2027-02-01T00:00:00Z") else panic("a time")
+  ride = read_ride(read_plan(plan_text), "ride Comet\n{records.join("\n")}\nend", now)
+  report(ride, judge(ride), FileNames { ride: "comet.ride", history: "comet.history" })
+}
+
+test "a clearance lists the passes that it rests on" {
+  expect report_on(["2027-01-01 pass stop", "2027-01-02T09:30 pass wear"]) == """
+    CLEARED: Comet may reopen.
+
+    Tests that count:
+      stop, passed 2027-01-01
+      wear, passed 2027-01-02T09:30
+
+    Defects closed: 0 of 0
+
+    """
+}
+
+test "every repair and failure that discounts a pass is named" {
+  expect report_on([
+    "2027-01-01 repair R-0 touches pad",
+    "2027-01-02 pass stop",
+    `2027-01-04 repair R-2 touches sign, pad "new pad"`,
+    "2027-01-02T08:00 repair R-1 touches brakes",
+    "2027-01-03 fail stop",
+    "2027-01-03 fail wear",
+  ]) == """
+    BLOCKED: Comet may not reopen.
+
+    Tests still needed:
+      stop, whose pass (2027-01-02) doesn't count
+        - a failure (2027-01-03) came after that pass
+        - repair R-1 to brakes (2027-01-02T08:00) can't be put in order with that pass
+        - repair R-2 to pad (2027-01-04) came after that pass: "new pad"
+      wear
+        - it failed (2027-01-03), and has never passed
+
+    Defects closed: 0 of 0
+
+    """
+}
+
+test "each open defect says what it's waiting for" {
+  expect report_on([
+    `2027-01-01 defect D-1 on pad "worn"`,
+    "2027-01-01 defect D-2 on brakes depends-on D-3, D-9",
+    "2027-01-03 defect D-3 on sign",
+    "2027-01-02 defect D-4 on pda",
+    "2027-01-02 repair R-1 touches brakes, sign fixes D-1, D-2, D-3",
+    "2027-01-03T10:00 repair R-2 touches sign fixes D-3",
+    "2027-01-04 pass wear",
+    "2027-01-05 fail stop",
+  ]) == """
+    BLOCKED: Comet may not reopen.
+
+    Problems in the records (until they're mended, the lists below may be wrong):
+      comet.history:3: there's no record of defect `D-9`
+      comet.history:5: there's no record of component `pda`
+
+    Open defects:
+      D-1 on pad, found 2027-01-01: "worn"
+        - it needs a pass after the failure of stop (2027-01-05)
+      D-2 on brakes, found 2027-01-01
+        - it needs a pass that counts, from stop
+        - it depends on D-3, which is open
+        - it depends on a defect that has no record
+      D-4 on an unknown component, found 2027-01-02
+        - it hasn't been repaired
+        - no test covers its component
+      D-3 on sign, found 2027-01-03
+        - repair R-1 (2027-01-02) is before the time that it was found
+        - repair R-2 (2027-01-03T10:00) can't be put in order with the time that it was found
+        - no test covers its component
+
+    Tests still needed:
+      stop
+        - it failed (2027-01-05), and has never passed
+
+    Tests that count:
+      wear, passed 2027-01-04
+
+    Defects closed: 0 of 4
+
+    """
+}
+
+test "a defect that awaits its repair names the tests that will be needed" {
+  text = report_on(["2027-01-01 defect D-1 on pad", "2027-01-02 pass wear"])
+  expect text.contains("- it needs a pass after a repair, from stop or wear\n")
+  expect text.contains("  stop\n    - it has no recorded result\n")
+}
