@@ -1,0 +1,189 @@
+// Compares the whole path from the files' text to the verdict with a slow model of SPEC.md, on
+// small random rides. The proofs begin after names are looked up, so this is what checks that step.
+import random { Rng }
+import ./history { read_ride }
+import ./plans { read_plan }
+import ./reports
+import ./verdicts { judge }
+
+// Records are named by their numbers, and a time is a range of days in January 2020.
+data Days { first: Int, last: Int }
+data Fault { days: Days, part: Int, needs: List<Int> }
+data Work { days: Days, parts: List<Int>, fixes: List<Int> }
+data Run { days: Days, test: Int, has_passed: Bool }
+
+data World {
+  parents: List<List<Int>>,
+  coverage: List<List<Int>>,
+  faults: List<Fault>,
+  works: List<Work>,
+  runs: List<Run>,
+}
+
+const part_count = 5
+
+fn is_before(a: Days, b: Days) -> Bool { a.last < b.first }
+
+fn numbers(count: Int) -> List<Int> { List.filled_by(count, n => n) }
+
+fn World.is_inside(self, part: Int, wholes: [Int]) -> Bool {
+  wholes.has(part) or @parents[part].any(parent => @is_inside(parent, wholes))
+}
+
+fn World.undermines(self, work: Work, run: Run) -> Bool {
+  not is_before(work.days, run.days) and numbers(part_count).any(part => {
+    @is_inside(part, work.parts) and @is_inside(part, @coverage[run.test])
+  })
+}
+
+fn World.counts(self, run: Run) -> Bool {
+  run.has_passed
+    and not @works.any(work => @undermines(work, run))
+    and @runs.all(
+      other => other.test != run.test or other.has_passed or is_before(other.days, run.days)
+    )
+}
+
+fn World.is_closed(self, number: Int, asked_by: [Int]) -> Bool {
+  if asked_by.has(number) { return false }
+  fault = @faults[number]
+  fixes = @works.filter(work => work.fixes.has(number))
+  covering = @runs.filter(run => @is_inside(fault.part, @coverage[run.test]))
+  fixes.any(fix => is_before(fault.days, fix.days))
+    and covering.any(run => {
+      @counts(run)
+        and fixes.all(fix => is_before(fix.days, run.days))
+        and covering.all(other => other.has_passed or is_before(other.days, run.days))
+    })
+    and fault.needs.all(other => @is_closed(other, asked_by + [number]))
+}
+
+// Days tend to follow the usual order of events, so that some rides are cleared.
+fn days_from(edit rng: Rng, usual: Int) -> Days {
+  first = if rng.below(8) == 0 { 1 + rng.below(12) } else { usual + rng.below(4) }
+  Days { first, last: first + if rng.below(6) == 0 { rng.below(3) } else { 0 } }
+}
+
+fn some_of(edit rng: Rng, choices: [Int], one_in: Int) -> List<Int> {
+  choices.filter(_ => rng.below(one_in) == 0)
+}
+
+fn some_parts(edit rng: Rng) -> List<Int> {
+  [rng.below(part_count)] + some_of(edit rng, numbers(part_count), 6)
+}
+
+fn random_world(edit rng: Rng) -> World {
+  parents = List.filled_by(part_count, part => some_of(edit rng, numbers(part), 3))
+  coverage = List.filled_by(1 + rng.below(3), _ => some_parts(edit rng))
+  fault_count = rng.below(4)
+  faults = List.filled_by(fault_count, _ => Fault {
+    days: days_from(edit rng, 1),
+    part: rng.below(part_count),
+    needs: some_of(edit rng, numbers(fault_count), 6),
+  })
+
+  works = List.filled_by(rng.below(4), _ => {
+    fixes = some_of(edit rng, numbers(fault_count), 2)
+    parts = some_parts(edit rng) + fixes.map(number => faults[number].part)
+    Work { days: days_from(edit rng, 5), parts, fixes }
+  })
+
+  runs = List.filled_by(rng.below(9), _ => {
+    has_passed = rng.below(5) > 0
+    Run { days: days_from(edit rng, 8), test: rng.below(coverage.size), has_passed }
+  })
+
+  World { parents, coverage, faults, works, runs }
+}
+
+fn Days.written(self) -> Text { "2020-01-{@first.zero_pad(2)}..2020-01-{@last.zero_pad(2)}" }
+
+fn clause(keyword: Str, names: [Int]) -> Text {
+  if names.is_empty() { "" } else { " {keyword} {names.map(name => "{name}").join(", ")}" }
+}
+
+fn shuffled_file(edit rng: Rng, take records: List<Text>) -> Text {
+  rng.shuffle(edit records)
+  "ride R\n{records.join("\n")}\nend\n"
+}
+
+fn World.ride_records(self) -> List<Text> {
+  var records: List<Text> = ["zone UTC"]
+  for n, parents in @parents { records.push("component {n}{clause("in", parents)}") }
+  for n, parts in @coverage { records.push("test {n}{clause("covers", parts)}") }
+  records
+}
+
+fn World.history_records(self) -> List<Text> {
+  var records = @runs.map(run => {
+    "{run.days.written()} {if run.has_passed { "pass" } else { "fail" }} {run.test}"
+  })
+
+  for n, fault in @faults {
+    needs = clause("depends-on", fault.needs)
+    records.push("{fault.days.written()} defect {n} on {fault.part}{needs}")
+  }
+
+  for n, work in @works {
+    clauses = clause("touches", work.parts) + clause("fixes", work.fixes)
+    records.push("{work.days.written()} repair {n}{clauses}")
+  }
+
+  records
+}
+
+fn as_numbers(names: [Text]) -> List<Int> {
+  names.map(name => name.to_int() else panic("records are named by numbers")).sorted()
+}
+
+// Returns whether the ride was cleared.
+fn compare(world: World, edit rng: Rng) -> Bool {
+  plan = read_plan(shuffled_file(edit rng, world.ride_records()))
+  events = shuffled_file(edit rng, world.history_records())
+  ride = read_ride(plan, events, Moment.from_seconds(1_800_000_000))
+  verdict = judge(ride)
+
+  needed = numbers(world.coverage.size).filter(test => {
+    not world.runs.any(run => run.test == test and world.counts(run))
+  })
+
+  open = numbers(world.faults.size).filter(number => not world.is_closed(number, []))
+  expect as_numbers(verdict.needed_tests.map(at => ride.tests[at].name)) == needed
+  expect as_numbers(verdict.open_defects.map(at => ride.defects[at].name)) == open
+  expect verdict.is_cleared == (needed.is_empty() and open.is_empty())
+
+  // The report has a line for each of those, and for each repair that undermines all of a test's
+  // passes.
+  text = reports.report(ride, verdict, reports.FileNames { ride: "ride", history: "history" })
+  for number in open {
+    expect text.contains("\n  {number} on {world.faults[number].part}, found")
+  }
+
+  for test in needed {
+    expect text.contains("\n  {test}\n") or text.contains("\n  {test}, whose pass")
+    passes = world.runs.filter(run => run.test == test and run.has_passed)
+    for number, work in world.works {
+      if not passes.is_empty() and passes.all(pass => world.undermines(work, pass)) {
+        expect text.contains("- repair {number} to ")
+      }
+    }
+  }
+
+  verdict.is_cleared
+}
+
+test "a random ride gets the model's verdict" (seed: u64) {
+  var rng = random.new(seed)
+  _ = compare(random_world(edit rng), edit rng)
+}
+
+test "so do 3,000 fixed ones, and enough are cleared of defects to show that they can be" {
+  set_time_limit(120s)
+  var rng = random.new(1), cleared_of_defects = 0
+  for _ in 0..3000 {
+    world = random_world(edit rng)
+    if compare(world, edit rng) and not world.faults.is_empty() { cleared_of_defects += 1 }
+  }
+
+  expect cleared_of_defects >= 50
+}
