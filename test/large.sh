@@ -1,0 +1,39 @@
+#!/bin/sh
+# Runs the built program on far more records than a real ride has: 20,000 components, half of them
+# nested in one chain, 500 tests, a chain of 20,000 defects with their repairs, and 200,000 results.
+set -eu
+
+awk 'BEGIN {
+  print "ride Large\nzone Europe/London\ncomponent c0\ncomponent deep0 in c0"
+  for (i = 1; i < 10000; i++) {
+    printf "component c%d in c%d\n", i, int(i / 5)
+    printf "component deep%d in deep%d\n", i, i - 1
+  }
+  for (i = 0; i < 500; i++) printf "test t%d covers c%d\n", i, i
+  print "end"
+}' > ride
+
+awk 'BEGIN {
+  print "ride Large"
+  for (i = 0; i < 20000; i++) {
+    needs = i < 19999 ? " depends-on D" (i + 1) : ""
+    printf "2020-01-01 defect D%d on c%d%s\n", i, i % 10000, needs
+    printf "2020-01-02T09:00 repair R%d touches c%d fixes D%d\n", i, i % 10000, i
+  }
+  for (i = 0; i < 200000; i++) {
+    day = int(i / 500)
+    printf "2021-%02d-%02dT08:00 %s t%d\n", day % 12 + 1, day % 28 + 1, day ? "pass" : "fail", i % 500
+  }
+}' > records
+
+{ cat records; echo end; } > history
+"$PROGRAM" ride history > out
+grep -qx 'Defects closed: 20000 of 20000' out
+
+# A repair at the bottom of the chain undermines the one test that covers the top.
+{ cat records; echo '2022-01-01 repair late touches deep9999'; echo end; } > history
+code=0
+"$PROGRAM" ride history > out || code=$?
+[ "$code" = 1 ]
+[ "$(grep -c "doesn't count" out)" = 1 ]
+grep -qF 'repair late to deep9999 (2022-01-01) came after that pass' out
