@@ -26,3 +26,20 @@
 5. Doubt keeps the ride closed: missing records, circular dependencies and times too vague to put in
    order never give a clearance.
 6. A blocked verdict lists every open defect and every test that's still needed.
+
+## Other rules that a user would notice
+
+- A repair that's dated before a defect was found, or too close to tell, doesn't repair it.
+- A repair that fixes a defect has to touch its component, or something inside or around that.
+  Otherwise it's a problem in the records, since one of the names is probably mistyped.
+- A defect on an assembly needs a test that covers the assembly. Tests of its parts don't add up to
+  one.
+- A ride with no required tests is blocked, and so is one whose file is missing or isn't UTF-8.
+- A time in the hour that the clocks repeat or skip may be either of its two readings.
+- A time is in the future if all of it is, by the machine's clock. Such a record is reported as a
+  problem and otherwise left out, as is a line that can't be read or that uses a name again.
+- A line with a control character other than a tab is refused, even in a comment.
+- A test that counts today, but that a defect will need after its repair, is named under that defect
+  and not under "Tests still needed".
+- Open defects are listed oldest first, and tests in the ride file's order. The notes of defects and
+  repairs are shown, and other notes aren't.
