@@ -36,9 +36,6 @@ pub fn Components.within(self, wholes: [Size]) -> List<Bool> {
   named = Set.of(wholes)
   var is_inside = List<Bool>()
   for at, component in @list {
-    invariant is_inside.size == at
-    invariant every part in 0..at { is_inside[part] == @is_within_any(part, wholes) }
-
     is_inside.push(named.has(at) or component.assemblies.any(assembly => is_inside[assembly]))
   }
 
@@ -52,12 +49,8 @@ pub fn Components.overlapping(self, wholes: [Size]) -> List<Bool> {
   claim every whole in 0..result.size { result[whole] == @overlaps(whole, wholes) }
 
   var flags = @within(wholes)
-  prove every part in 0..flags.size {
-    if flags[part] { @is_within(part, part) }
-  }
 
   for at in reverse 0..@list.size {
-    invariant flags.size == @list.size
     invariant every part in 0..flags.size {
       if @is_within_any(part, wholes) { flags[part] }
     }
@@ -66,6 +59,7 @@ pub fn Components.overlapping(self, wholes: [Size]) -> List<Bool> {
       if flags[whole] { @overlaps(whole, wholes) }
     }
 
+    // Flags only pass to earlier components, so those that are done stay done.
     invariant every part in at..flags.size { @passes_flag_up(flags, part) }
 
     if flags[at] {

@@ -114,15 +114,9 @@ fn retest_of(ride: Ride, standings: [Standing], defect: Defect, covering: [Size]
   claim (result is :passed) == was_retested(ride, defect)
 
   pass = best_counting_pass(ride, standings, covering) else return :needed
-  if not defect.fixes.all(fix => ride.repairs[fix].when.is_before(pass)) {
-    prove not follows_every_fix(ride, defect, pass)
-    return :needed
-  }
+  if not defect.fixes.all(fix => ride.repairs[fix].when.is_before(pass)) { return :needed }
 
   if covering.first_where(test => standings[test].failure_against(pass) is not none) is some(test) {
-    prove covers(ride, ride.tests[test], defect)
-    prove describes(standings[test], ride, ride.tests[test])
-    prove not follows_every_failure(ride, defect, pass)
     return :outweighed(test)
   }
 

@@ -21,7 +21,6 @@ pub fn When.is_before(self, other: When) -> Bool {
     }
   }
 
-  prove could_be(self, @latest) and could_be(other, other.earliest)
   @latest < other.earliest
 }
 

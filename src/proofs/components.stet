@@ -14,8 +14,6 @@ proof fn Components.flag_reaches(self, flags: [Bool], part: Int, whole: Int) {
   claim if flags[part] and @is_within(part, whole) { flags[whole] }
   decreases part
 
-  prove @passes_flag_up(flags, part)
-
   if @list[part].assemblies.first_where(assembly => @is_within(assembly, whole)) is some(assembly) {
     @flag_reaches(flags, assembly, whole)
   }
@@ -25,8 +23,6 @@ proof fn Components.within_assembly_too(self, part: Int, whole: Int, assembly: S
   require 0 <= whole < @list.size, @list[whole].assemblies.has(assembly), @is_within(part, whole)
   claim @is_within(part, assembly)
   decreases part
-
-  prove @is_within(assembly, assembly)
 
   if @list[part].assemblies.first_where(next => @is_within(next, whole)) is some(next) {
     @within_assembly_too(next, whole, assembly)
