@@ -92,3 +92,39 @@ test "another ride's history is a problem" {
   expect ride_from("ride S\n2027-01-01 pass stop\nend").problems.map(each => each.message)
     == ["it's the history of `S`, and not of `R`"]
 }
+
+// One of each form that a record can have, without its time. They may name defect `D`.
+const events: List<Text> = [
+  "pass stop",
+  "fail stop",
+  "defect E on pad",
+  "defect E on pad depends-on D",
+  "repair R touches pad",
+  "repair R touches seat, pad",
+  "repair R touches pad fixes D",
+]
+
+// The record is on line 3, and has to be left out.
+fn problems_refusing(record: Str) -> List<Text> {
+  ride = ride_of(["2027-01-01 defect D on pad", record])
+  expect ride.defects.size == 1 and ride.repairs.is_empty()
+  expect ride.tests[0].passes.is_empty() and ride.tests[0].failures.is_empty()
+  ride.problems.map(each => "{each.line else 0}: {each.message}")
+}
+
+test "a word that's left over is a problem, in every kind of record" {
+  event = each(events)
+  expect problems_in(["2027-01-01 defect D on pad", "2027-01-02 {event}"]).is_empty()
+  expect problems_refusing("2027-01-02 {event} seat")
+    == ["3: expected the end of the record, but found `seat`"]
+}
+
+test "a time that's in the future or can't be read is a problem, in every kind of record" {
+  event = each(events)
+  for future in ["2027-01-06T21:00:01", "2027-01-07", "2062-12-02..2062-12-03", "9999-12-31"] {
+    expect problems_refusing("{future} {event}") == ["3: {future} is in the future"]
+  }
+
+  expect problems_refusing("2027-13-01 {event}")
+    == ["3: `2027-13-01` isn't a time, such as 2027-01-05 or 2027-01-05T14:30"]
+}

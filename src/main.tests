@@ -102,3 +102,29 @@ test "a clearance that can't be printed doesn't exit with 0" with scenarios {
     expect process.wait_for_exit(1m) == 3
   })
 }
+
+// Expects a ride whose one test has passed to be blocked, with this as its first problem.
+fn expect_problem(components: Str, event: Str, problem: Str) {
+  write_file("a", "ride R\nzone UTC\n{components}\ntest t covers bar\nend\n")
+  write_file("b", "ride R\n2026-12-01 pass t\n{event}\nend\n")
+  outcome = run_command("a b")
+  expect outcome.exit_code == 1 and outcome.stdout.starts_with("BLOCKED")
+  expect outcome.stdout.contains("may be wrong):\n  {problem}\n")
+}
+
+test "a forgotten comma or a mistyped year can't hide a repair or a failure" with scenarios {
+  with_example(() => {
+    parts = "component gate\ncomponent bar"
+    expect_problem(
+      parts,
+      "2026-12-02 repair R touches gate bar",
+      "b:3: expected the end of the record, but found `bar`",
+    )
+    expect_problem(
+      "{parts}\ncomponent pad in gate bar",
+      "2026-12-02 repair R touches pad",
+      "a:5: expected the end of the record, but found `bar`",
+    )
+    expect_problem(parts, "2062-12-02 fail t", "b:3: 2062-12-02 is in the future")
+  })
+}

@@ -49,3 +49,20 @@ test "components can't be inside themselves" {
   expect problems_adding("component a in b\ncomponent c in a\ncomponent b in brakes, a")
     == ["5: components are inside each other in a circle: a, b"]
 }
+
+test "a word that's left over is a problem, in every kind of record" {
+  record = each(
+    "zone UTC",
+    "component pad",
+    "component pad in brakes",
+    "component pad in brakes, brakes",
+    "test hold covers brakes",
+  )
+  expect problems_adding("{record} brakes")
+    == ["5: expected the end of the record, but found `brakes`"]
+}
+
+test "a record of no known kind is a problem" {
+  expect problems_adding("tests hold covers brakes")
+    == ["5: expected `zone`, `component` or `test`, but found `tests`"]
+}
