@@ -30,10 +30,12 @@ fn World.is_inside(self, part: Int, wholes: [Int]) -> Bool {
   wholes.has(part) or @parents[part].any(parent => @is_inside(parent, wholes))
 }
 
+fn World.reaches(self, touched: Int, test: Int) -> Bool {
+  numbers(part_count).any(part => @is_inside(part, [touched]) and @is_inside(part, @coverage[test]))
+}
+
 fn World.undermines(self, work: Work, run: Run) -> Bool {
-  not is_before(work.days, run.days) and numbers(part_count).any(part => {
-    @is_inside(part, work.parts) and @is_inside(part, @coverage[run.test])
-  })
+  not is_before(work.days, run.days) and work.parts.any(part => @reaches(part, run.test))
 }
 
 fn World.counts(self, run: Run) -> Bool {
@@ -98,8 +100,10 @@ fn random_world(edit rng: Rng) -> World {
 
 fn Days.written(self) -> Text { "2020-01-{@first.zero_pad(2)}..2020-01-{@last.zero_pad(2)}" }
 
+fn listed(names: [Int]) -> Text { names.map(name => "{name}").join(", ") }
+
 fn clause(keyword: Str, names: [Int]) -> Text {
-  if names.is_empty() { "" } else { " {keyword} {names.map(name => "{name}").join(", ")}" }
+  if names.is_empty() { "" } else { " {keyword} {listed(names)}" }
 }
 
 fn shuffled_file(edit rng: Rng, take records: List<Text>) -> Text {
@@ -136,6 +140,93 @@ fn as_numbers(names: [Text]) -> List<Int> {
   names.map(name => name.to_int() else panic("records are named by numbers")).sorted()
 }
 
+// An entry of the report, whose heading begins with the number of a test or a defect.
+data Entry { number: Int, heading: Text, reasons: List<Text> = [] }
+
+fn entries_under(report: Str, title: Str) -> List<Entry> {
+  (_, some(rest)) = report.cut_text("\n{title}:\n") else return []
+  var entries = List<Entry>()
+  for line in rest.cut_text("\n\n").0.lines() {
+    if line.strip_prefix("    - ") is some(reason) {
+      entries[entries.size - 1].reasons.push(reason)
+    } else {
+      heading = line.trim()
+      number = heading.cut(' ').0.trim_suffix(",").to_int() else panic("named by a number")
+      entries.push(Entry { number, heading })
+    }
+  }
+
+  entries
+}
+
+// The line that each repair which undermines `pass` should have, under that test.
+fn World.repairs_against(self, pass: Run) -> List<Text> {
+  var reasons = List<Text>()
+  for number, work in @works {
+    if not @undermines(work, pass) { continue }
+    parts = Set.of(work.parts).keys().filter(part => @reaches(part, pass.test))
+    order = if is_before(pass.days, work.days) {
+      "came after"
+    } else {
+      "can't be put in order with"
+    }
+
+    reasons.push("repair {number} to {listed(parts)} ({work.days.written()}) {order} that pass")
+  }
+
+  reasons
+}
+
+fn World.expect_tests_reported(self, report: Str, needed: [Int]) {
+  entries = entries_under(report, "Tests still needed")
+  expect entries.map(entry => entry.number).sorted() == needed
+  for entry in entries {
+    runs = @runs.filter(run => run.test == entry.number)
+    passes = runs.filter(run => run.has_passed)
+    repairs = entry.reasons.filter(reason => reason.starts_with("repair "))
+    if passes.is_empty() {
+      expect entry.heading == "{entry.number}" and repairs.is_empty()
+      continue
+    }
+
+    shown = passes.first_where(pass => {
+      entry.heading == "{entry.number}, whose pass ({pass.days.written()}) doesn't count"
+    }) else panic("`{entry.heading}` doesn't show a pass of its test")
+
+    expect passes.all(pass => pass.days.first <= shown.days.first)
+    expect repairs.sorted() == @repairs_against(shown).sorted()
+
+    failures = runs.filter(run => not run.has_passed and not is_before(run.days, shown.days))
+    others = entry.reasons.filter(reason => not repairs.has(reason))
+    expect others.size == min(failures.size, 1)
+    expect others.all(reason => {
+      failures.any(run => reason.starts_with("a failure ({run.days.written()})"))
+    })
+  }
+
+  counting = entries_under(report, "Tests that count")
+  expect (counting.map(entry => entry.number) + needed).sorted() == numbers(@coverage.size)
+  expect counting.all(entry => {
+    @runs.any(run => @counts(run) and entry.heading == "{run.test}, passed {run.days.written()}")
+  })
+}
+
+fn World.expect_defects_reported(self, report: Str, open: [Int]) {
+  entries = entries_under(report, "Open defects")
+  expect entries.map(entry => entry.number) == open.sorted_by(number => @faults[number].days.first)
+  for entry in entries {
+    fault = @faults[entry.number]
+    expect entry.heading == "{entry.number} on {fault.part}, found {fault.days.written()}"
+    expect not entry.reasons.is_empty()
+    expect entry.reasons.filter(reason => reason.starts_with("it depends on"))
+      == fault.needs
+        .filter(other => open.has(other))
+        .map(other => "it depends on {other}, which is open")
+  }
+
+  expect report.ends_with("\nDefects closed: {@faults.size - open.size} of {@faults.size}\n")
+}
+
 // Returns whether the ride was cleared.
 fn compare(world: World, edit rng: Rng) -> Bool {
   plan = read_plan(shuffled_file(edit rng, world.ride_records()))
@@ -152,23 +243,9 @@ fn compare(world: World, edit rng: Rng) -> Bool {
   expect as_numbers(verdict.open_defects.map(at => ride.defects[at].name)) == open
   expect verdict.is_cleared == (needed.is_empty() and open.is_empty())
 
-  // The report has a line for each of those, and for each repair that undermines all of a test's
-  // passes.
   text = reports.report(ride, verdict, reports.FileNames { ride: "ride", history: "history" })
-  for number in open {
-    expect text.contains("\n  {number} on {world.faults[number].part}, found")
-  }
-
-  for test in needed {
-    expect text.contains("\n  {test}\n") or text.contains("\n  {test}, whose pass")
-    passes = world.runs.filter(run => run.test == test and run.has_passed)
-    for number, work in world.works {
-      if not passes.is_empty() and passes.all(pass => world.undermines(work, pass)) {
-        expect text.contains("- repair {number} to ")
-      }
-    }
-  }
-
+  world.expect_tests_reported(text, needed)
+  world.expect_defects_reported(text, open)
   verdict.is_cleared
 }
 
