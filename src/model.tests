@@ -1,18 +1,19 @@
 // Compares the whole path from the files' text to the verdict with a slow model of SPEC.md, on
 // small random rides. The proofs begin after names are looked up, so this is what checks that step.
 import random { Rng }
+import ./calendars { Span, is_before, random_calendar }
 import ./history { read_ride }
 import ./plans { read_plan }
 import ./reports
 import ./verdicts { judge }
 
-// Records are named by their numbers, and a time is a range of days in January 2020.
-data Days { first: Int, last: Int }
-data Fault { days: Days, part: Int, needs: List<Int> }
-data Work { days: Days, parts: List<Int>, fixes: List<Int> }
-data Run { days: Days, test: Int, has_passed: Bool }
+// Records are named by their numbers.
+data Fault { when: Span, part: Int, needs: List<Int> }
+data Work { when: Span, parts: List<Int>, fixes: List<Int> }
+data Run { when: Span, test: Int, has_passed: Bool }
 
 data World {
+  zone: Text,
   parents: List<List<Int>>,
   coverage: List<List<Int>>,
   faults: List<Fault>,
@@ -21,8 +22,6 @@ data World {
 }
 
 const part_count = 5
-
-fn is_before(a: Days, b: Days) -> Bool { a.last < b.first }
 
 fn numbers(count: Int) -> List<Int> { List.filled_by(count, n => n) }
 
@@ -35,14 +34,14 @@ fn World.reaches(self, touched: Int, test: Int) -> Bool {
 }
 
 fn World.undermines(self, work: Work, run: Run) -> Bool {
-  not is_before(work.days, run.days) and work.parts.any(part => @reaches(part, run.test))
+  not is_before(work.when, run.when) and work.parts.any(part => @reaches(part, run.test))
 }
 
 fn World.counts(self, run: Run) -> Bool {
   run.has_passed
     and not @works.any(work => @undermines(work, run))
     and @runs.all(
-      other => other.test != run.test or other.has_passed or is_before(other.days, run.days)
+      other => other.test != run.test or other.has_passed or is_before(other.when, run.when)
     )
 }
 
@@ -51,19 +50,13 @@ fn World.is_closed(self, number: Int, asked_by: [Int]) -> Bool {
   fault = @faults[number]
   fixes = @works.filter(work => work.fixes.has(number))
   covering = @runs.filter(run => @is_inside(fault.part, @coverage[run.test]))
-  fixes.any(fix => is_before(fault.days, fix.days))
+  fixes.any(fix => is_before(fault.when, fix.when))
     and covering.any(run => {
       @counts(run)
-        and fixes.all(fix => is_before(fix.days, run.days))
-        and covering.all(other => other.has_passed or is_before(other.days, run.days))
+        and fixes.all(fix => is_before(fix.when, run.when))
+        and covering.all(other => other.has_passed or is_before(other.when, run.when))
     })
     and fault.needs.all(other => @is_closed(other, asked_by + [number]))
-}
-
-// Days tend to follow the usual order of events, so that some rides are cleared.
-fn days_from(edit rng: Rng, usual: Int) -> Days {
-  first = if rng.below(8) == 0 { 1 + rng.below(12) } else { usual + rng.below(4) }
-  Days { first, last: first + if rng.below(6) == 0 { rng.below(3) } else { 0 } }
 }
 
 fn some_of(edit rng: Rng, choices: [Int], one_in: Int) -> List<Int> {
@@ -75,11 +68,12 @@ fn some_parts(edit rng: Rng) -> List<Int> {
 }
 
 fn random_world(edit rng: Rng) -> World {
+  calendar = random_calendar(edit rng)
   parents = List.filled_by(part_count, part => some_of(edit rng, numbers(part), 3))
   coverage = List.filled_by(1 + rng.below(3), _ => some_parts(edit rng))
   fault_count = rng.below(4)
   faults = List.filled_by(fault_count, _ => Fault {
-    days: days_from(edit rng, 1),
+    when: calendar.random_span(edit rng, 1),
     part: rng.below(part_count),
     needs: some_of(edit rng, numbers(fault_count), 6),
   })
@@ -87,18 +81,16 @@ fn random_world(edit rng: Rng) -> World {
   works = List.filled_by(rng.below(4), _ => {
     fixes = some_of(edit rng, numbers(fault_count), 2)
     parts = some_parts(edit rng) + fixes.map(number => faults[number].part)
-    Work { days: days_from(edit rng, 5), parts, fixes }
+    Work { when: calendar.random_span(edit rng, 5), parts, fixes }
   })
 
   runs = List.filled_by(rng.below(9), _ => {
     has_passed = rng.below(5) > 0
-    Run { days: days_from(edit rng, 8), test: rng.below(coverage.size), has_passed }
+    Run { when: calendar.random_span(edit rng, 8), test: rng.below(coverage.size), has_passed }
   })
 
-  World { parents, coverage, faults, works, runs }
+  World { zone: calendar.zone, parents, coverage, faults, works, runs }
 }
-
-fn Days.written(self) -> Text { "2020-01-{@first.zero_pad(2)}..2020-01-{@last.zero_pad(2)}" }
 
 fn listed(names: [Int]) -> Text { names.map(name => "{name}").join(", ") }
 
@@ -112,7 +104,7 @@ fn shuffled_file(edit rng: Rng, take records: List<Text>) -> Text {
 }
 
 fn World.ride_records(self) -> List<Text> {
-  var records: List<Text> = ["zone UTC"]
+  var records: List<Text> = ["zone {@zone}"]
   for n, parents in @parents { records.push("component {n}{clause("in", parents)}") }
   for n, parts in @coverage { records.push("test {n}{clause("covers", parts)}") }
   records
@@ -120,17 +112,17 @@ fn World.ride_records(self) -> List<Text> {
 
 fn World.history_records(self) -> List<Text> {
   var records = @runs.map(run => {
-    "{run.days.written()} {if run.has_passed { "pass" } else { "fail" }} {run.test}"
+    "{run.when.written} {if run.has_passed { "pass" } else { "fail" }} {run.test}"
   })
 
   for n, fault in @faults {
     needs = clause("depends-on", fault.needs)
-    records.push("{fault.days.written()} defect {n} on {fault.part}{needs}")
+    records.push("{fault.when.written} defect {n} on {fault.part}{needs}")
   }
 
   for n, work in @works {
     clauses = clause("touches", work.parts) + clause("fixes", work.fixes)
-    records.push("{work.days.written()} repair {n}{clauses}")
+    records.push("{work.when.written} repair {n}{clauses}")
   }
 
   records
@@ -165,13 +157,13 @@ fn World.repairs_against(self, pass: Run) -> List<Text> {
   for number, work in @works {
     if not @undermines(work, pass) { continue }
     parts = Set.of(work.parts).keys().filter(part => @reaches(part, pass.test))
-    order = if is_before(pass.days, work.days) {
+    order = if is_before(pass.when, work.when) {
       "came after"
     } else {
       "can't be put in order with"
     }
 
-    reasons.push("repair {number} to {listed(parts)} ({work.days.written()}) {order} that pass")
+    reasons.push("repair {number} to {listed(parts)} ({work.when.written}) {order} that pass")
   }
 
   reasons
@@ -190,33 +182,33 @@ fn World.expect_tests_reported(self, report: Str, needed: [Int]) {
     }
 
     shown = passes.first_where(pass => {
-      entry.heading == "{entry.number}, whose pass ({pass.days.written()}) doesn't count"
+      entry.heading == "{entry.number}, whose pass ({pass.when.written}) doesn't count"
     }) else panic("`{entry.heading}` doesn't show a pass of its test")
 
-    expect passes.all(pass => pass.days.first <= shown.days.first)
+    expect passes.all(pass => pass.when.first <= shown.when.first)
     expect repairs.sorted() == @repairs_against(shown).sorted()
 
-    failures = runs.filter(run => not run.has_passed and not is_before(run.days, shown.days))
+    failures = runs.filter(run => not run.has_passed and not is_before(run.when, shown.when))
     others = entry.reasons.filter(reason => not repairs.has(reason))
     expect others.size == min(failures.size, 1)
     expect others.all(reason => {
-      failures.any(run => reason.starts_with("a failure ({run.days.written()})"))
+      failures.any(run => reason.starts_with("a failure ({run.when.written})"))
     })
   }
 
   counting = entries_under(report, "Tests that count")
   expect (counting.map(entry => entry.number) + needed).sorted() == numbers(@coverage.size)
   expect counting.all(entry => {
-    @runs.any(run => @counts(run) and entry.heading == "{run.test}, passed {run.days.written()}")
+    @runs.any(run => @counts(run) and entry.heading == "{run.test}, passed {run.when.written}")
   })
 }
 
 fn World.expect_defects_reported(self, report: Str, open: [Int]) {
   entries = entries_under(report, "Open defects")
-  expect entries.map(entry => entry.number) == open.sorted_by(number => @faults[number].days.first)
+  expect entries.map(entry => entry.number) == open.sorted_by(number => @faults[number].when.first)
   for entry in entries {
     fault = @faults[entry.number]
-    expect entry.heading == "{entry.number} on {fault.part}, found {fault.days.written()}"
+    expect entry.heading == "{entry.number} on {fault.part}, found {fault.when.written}"
     expect not entry.reasons.is_empty()
     expect entry.reasons.filter(reason => reason.starts_with("it depends on"))
       == fault.needs
@@ -227,11 +219,18 @@ fn World.expect_defects_reported(self, report: Str, open: [Int]) {
   expect report.ends_with("\nDefects closed: {@faults.size - open.size} of {@faults.size}\n")
 }
 
+fn World.spans(self) -> List<Span> {
+  @faults.map(each => each.when) + @works.map(each => each.when) + @runs.map(each => each.when)
+}
+
+// The first second in which none of the records is in the future.
+fn World.now(self) -> Int { @spans().map(span => span.first).max() else 0 }
+
 // Returns whether the ride was cleared.
 fn compare(world: World, edit rng: Rng) -> Bool {
   plan = read_plan(shuffled_file(edit rng, world.ride_records()))
   events = shuffled_file(edit rng, world.history_records())
-  ride = read_ride(plan, events, Moment.from_seconds(1_800_000_000))
+  ride = read_ride(plan, events, Moment.from_seconds(world.now()))
   verdict = judge(ride)
 
   needed = numbers(world.coverage.size).filter(test => {
@@ -263,4 +262,15 @@ test "so do 3,000 fixed ones, and enough are cleared of defects to show that the
   }
 
   expect cleared_of_defects >= 50
+}
+
+test "a second earlier, just the latest records are in the future" (seed: u64) {
+  var rng = random.new(seed)
+  world = random_world(edit rng)
+  plan = read_plan(shuffled_file(edit rng, world.ride_records()))
+  events = shuffled_file(edit rng, world.history_records())
+  ride = read_ride(plan, events, Moment.from_seconds(world.now() - 1))
+  latest = world.spans().filter(span => span.first == world.now())
+  expect ride.problems.map(each => each.message).filter(each => each.ends_with("future")).sorted()
+    == latest.map(span => "{span.written} is in the future").sorted()
 }
