@@ -5,6 +5,7 @@ import ./calendars { Span, is_before, random_calendar }
 import ./history { read_ride }
 import ./plans { read_plan }
 import ./reports
+import ./slips { slips_of }
 import ./verdicts { judge }
 
 // Records are named by their numbers.
@@ -100,7 +101,17 @@ fn clause(keyword: Str, names: [Int]) -> Text {
 
 fn shuffled_file(edit rng: Rng, take records: List<Text>) -> Text {
   rng.shuffle(edit records)
-  "ride R\n{records.join("\n")}\nend\n"
+  var text = "ride R\n"
+  for record in records {
+    // None of this layout changes what the file says.
+    above = ["", "", "\n", " # 2019-01-01 fail 0\n"][rng.below(4)]
+    comma = [", ", ",", " , ", "\t,"][rng.below(4)]
+    note = if record.contains("touches") or record.contains(" on ") { "" } else { `"2, # 3"` }
+    ending = ["\n", "\r\n", " \n", " {note}\n"][rng.below(4)]
+    text.add("{above}{record.replace(", ", comma)}{ending}")
+  }
+
+  text + "end\n"
 }
 
 fn World.ride_records(self) -> List<Text> {
@@ -273,4 +284,23 @@ test "a second earlier, just the latest records are in the future" (seed: u64) {
   latest = world.spans().filter(span => span.first == world.now())
   expect ride.problems.map(each => each.message).filter(each => each.ends_with("future")).sorted()
     == latest.map(span => "{span.written} is in the future").sorted()
+}
+
+test "a slip in a random ride blocks it, and is reported with its line" (seed: u64) {
+  var rng = random.new(seed)
+  world = random_world(edit rng)
+  var files = [world.ride_records(), world.history_records()]
+  file = if files[1].is_empty() { 0 } else { rng.below(2) }
+  at = rng.below(files[file].size)
+  slips = slips_of(files[file][at], "0")
+  files[file][at] = slips[rng.below(slips.size)]
+
+  texts = files.map(records => "ride R\n{records.join("\n")}\nend\n")
+  ride = read_ride(read_plan(texts[0]), texts[1], Moment.from_seconds(world.now()))
+  expect not judge(ride).is_cleared
+  expect ride.problems.any(problem => {
+    Int(problem.source) == file
+      and problem.line == at + 2
+      and not problem.message.contains("circle")
+  })
 }

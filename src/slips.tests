@@ -1,0 +1,103 @@
+// A slip of the pen in any record has to block the ride, and be reported with its line.
+import time
+import ./history { read_ride }
+import ./plans { read_plan }
+import ./rides { Ride, Source }
+import ./verdicts { judge }
+
+// Every way to drop a word or a comma from a record, to add one or to mistype one. `name` has to be
+// a name that's on record, which is the likeliest word to be accepted by mistake.
+pub fn slips_of(record: Str, name: Str) -> List<Text> {
+  words: List<Text> = record.cut('"').0.replace(",", " ,").words().map(word => "{word}")
+  var slips = List<List<Text>>()
+  for at in 0..=words.size {
+    for added in [name, ",", "#", "fixes", "in", "end"] {
+      // A line that begins with # is a comment.
+      if at > 0 or added != "#" { slips.push(words[..at] + ["{added}"] + words[at..]) }
+    }
+  }
+
+  for at, word in words {
+    slips.push(words[..at] + words[at + 1..])
+
+    // A mistyped name of the record's own only renames it.
+    is_own_name = at > 0 and words[at - 1] is "component" | "test" | "defect" | "repair"
+    if not is_own_name { slips.push(words[..at] + ["{word}x"] + words[at + 1..]) }
+  }
+
+  slips.map(slip => slip.join(" "))
+}
+
+// These have every form of record, and clear the ride.
+const ride_lines: List<Text> = [
+  "ride R",
+  "zone Europe/London",
+  "component a",
+  "component b",
+  "component c in a",
+  "component d in a, b, c",
+  "test s covers a",
+  "test t covers b, c, d",
+  "end",
+]
+
+const history_lines: List<Text> = [
+  "ride R",
+  "2026-12-01 fail s",
+  "2026-12-01 defect D on a",
+  "2026-12-01T08:00 defect E on c depends-on D",
+  "2026-12-01T08:00:30 defect F on d depends-on D, E",
+  "2026-12-02 repair P touches b",
+  "2026-12-02 repair Q touches a fixes D",
+  "2026-12-02..2026-12-03 repair R touches b, c, d fixes E, F",
+  "2026-12-04 pass s",
+  "2026-12-04 pass t",
+  "end",
+]
+
+fn lines_of(source: Source) -> List<Text> {
+  if source is :ride_file { ride_lines } else { history_lines }
+}
+
+// The ride, with these lines in place of one of its files.
+fn ride_with(source: Source, lines: [Text]) -> Ride {
+  plan = read_plan((if source is :ride_file { lines } else { ride_lines }).join("\n"))
+  events = (if source is :history_file { lines } else { history_lines }).join("\n")
+  read_ride(plan, events, time.parse("2027-01-06T12:00:00Z") else panic("a time"))
+}
+
+fn is_refused_at(source: Source, lines: [Text], number: Int) -> Bool {
+  ride = ride_with(source, lines)
+  not judge(ride).is_cleared
+    and ride.problems.any(problem => problem.source == source and problem.line == number)
+}
+
+test "the ride is cleared as it's written" {
+  expect judge(ride_with(:ride_file, ride_lines)).is_cleared
+}
+
+test "a word that's dropped, added or mistyped is reported with its line" {
+  source = each(Source.all)
+  lines = lines_of(source)
+  at = each(1..lines.size - 1)
+  for slip in slips_of(lines[at], "a") {
+    expect is_refused_at(source, lines[..at] + [slip] + lines[at + 1..], at + 1)
+  }
+}
+
+test "two lines that run together block the ride" {
+  source = each(Source.all)
+  lines = lines_of(source)
+  at = each(1..lines.size)
+  joined = lines[..at - 1] + ["{lines[at - 1]}{each("", " ", ", ")}{lines[at]}"] + lines[at + 1..]
+  expect not judge(ride_with(source, joined)).is_cleared
+}
+
+test "a record that's before `ride` or after `end` blocks the ride" {
+  source = each(Source.all)
+  lines = lines_of(source)
+  at = each(1..lines.size - 1)
+  others = lines[..at] + lines[at + 1..]
+  expect is_refused_at(source, [lines[at]] + others, 2)
+  expect is_refused_at(source, others + [lines[at]], lines.size)
+}
