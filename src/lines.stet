@@ -1,10 +1,18 @@
 // The layout that both files share: `ride NAME`, then a record on each line, and then `end`.
+import ./formats {
+  are_same_names, clause, has_nothing_after_note, list_at, words_in, words_of_pieces,
+}
 import ./rides { Problem, Source }
 
 pub data Mistake { message: Text }
 
 // One record, which is read a word at a time.
-pub type Line { pub readonly number: Int, pub readonly note: Str, words: List<Str>, at: Size = 0 }
+pub type Line {
+  pub readonly number: Int,
+  pub readonly note: Str,
+  pub readonly words: List<Str>,
+  pub readonly at: Size = 0,
+}
 
 // Calls `read_record` on each record, and returns the ride's name. A line with a mistake becomes a
 // problem, and the rest are still read, so that one run reports them all.
@@ -67,6 +75,9 @@ fn content_of(raw: Str) -> Str? {
 }
 
 fn Line.parse(number: Int, content: Str) -> Line {
+  claim succeeds == has_nothing_after_note(content)
+  claim if succeeds { result.words == words_in(content) and result.at == 0 }
+
   (record, quoted) = content.cut('"')
   (note, after) = (quoted else "\"").cut('"')
   if after != "" {
@@ -74,7 +85,10 @@ fn Line.parse(number: Int, content: Str) -> Line {
   }
 
   var words = List<Str>()
-  for index, piece in record.split(',').list() {
+  pieces = record.split(',').list()
+  for index, piece in pieces {
+    invariant words == words_of_pieces(pieces[..index])
+
     if index > 0 { words.push(",") }
     for word in piece.words() { words.push(word) }
   }
@@ -103,13 +117,35 @@ pub fn Line.word(edit self, what: Str) -> Text {
 
 // Reads one or more words with commas between them, and leaves out any that are repeated.
 pub fn Line.list(edit self, what: Str) -> List<Text> {
-  var words = Set.of([@word(what)])
-  while @accept(",") { words.add(@word(what)) }
-  words.keys()
+  spec listed = list_at(old @words, old @at)
+  claim @words == old @words
+  claim if succeeds {
+    are_same_names(result, listed) and @at == old @at + 2 * listed.size - 1 and listed.size > 0
+  }
+
+  var names = Set.of([@word(what)])
+  spec var done: [[u8]] = [listed[0]]
+  while @accept(",") {
+    invariant @words == old @words and @at == old @at + 2 * done.size - 1 and @at <= @words.size
+    invariant listed == done + clause(@words, @at, ",") and done.size > 0
+    invariant are_same_names(names.keys(), done)
+
+    name = @word(what)
+    spec done = done + [name]
+    names.add(name)
+  }
+
+  names.keys()
 }
 
 // Reads a list if `keyword` comes next.
 pub fn Line.list_after(edit self, keyword: Str, what: Str) -> List<Text> {
+  spec listed = clause(old @words, old @at, keyword)
+  claim @words == old @words
+  claim if succeeds {
+    are_same_names(result, listed) and @at == old @at + 2 * listed.size
+  }
+
   if @accept(keyword) { @list(what) } else { [] }
 }
 

@@ -1,0 +1,65 @@
+// What the two files say, as README.md describes them. These definitions are only for claims. They
+// share no code with the readers, so that a slip in a reader can't change them.
+
+// The lines that aren't blank or comments, without the space around them.
+pub spec fn contents_of(lines: [[u8]]) -> [[u8]] {
+  lines.map(line => line.trim()).filter(content => content.size > 0 and content[0] != '#')
+}
+
+pub spec fn contents_in(text: Str) -> [[u8]] { contents_of(text.trim_prefix("\u{feff}").lines()) }
+
+// Whether the file begins with `ride NAME` and finishes with `end`.
+pub spec fn is_whole_file(text: Str, name: [u8]) -> Bool {
+  contents = contents_in(text)
+  contents.size >= 2 and names_ride(contents[0], name) and contents[contents.size - 1] == "end"
+}
+
+pub spec fn names_ride(content: [u8], name: [u8]) -> Bool {
+  words = content.word_list()
+  words.size > 0 and words[0] == "ride" and name == words[1..].join(" ")
+}
+
+// The words of each line between the first and the last.
+pub spec fn records_in(text: Str) -> [[[u8]]] {
+  contents = contents_in(text)
+  if contents.size < 2 {
+    []
+  } else {
+    contents[1..contents.size - 1].map(content => words_in(content))
+  }
+}
+
+// All that's before the note. Each comma is a word of its own.
+pub spec fn words_in(content: [u8]) -> [[u8]] { words_of_pieces(content.cut('"').0.parts(',')) }
+
+pub spec fn words_of_pieces(pieces: [[u8]]) -> [[u8]] {
+  last = pieces.last() else return []
+  if pieces.size == 1 { return last.word_list() }
+  words_of_pieces(pieces[..pieces.size - 1]) + [","] + last.word_list()
+}
+
+// Whether the line has no quotes, or just one pair at its end.
+pub spec fn has_nothing_after_note(content: [u8]) -> Bool {
+  quoted = content.cut('"').1 else return true
+  quoted.cut('"').1 is some(after) and after.size == 0
+}
+
+// The names in the list that begins at `at`, which has commas between them.
+pub spec fn list_at(words: [[u8]], at: Int) -> [[u8]] {
+  decreases words.size - at
+
+  if not 0 <= at < words.size { return [] }
+  [words[at]]
+    + if at + 1 < words.size and words[at + 1] == "," { list_at(words, at + 2) } else { [] }
+}
+
+// The list after `keyword`, if that's at `at`. With its keyword and commas, it takes two words for
+// each name.
+pub spec fn clause(words: [[u8]], at: Int, keyword: [u8]) -> [[u8]] {
+  if 0 <= at < words.size and words[at] == keyword { list_at(words, at + 1) } else { [] }
+}
+
+// A name that's repeated in a list means no more than it does once.
+pub spec fn are_same_names(these: [[u8]], those: [[u8]]) -> Bool {
+  (every name in these { those.has(name) }) and every name in those { these.has(name) }
+}
