@@ -6,12 +6,20 @@ pub spec fn contents_of(lines: [[u8]]) -> [[u8]] {
   lines.map(line => line.trim()).filter(content => content.size > 0 and content[0] != '#')
 }
 
-pub spec fn contents_in(text: Str) -> [[u8]] { contents_of(text.trim_prefix("\u{feff}").lines()) }
+spec fn lines_in(text: Str) -> [Str] { text.trim_prefix("\u{feff}").lines() }
 
-// Whether the file begins with `ride NAME` and finishes with `end`.
+pub spec fn is_printable(line: Str) -> Bool {
+  every c in line.chars { c == '\t' or not c.is_unsafe_to_print() }
+}
+
+// Whether the file begins with `ride NAME` and finishes with `end`, and has no control character
+// that could hide a line.
 pub spec fn is_whole_file(text: Str, name: [u8]) -> Bool {
-  contents = contents_in(text)
-  contents.size >= 2 and names_ride(contents[0], name) and contents[contents.size - 1] == "end"
+  contents = contents_of(lines_in(text))
+  contents.size >= 2
+    and names_ride(contents[0], name)
+    and contents[contents.size - 1] == "end"
+    and every line in lines_in(text) { is_printable(line) }
 }
 
 pub spec fn names_ride(content: [u8], name: [u8]) -> Bool {
@@ -19,14 +27,10 @@ pub spec fn names_ride(content: [u8], name: [u8]) -> Bool {
   words.size > 0 and words[0] == "ride" and name == words[1..].join(" ")
 }
 
-// The words of each line between the first and the last.
-pub spec fn records_in(text: Str) -> [[[u8]]] {
-  contents = contents_in(text)
-  if contents.size < 2 {
-    []
-  } else {
-    contents[1..contents.size - 1].map(content => words_in(content))
-  }
+// The lines between the first and the last.
+pub spec fn records_in(text: Str) -> [[u8]] {
+  contents = contents_of(lines_in(text))
+  if contents.size < 2 { [] } else { contents[1..contents.size - 1] }
 }
 
 // All that's before the note. Each comma is a word of its own.

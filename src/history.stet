@@ -1,7 +1,7 @@
 // Reads the history file, and joins its defects, repairs and results to the ride's plan.
 import graph
 import zone { Zone }
-import ./lines { Line, Mistake }
+import ./lines { Line, Mistake, Record }
 import ./ordering
 import ./plans { Plan, add_new }
 import ./rides { Defect, Problem, Repair, Ride, Test }
@@ -22,11 +22,14 @@ data History {
 // report.
 pub fn read_ride(plan: Plan, text: Str, now: Moment) -> Ride {
   var history = History {}, problems = plan.problems
-  name = lines.read_file(text, :history_file, edit problems, (edit line) => {
-    history.add(edit line, plan.clocks, now)
-  })
+  file = lines.read_file(text, :history_file, edit problems)
+  for record in file.records {
+    history.add(record, plan.clocks, now) catch mistake {
+      problems.push(problem(record.number, mistake.message))
+    }
+  }
 
-  if plan.name is some(planned) and name is some(recorded) and planned != recorded {
+  if plan.name is some(planned) and file.ride_name is some(recorded) and planned != recorded {
     problems.push(problem(none, "it's the history of `{recorded}`, and not of `{planned}`"))
   }
 
@@ -37,7 +40,8 @@ pub fn read_ride(plan: Plan, text: Str, now: Moment) -> Ride {
   Ride { name: plan.name, components: plan.components, tests, repairs, defects, problems }
 }
 
-fn History.add(edit self, edit line: Line, clocks: Zone, now: Moment) {
+fn History.add(edit self, record: Record, clocks: Zone, now: Moment) {
+  var line = Line.parse(record)
   written = line.word("a time")
   when = times.parse(written, clocks) else fail Mistake {
     message: "`{written}` isn't a time, such as 2027-01-05 or 2027-01-05T14:30",

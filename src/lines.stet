@@ -1,10 +1,14 @@
 // The layout that both files share: `ride NAME`, then a record on each line, and then `end`.
 import ./formats {
-  are_same_names, clause, has_nothing_after_note, list_at, words_in, words_of_pieces,
+  are_same_names, clause, contents_of, is_printable, is_whole_file, names_ride, records_in,
+  has_nothing_after_note, list_at, words_in, words_of_pieces,
 }
 import ./rides { Problem, Source }
 
 pub data Mistake { message: Text }
+
+pub data File { ride_name: Text?, records: List<Record> }
+pub data Record { number: Int, content: Str }
 
 // One record, which is read a word at a time.
 pub type Line {
@@ -14,16 +18,35 @@ pub type Line {
   pub readonly at: Size = 0,
 }
 
-// Calls `read_record` on each record, and returns the ride's name. A line with a mistake becomes a
+// Returns the ride's name and the lines that hold records. A line that's out of place becomes a
 // problem, and the rest are still read, so that one run reports them all.
-pub fn read_file(
-  text: Str,
-  source: Source,
-  edit problems: List<Problem>,
-  read_record: fn(edit Line) fails Mistake,
-) -> Text? {
-  var ride_name: Text? = none, is_first = true, has_ended = false
-  for index, raw in text.trim_prefix("\u{feff}").lines() {
+pub fn read_file(text: Str, source: Source, edit problems: List<Problem>) -> File {
+  claim problems.size >= old problems.size
+  claim if problems.size == 0 {
+    result.ride_name is some(name)
+      and is_whole_file(text, name)
+      and result.records.map(record => record.content) == records_in(text)
+  }
+
+  var ride_name: Text? = none, records = List<Record>(), is_first = true, has_ended = false
+  raw_lines = text.trim_prefix("\u{feff}").lines()
+  for index, raw in raw_lines {
+    spec contents = contents_of(raw_lines[..index])
+
+    invariant problems.size >= old problems.size
+    invariant if problems.size == 0 { is_first == (contents.size == 0) }
+    invariant if is_first { ride_name is none and records.size == 0 and not has_ended }
+    invariant if problems.size == 0 and ride_name is some(name) {
+      contents.size == 1 + records.size + Int(has_ended)
+        and names_ride(contents[0], name)
+        and (every at, record in records { record.content == contents[at + 1] })
+        and if has_ended { contents[contents.size - 1] == "end" }
+    }
+
+    invariant if problems.size == 0 {
+      every line in raw_lines[..index] { is_printable(line) }
+    }
+
     number = index + 1
     {
       content = content_of(raw) else continue
@@ -42,8 +65,7 @@ pub fn read_file(
         name = content.words().list()[1..].join(" ")
         if not name.is_empty() { ride_name = name }
       } else {
-        var line = Line.parse(number, content)
-        read_record(edit line)
+        records.push(Record { number, content })
       }
     } catch mistake {
       problems.push(Problem { source, line: number, message: mistake.message })
@@ -59,12 +81,17 @@ pub fn read_file(
     problems.push(Problem { source, line: none, message })
   }
 
-  ride_name
+  File { ride_name, records }
 }
 
 // Returns none for a blank line or a comment. Only a whole line can be a comment, or a name such as
 // #2 would silently drop the rest of a repair.
 fn content_of(raw: Str) -> Str? {
+  claim succeeds == is_printable(raw)
+  claim if succeeds {
+    contents_of([raw]) == if result is some(content) { [content] } else { [] }
+  }
+
   // An editor may show a stray CR as a line break, and what follows as a record of its own.
   if raw.chars.any(c => c != '\t' and c.is_unsafe_to_print()) {
     fail Mistake { message: "the line has a control character" }
@@ -74,26 +101,29 @@ fn content_of(raw: Str) -> Str? {
   if content.is_empty() or content.starts_with("#") { none } else { content }
 }
 
-fn Line.parse(number: Int, content: Str) -> Line {
-  claim succeeds == has_nothing_after_note(content)
-  claim if succeeds { result.words == words_in(content) and result.at == 0 }
+pub fn Line.parse(record: Record) -> Line {
+  claim succeeds == has_nothing_after_note(record.content)
+  claim if succeeds { result.words == words_in(record.content) and result.at == 0 }
 
-  (record, quoted) = content.cut('"')
+  (unquoted, quoted) = record.content.cut('"')
   (note, after) = (quoted else "\"").cut('"')
   if after != "" {
     fail Mistake { message: "a note goes last, inside one pair of quotes" }
   }
 
   var words = List<Str>()
-  pieces = record.split(',').list()
+  pieces = unquoted.split(',').list()
   for index, piece in pieces {
     invariant words == words_of_pieces(pieces[..index])
 
     if index > 0 { words.push(",") }
+    spec before = words
     for word in piece.words() { words.push(word) }
+    prove words == before + piece.word_list()
+    prove pieces[..index + 1][..index] == pieces[..index]
   }
 
-  Line { number, note, words }
+  Line { number: record.number, note, words }
 }
 
 // Moves past `keyword` if it comes next.

@@ -1,15 +1,21 @@
 // Reads a file whose records are `has A, B "note"`, and returns those and then any problems.
 fn outcome(text: Str) -> Text {
   var problems = List<Problem>(), records = List<Text>()
-  name = read_file(text, :ride_file, edit problems, (edit line) => {
-    line.keyword("has")
-    names = line.list("a name")
-    line.finish()
-    records.push("{names.join("+")}({line.note})")
-  })
+  file = read_file(text, :ride_file, edit problems)
+  for each in file.records {
+    {
+      var line = Line.parse(each)
+      line.keyword("has")
+      names = line.list("a name")
+      line.finish()
+      records.push("{names.join("+")}({line.note})")
+    } catch mistake {
+      problems.push(Problem { source: :ride_file, line: each.number, message: mistake.message })
+    }
+  }
 
   messages = problems.map(problem => "{problem.line else 0}: {problem.message}")
-  "{name else "?"}: {(records + messages).join("; ")}"
+  "{file.ride_name else "?"}: {(records + messages).join("; ")}"
 }
 
 fn record(line: Str) -> Text { outcome("ride R\n{line}\nend\n").trim_prefix("R: ") }

@@ -2,7 +2,7 @@
 import tzdata
 import zone { Zone }
 import ./components { Component, Components }
-import ./lines { Line, Mistake }
+import ./lines { Line, Mistake, Record }
 import ./ordering
 import ./rides { Problem, Test }
 
@@ -26,7 +26,11 @@ data Draft {
 
 pub fn read_plan(text: Str) -> Plan {
   var draft = Draft {}, problems = List<Problem>()
-  name = lines.read_file(text, :ride_file, edit problems, (edit line) => draft.add(edit line))
+  file = lines.read_file(text, :ride_file, edit problems)
+  for record in file.records {
+    draft.add(record) catch mistake { problems.push(problem(record.number, mistake.message)) }
+  }
+
   if draft.clocks is none {
     problems.push(problem(none, "it has no time zone, such as `zone UTC`"))
   }
@@ -45,10 +49,11 @@ pub fn read_plan(text: Str) -> Plan {
 
   // With no zone the ride is blocked. UTC only serves to report on the rest of its records.
   clocks = draft.clocks else Zone.new_utc()
-  Plan { name, clocks, components, component_positions, tests, problems }
+  Plan { name: file.ride_name, clocks, components, component_positions, tests, problems }
 }
 
-fn Draft.add(edit self, edit line: Line) {
+fn Draft.add(edit self, record: Record) {
+  var line = Line.parse(record)
   if line.accept("zone") {
     name = line.word("a time zone")
     line.finish()
