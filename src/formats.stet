@@ -15,6 +15,8 @@ pub spec fn is_printable(line: Str) -> Bool {
 // Whether the file begins with `ride NAME` and finishes with `end`, and has no control character
 // that could hide a line.
 pub spec fn is_whole_file(text: Str, name: [u8]) -> Bool {
+  opaque
+
   contents = contents_of(lines_in(text))
   contents.size >= 2
     and names_ride(contents[0], name)
@@ -29,12 +31,18 @@ pub spec fn names_ride(content: [u8], name: [u8]) -> Bool {
 
 // The lines between the first and the last.
 pub spec fn records_in(text: Str) -> [[u8]] {
+  opaque
+
   contents = contents_of(lines_in(text))
   if contents.size < 2 { [] } else { contents[1..contents.size - 1] }
 }
 
 // All that's before the note. Each comma is a word of its own.
-pub spec fn words_in(content: [u8]) -> [[u8]] { words_of_pieces(content.cut('"').0.parts(',')) }
+pub spec fn words_in(content: [u8]) -> [[u8]] {
+  opaque
+
+  words_of_pieces(content.cut('"').0.parts(','))
+}
 
 pub spec fn words_of_pieces(pieces: [[u8]]) -> [[u8]] {
   last = pieces.last() else return []
@@ -44,6 +52,8 @@ pub spec fn words_of_pieces(pieces: [[u8]]) -> [[u8]] {
 
 // Whether the line has no quotes, or just one pair at its end.
 pub spec fn has_nothing_after_note(content: [u8]) -> Bool {
+  opaque
+
   quoted = content.cut('"').1 else return true
   quoted.cut('"').1 is some(after) and after.size == 0
 }
@@ -66,4 +76,21 @@ pub spec fn clause(words: [[u8]], at: Int, keyword: [u8]) -> [[u8]] {
 // A name that's repeated in a list means no more than it does once.
 pub spec fn are_same_names(these: [[u8]], those: [[u8]]) -> Bool {
   (every name in these { those.has(name) }) and every name in those { these.has(name) }
+}
+
+// `zone NAME`
+pub spec fn is_zone(words: [[u8]]) -> Bool { words.size == 2 and words[0] == "zone" }
+
+// `component NAME [in ASSEMBLY…]`
+pub spec fn assemblies_in(words: [[u8]]) -> [[u8]] { clause(words, 2, "in") }
+
+pub spec fn is_component(words: [[u8]]) -> Bool {
+  words.size == 2 + 2 * assemblies_in(words).size and words[0] == "component"
+}
+
+// `test NAME covers COMPONENT…`
+pub spec fn covered_in(words: [[u8]]) -> [[u8]] { clause(words, 2, "covers") }
+
+pub spec fn is_test(words: [[u8]]) -> Bool {
+  words.size >= 4 and words.size == 2 + 2 * covered_in(words).size and words[0] == "test"
 }

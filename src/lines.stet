@@ -17,6 +17,7 @@ pub type Line {
   pub readonly words: List<Str>,
   pub readonly at: Size = 0,
 }
+  claim @at <= @words.size
 
 // Returns the ride's name and the lines that hold records. A line that's out of place becomes a
 // problem, and the rest are still read, so that one run reports them all.
@@ -156,7 +157,7 @@ pub fn Line.list(edit self, what: Str) -> List<Text> {
   var names = Set.of([@word(what)])
   spec var done: [[u8]] = [listed[0]]
   while @accept(",") {
-    invariant @words == old @words and @at == old @at + 2 * done.size - 1 and @at <= @words.size
+    invariant @words == old @words and @at == old @at + 2 * done.size - 1
     invariant listed == done + clause(@words, @at, ",") and done.size > 0
     invariant are_same_names(names.keys(), done)
 

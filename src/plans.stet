@@ -1,8 +1,17 @@
 // Reads the ride file, which has the ride's time zone, its components and its required tests.
+part proofs/plans
+
 import tzdata
 import zone { Zone }
 import ./components { Component, Components }
+import ./formats {
+  are_same_names, assemblies_in, covered_in, has_nothing_after_note, is_component, is_test,
+  is_whole_file, is_zone, records_in, words_in,
+}
 import ./lines { Line, Mistake, Record }
+import ./matching {
+  are_named, is_zone_called, matches_ride_file, says_component, says_test, says_zone,
+}
 import ./ordering
 import ./rides { Problem, Test }
 
@@ -24,13 +33,32 @@ data Draft {
   tests: Map<Text, Declaration> = Map(),
 }
 
+// Whether the maps lead to the right records, and the tests have no results yet.
+pub spec fn Plan.is_ready(self) -> Bool {
+  (every name, at in @component_positions {
+    at < @components.list.size and @components.list[at].name == name
+  })
+    and every name, test in @tests {
+      test.name == name and test.passes.size == 0 and test.failures.size == 0
+    }
+}
+
 pub fn read_plan(text: Str) -> Plan {
-  var draft = Draft {}, problems = List<Problem>()
-  file = lines.read_file(text, :ride_file, edit problems)
-  for record in file.records {
-    draft.add(record) catch mistake { problems.push(problem(record.number, mistake.message)) }
+  claim result.is_ready()
+  claim if result.problems.size == 0 {
+    result.name is some(name)
+      and is_whole_file(text, name)
+      and matches_ride_file(
+        records_in(text),
+        result.clocks,
+        result.components,
+        result.tests.values(),
+      )
   }
 
+  var problems = List<Problem>()
+  file = lines.read_file(text, :ride_file, edit problems)
+  draft = draft_of(file.records, edit problems)
   if draft.clocks is none {
     problems.push(problem(none, "it has no time zone, such as `zone UTC`"))
   }
@@ -38,13 +66,11 @@ pub fn read_plan(text: Str) -> Plan {
   if draft.tests.is_empty() { problems.push(problem(none, "it has no required tests")) }
 
   components = nest(draft.components, edit problems)
-  var component_positions = Map<Text, Size>()
-  for at, component in components.list { component_positions[component.name] = at }
+  component_positions = positions_of(components)
+  tests = tests_of(draft.tests, components, component_positions, edit problems)
 
-  var tests = Map<Text, Test>()
-  for test_name, declared in draft.tests {
-    covers = look_up(declared, each => component_positions.get(each), edit problems)
-    tests[test_name] = Test { name: test_name, covers, passes: [], failures: [] }
+  proof if problems.size == 0 {
+    lookups_keep_records(records_in(text), draft, components, tests)
   }
 
   // With no zone the ride is blocked. UTC only serves to report on the rest of its records.
@@ -52,7 +78,25 @@ pub fn read_plan(text: Str) -> Plan {
   Plan { name: file.ride_name, clocks, components, component_positions, tests, problems }
 }
 
+fn draft_of(records: [Record], edit problems: List<Problem>) -> Draft {
+  spec contents = records.map(record => record.content)
+  claim problems.size >= old problems.size
+  claim if problems.size == 0 { result.matches(contents) }
+
+  var draft = Draft {}
+  for at, record in records {
+    invariant problems.size >= old problems.size
+    invariant if problems.size == 0 { draft.matches(contents[..at]) }
+
+    draft.add(record) catch mistake { problems.push(problem(record.number, mistake.message)) }
+  }
+
+  draft
+}
+
 fn Draft.add(edit self, record: Record) {
+  claim if succeeds { @extends(old self, record.content) }
+
   var line = Line.parse(record)
   if line.accept("zone") {
     name = line.word("a time zone")
@@ -60,6 +104,7 @@ fn Draft.add(edit self, record: Record) {
     if @clocks is not none { fail Mistake { message: "the ride already has a time zone" } }
     @clocks = tzdata.load(name)
       else fail Mistake { message: "`{name}` isn't a time zone, such as Europe/London or UTC" }
+    prove @clocks is some(clocks) and is_zone_called(clocks, name)
   } else if line.accept("component") {
     name = line.word("the component's name")
     assemblies = line.list_after("in", "an assembly")
@@ -89,10 +134,36 @@ pub fn add_new<T>(edit records: Map<Text, T>, kind: Str, name: Str, take record:
 
 // Puts each assembly before what's inside it.
 fn nest(declared: Map<Text, Declaration>, edit problems: List<Problem>) -> Components {
+  claim problems.size >= old problems.size
+  claim result.list.all_distinct(component => component.name)
+  claim if problems.size == 0 {
+    every name, each in declared {
+      any component in result.list {
+        component.name == name and are_named(result, component.assemblies, each.components)
+      }
+    }
+  }
+
+  claim every component in result.list { declared.has(component.name) }
+
   assemblies =
     declared.map((_, each) => look_up(each, name => declared.position(name), edit problems))
+  spec is_sound = problems.size == 0
+  prove problems.size >= old problems.size
+  prove if is_sound {
+    every at, found in assemblies {
+      found.size == declared.value_at(at).components.size
+        and every i, name in declared.value_at(at).components {
+          found[i] < declared.size and declared.key_at(found[i]) == name
+        }
+    }
+  }
+
   nesting = ordering.of(assemblies)
-  for circle in nesting.circles {
+  spec known = problems.size
+  for done, circle in nesting.circles {
+    invariant problems.size == known + done
+
     names = circle.map(at => "{declared.key_at(at)}").join(", ")
     line = declared.value_at(circle[0]).line
     problems.push(problem(line, "components are inside each other in a circle: {names}"))
@@ -100,12 +171,76 @@ fn nest(declared: Map<Text, Declaration>, edit problems: List<Problem>) -> Compo
 
   var list = List<Component>()
   for position, at in nesting.order {
+    invariant list.size == position
+    invariant every done, component in list {
+      component.name == declared.key_at(nesting.order[done])
+    }
+
+    invariant if problems.size == 0 {
+      every done, component in list {
+        component.assemblies == assemblies[nesting.order[done]].map(each => nesting.positions[each])
+      }
+    }
+
     // The filter only drops the links that close a circle, which was reported above.
     around = assemblies[at].map(each => nesting.positions[each]).filter(each => each < position)
     list.push(Component { name: declared.key_at(at), assemblies: around })
   }
 
-  Components { list }
+  components = Components { list }
+  prove if problems.size == 0 {
+    every at in 0..declared.size {
+      components.list[nesting.positions[at]].name == declared.key_at(at)
+        and are_named(
+          components,
+          components.list[nesting.positions[at]].assemblies,
+          declared.value_at(at).components,
+        )
+    }
+  }
+
+  components
+}
+
+fn positions_of(components: Components) -> Map<Text, Size> {
+  claim every name, at in result {
+    at < components.list.size and components.list[at].name == name
+  }
+
+  var positions = Map<Text, Size>()
+  for at, component in components.list { positions[component.name] = at }
+  positions
+}
+
+fn tests_of(
+  declared: Map<Text, Declaration>,
+  components: Components,
+  positions: Map<Text, Size>,
+  edit problems: List<Problem>,
+) -> Map<Text, Test> {
+  proved require every name, at in positions {
+    at < components.list.size and components.list[at].name == name
+  }
+
+  claim problems.size >= old problems.size
+  claim result.keys() == declared.keys()
+  claim every name, test in result {
+    test.name == name and test.passes.size == 0 and test.failures.size == 0
+  }
+
+  claim if problems.size == 0 {
+    every name, each in declared {
+      result.get(name) is some(test) and are_named(components, test.covers, each.components)
+    }
+  }
+
+  var tests = Map<Text, Test>()
+  for name, each in declared {
+    covers = look_up(each, part => positions.get(part), edit problems)
+    tests[name] = Test { name, covers, passes: [], failures: [] }
+  }
+
+  tests
 }
 
 fn look_up(
@@ -113,6 +248,12 @@ fn look_up(
   find: fn(Str) -> Int?,
   edit problems: List<Problem>,
 ) -> List<Size> {
+  claim problems.size >= old problems.size
+  claim if problems.size == 0 {
+    result.size == declared.components.size
+      and every at, name in declared.components { find(name) == result[at] }
+  }
+
   var found = List<Size>()
   for name in declared.components {
     if find(name) is some(at) {
