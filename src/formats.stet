@@ -94,3 +94,28 @@ pub spec fn covered_in(words: [[u8]]) -> [[u8]] { clause(words, 2, "covers") }
 pub spec fn is_test(words: [[u8]]) -> Bool {
   words.size >= 4 and words.size == 2 + 2 * covered_in(words).size and words[0] == "test"
 }
+
+// `TIME defect NAME on COMPONENT [depends-on DEFECT…]`
+pub spec fn dependencies_in(words: [[u8]]) -> [[u8]] { clause(words, 5, "depends-on") }
+
+pub spec fn is_defect(words: [[u8]]) -> Bool {
+  words.size == 5 + 2 * dependencies_in(words).size and words[1] == "defect" and words[3] == "on"
+}
+
+// `TIME repair NAME touches COMPONENT… [fixes DEFECT…]`
+pub spec fn touched_in(words: [[u8]]) -> [[u8]] { clause(words, 3, "touches") }
+
+pub spec fn fixed_in(words: [[u8]]) -> [[u8]] {
+  clause(words, 3 + 2 * touched_in(words).size, "fixes")
+}
+
+pub spec fn is_repair(words: [[u8]]) -> Bool {
+  touched_in(words).size > 0
+    and words.size == 3 + 2 * touched_in(words).size + 2 * fixed_in(words).size
+    and words[1] == "repair"
+}
+
+// `TIME pass TEST` or `TIME fail TEST`
+pub spec fn is_result(words: [[u8]], has_passed: Bool) -> Bool {
+  words.size == 3 and if has_passed { words[1] == "pass" } else { words[1] == "fail" }
+}

@@ -1,7 +1,14 @@
 // Reads the history file, and joins its defects, repairs and results to the ride's plan.
+part proofs/history
+
 import graph
 import zone { Zone }
+import ./formats {
+  are_same_names, dependencies_in, fixed_in, has_nothing_after_note, is_defect, is_repair,
+  is_result, touched_in, words_in,
+}
 import ./lines { Line, Mistake, Record }
+import ./matching { is_dated, is_read_on }
 import ./ordering
 import ./plans { Plan, add_new }
 import ./rides { Defect, Problem, Repair, Ride, Test }
@@ -21,14 +28,9 @@ data History {
 // Keeps all that can be understood, so that a ride with problems in its records still gets a
 // report.
 pub fn read_ride(plan: Plan, text: Str, now: Moment) -> Ride {
-  var history = History {}, problems = plan.problems
+  var problems = plan.problems
   file = lines.read_file(text, :history_file, edit problems)
-  for record in file.records {
-    history.add(record, plan.clocks, now) catch mistake {
-      problems.push(problem(record.number, mistake.message))
-    }
-  }
-
+  history = history_of(file.records, plan.clocks, now, edit problems)
   if plan.name is some(planned) and file.ride_name is some(recorded) and planned != recorded {
     problems.push(problem(none, "it's the history of `{recorded}`, and not of `{planned}`"))
   }
@@ -40,7 +42,32 @@ pub fn read_ride(plan: Plan, text: Str, now: Moment) -> Ride {
   Ride { name: plan.name, components: plan.components, tests, repairs, defects, problems }
 }
 
+fn history_of(
+  records: [Record],
+  clocks: Zone,
+  now: Moment,
+  edit problems: List<Problem>,
+) -> History {
+  spec contents = records.map(record => record.content)
+  claim problems.size >= old problems.size
+  claim if problems.size == 0 { result.matches(contents, clocks, now) }
+
+  var history = History {}
+  for at, record in records {
+    invariant problems.size >= old problems.size
+    invariant if problems.size == 0 { history.matches(contents[..at], clocks, now) }
+
+    history.add(record, clocks, now) catch mistake {
+      problems.push(problem(record.number, mistake.message))
+    }
+  }
+
+  history
+}
+
 fn History.add(edit self, record: Record, clocks: Zone, now: Moment) {
+  claim if succeeds { @extends(old self, record.content, clocks, now) }
+
   var line = Line.parse(record)
   written = line.word("a time")
   when = times.parse(written, clocks) else fail Mistake {
@@ -49,6 +76,7 @@ fn History.add(edit self, record: Record, clocks: Zone, now: Moment) {
 
   // A mistyped year on a pass would otherwise put it after every repair to come.
   if when.earliest > now { fail Mistake { message: "{written} is in the future" } }
+  prove is_read_on(when, clocks)
 
   if line.accept("defect") {
     name = line.word("the defect's name")

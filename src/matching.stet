@@ -7,6 +7,7 @@ import ./formats {
   assemblies_in, covered_in, has_nothing_after_note, is_component, is_test, is_zone, words_in,
 }
 import ./rides { Test }
+import ./times { When }
 
 // Whether the components at these positions are just the ones with these names.
 pub spec fn are_named(components: Components, positions: [Size], names: [[u8]]) -> Bool {
@@ -62,4 +63,15 @@ pub spec fn matches_ride_file(
     })
     and components.list.all_distinct(component => component.name)
     and tests.all_distinct(test => test.name)
+}
+
+// Whether `when` is what `word` means on the ride's clocks, and isn't in the future.
+pub spec fn is_dated(when: When, word: [u8], clocks: Zone, now: Moment) -> Bool {
+  when.written == word and is_read_on(when, clocks) and when.earliest <= now
+}
+
+pub spec fn is_read_on(when: When, clocks: Zone) -> Bool {
+  opaque
+
+  times.parse(when.written, clocks) == when
 }

@@ -26,6 +26,8 @@ pub fn When.is_before(self, other: When) -> Bool {
 
 // Reads a day, a minute or a second on the ride's clocks, or a range of two of those.
 pub fn parse(written: Str, clocks: Zone) -> When? {
+  claim if result is some(when) { when.written == written }
+
   (from, to) = written.cut_text("..")
   (earliest, _) = try bounds(from, clocks)
   (_, latest) = try bounds(to else from, clocks)
