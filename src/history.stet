@@ -3,12 +3,16 @@ part proofs/history
 
 import graph
 import zone { Zone }
+import ./components { Components }
 import ./formats {
   are_same_names, dependencies_in, fixed_in, has_nothing_after_note, is_defect, is_repair,
-  is_result, touched_in, words_in,
+  is_result, is_whole_file, records_in, touched_in, words_in,
 }
 import ./lines { Line, Mistake, Record }
-import ./matching { is_dated, is_read_on }
+import ./matching {
+  are_defects_named, are_named, are_same_tests, is_dated, is_read_on, matches_history, says_defect,
+  says_repair,
+}
 import ./ordering
 import ./plans { Plan, add_new }
 import ./rides { Defect, Problem, Repair, Ride, Test }
@@ -28,6 +32,15 @@ data History {
 // Keeps all that can be understood, so that a ride with problems in its records still gets a
 // report.
 pub fn read_ride(plan: Plan, text: Str, now: Moment) -> Ride {
+  proved require plan.is_ready()
+  claim result.name == plan.name and result.components == plan.components
+  claim are_same_tests(result.tests, plan.tests.values())
+  claim if result.problems.size == 0 {
+    plan.problems.size == 0
+      and (if plan.name is some(name) { is_whole_file(text, name) })
+      and matches_history(records_in(text), result, plan.clocks, now)
+  }
+
   var problems = plan.problems
   file = lines.read_file(text, :history_file, edit problems)
   history = history_of(file.records, plan.clocks, now, edit problems)
@@ -37,9 +50,16 @@ pub fn read_ride(plan: Plan, text: Str, now: Moment) -> Ride {
 
   tests = tests_of(plan, history, edit problems)
   repairs = repairs_of(plan, history, edit problems)
-  defects = defects_of(plan, history, repairs, edit problems)
+  var as_written = defects_of(plan, history, edit problems)
+  add_fixes(edit as_written, plan, history, repairs, edit problems)
+  defects = in_dependency_order(as_written, history, edit problems)
   problems.sort_by(each => (Int(each.source), each.line else 0))
-  Ride { name: plan.name, components: plan.components, tests, repairs, defects, problems }
+  ride = Ride { name: plan.name, components: plan.components, tests, repairs, defects, problems }
+  proof if ride.problems.size == 0 {
+    lookups_keep_records(records_in(text), history, ride, plan.clocks, now)
+  }
+
+  ride
 }
 
 fn history_of(
@@ -107,8 +127,18 @@ fn History.add(edit self, record: Record, clocks: Zone, now: Moment) {
 }
 
 fn tests_of(plan: Plan, history: History, edit problems: List<Problem>) -> List<Test> {
+  proved require plan.is_ready()
+  claim problems.size >= old problems.size
+  claim are_same_tests(result, plan.tests.values()) and have_only_results(result, history.results)
+  claim if problems.size == 0 { keep_results(result, history.results) }
+
   var tests = plan.tests.values()
-  for run in history.results {
+  for done, run in history.results {
+    invariant problems.size >= old problems.size
+    invariant are_same_tests(tests, plan.tests.values())
+    invariant have_only_results(tests, history.results)
+    invariant if problems.size == 0 { keep_results(tests, history.results[..done]) }
+
     at = plan.tests.position(run.test) else {
       problems.push(no_record(run.line, "test", run.test))
       continue
@@ -121,39 +151,106 @@ fn tests_of(plan: Plan, history: History, edit problems: List<Problem>) -> List<
 }
 
 fn repairs_of(plan: Plan, history: History, edit problems: List<Problem>) -> List<Repair> {
+  proved require plan.is_ready()
+  claim problems.size >= old problems.size
+  claim if problems.size == 0 { history.has_repairs(result, plan.components) }
+
   history.repairs.map((name, repair) => Repair {
     name,
     when: repair.when,
-    touches: repair.touches.filter_map(
-      each => find_component(plan, each, repair.line, edit problems)
-    ),
+    touches: find_components(plan, repair.touches, repair.line, edit problems),
     note: repair.note,
   })
 }
 
-fn defects_of(
+// The defects are in the history's order, and have no fixes yet.
+fn defects_of(plan: Plan, history: History, edit problems: List<Problem>) -> List<Defect> {
+  proved require plan.is_ready()
+  claim problems.size >= old problems.size
+  claim result.size == history.defects.size
+  claim every at, defect in result {
+    defect.name == history.defects.key_at(at) and defect.fixes.size == 0
+  }
+
+  claim if problems.size == 0 { history.has_defects(result, plan.components) }
+
+  var defects = List<Defect>()
+  for at in 0..history.defects.size {
+    invariant problems.size >= old problems.size and defects.size == at
+    invariant every done, defect in defects {
+      defect.name == history.defects.key_at(done) and defect.fixes.size == 0
+    }
+
+    invariant if problems.size == 0 {
+      every done, defect in defects {
+        history.is_found(defect, history.defects.value_at(done), plan.components)
+      }
+    }
+
+    written = history.defects.value_at(at)
+    depends_on = history.find_defects(written.depends_on, written.line, edit problems)
+    defects.push(Defect {
+      name: history.defects.key_at(at),
+      when: written.when,
+      component: find_component(plan, written.component, written.line, edit problems),
+      fixes: [],
+      has_missing_dependency: depends_on.size < written.depends_on.size,
+      depends_on,
+      note: written.note,
+    })
+  }
+
+  defects
+}
+
+fn add_fixes(
+  edit defects: [Defect],
   plan: Plan,
   history: History,
   repairs: [Repair],
   edit problems: List<Problem>,
-) -> List<Defect> {
-  var defects = history.defects.map((name, defect) => {
-    depends_on =
-      defect.depends_on.filter_map(each => history.find_defect(each, defect.line, edit problems))
-    Defect {
-      name,
-      when: defect.when,
-      component: find_component(plan, defect.component, defect.line, edit problems),
-      fixes: [],
-      has_missing_dependency: depends_on.size < defect.depends_on.size,
-      depends_on,
-      note: defect.note,
-    }
-  })
+) {
+  proved require defects.size == history.defects.size
+  proved require every at, defect in defects {
+    defect.name == history.defects.key_at(at) and defect.fixes.size == 0
+  }
+
+  claim problems.size >= old problems.size
+  claim differ_only_in_fixes(defects, old defects)
+  claim if problems.size == 0 and repairs.size == history.repairs.size {
+    history.has_fixes(defects)
+  }
 
   for repair_at, repair in repairs {
+    invariant problems.size >= old problems.size and differ_only_in_fixes(defects, old defects)
+    invariant every defect in defects {
+      every fix in defect.fixes { fix < repair_at }
+    }
+
+    invariant if problems.size == 0 {
+      every done in 0..repair_at {
+        done < history.repairs.size
+          and history.are_fixed_by(defects, done, history.repairs.value_at(done).fixes)
+      }
+    }
+
     written = history.repairs.value_at(repair_at)
-    for name in written.fixes {
+    for named, name in written.fixes {
+      invariant problems.size >= old problems.size and differ_only_in_fixes(defects, old defects)
+      invariant every defect in defects {
+        every fix in defect.fixes { fix <= repair_at }
+      }
+
+      invariant if problems.size == 0 {
+        every done in 0..repair_at {
+          history.are_fixed_by(defects, done, history.repairs.value_at(done).fixes)
+        }
+      }
+
+      invariant if problems.size == 0 {
+        history.are_fixed_by(defects, repair_at, written.fixes[..named])
+      }
+
       at = history.find_defect(name, written.line, edit problems) else continue
       if defects[at].component is some(part) and not works_on(plan, repair, part) {
         part_name = plan.components.list[part].name
@@ -164,8 +261,6 @@ fn defects_of(
       }
     }
   }
-
-  in_dependency_order(defects, history, edit problems)
 }
 
 // Whether the repair touched the component, a part inside it or an assembly around it. If a fix
@@ -182,6 +277,13 @@ fn in_dependency_order(
   history: History,
   edit problems: List<Problem>,
 ) -> List<Defect> {
+  claim problems.size >= old problems.size
+  claim every components: Components {
+    if history.has_defects(defects, components) { history.has_defects(result, components) }
+  }
+
+  claim if history.has_fixes(defects) { history.has_fixes(result) }
+
   sorted = ordering.of(defects.map(defect => defect.depends_on))
   for circle in sorted.circles {
     names = circle.map(at => defects[at].name).join(", ")
@@ -195,10 +297,35 @@ fn in_dependency_order(
   })
 }
 
+fn find_components(
+  plan: Plan,
+  names: [Text],
+  line: Int,
+  edit problems: List<Problem>,
+) -> List<Size> {
+  proved require plan.is_ready()
+  claim problems.size >= old problems.size
+  claim if problems.size == 0 { are_named(plan.components, result, names) }
+
+  names.filter_map(name => find_component(plan, name, line, edit problems))
+}
+
 fn find_component(plan: Plan, name: Str, line: Int, edit problems: List<Problem>) -> Size? {
   if plan.component_positions.get(name) is some(at) { return at }
   problems.push(no_record(line, "component", name))
   none
+}
+
+fn History.find_defects(
+  self,
+  names: [Text],
+  line: Int,
+  edit problems: List<Problem>,
+) -> List<Size> {
+  claim problems.size >= old problems.size
+  claim if problems.size == 0 { @are_at(names, result) }
+
+  names.filter_map(name => @find_defect(name, line, edit problems))
 }
 
 fn History.find_defect(self, name: Str, line: Int, edit problems: List<Problem>) -> Size? {

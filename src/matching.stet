@@ -4,9 +4,10 @@ import tzdata
 import zone { Zone }
 import ./components { Component, Components }
 import ./formats {
-  assemblies_in, covered_in, has_nothing_after_note, is_component, is_test, is_zone, words_in,
+  assemblies_in, covered_in, dependencies_in, fixed_in, is_defect, is_repair, is_result, touched_in,
+  has_nothing_after_note, is_component, is_test, is_zone, words_in,
 }
-import ./rides { Test }
+import ./rides { Defect, Ride, Test }
 import ./times { When }
 
 // Whether the components at these positions are just the ones with these names.
@@ -74,4 +75,92 @@ pub spec fn is_read_on(when: When, clocks: Zone) -> Bool {
   opaque
 
   times.parse(when.written, clocks) == when
+}
+
+pub spec fn are_defects_named(defects: [Defect], positions: [Size], names: [[u8]]) -> Bool {
+  (every at in positions { at < defects.size and names.has(defects[at].name) })
+    and every name in names {
+      any at in positions { defects[at].name == name }
+    }
+}
+
+pub spec fn says_defect(
+  record: [u8],
+  ride: Ride,
+  defect: Defect,
+  clocks: Zone,
+  now: Moment,
+) -> Bool {
+  words = words_in(record)
+  is_defect(words)
+    and is_dated(defect.when, words[0], clocks, now)
+    and words[2] == defect.name
+    and defect.component is some(part)
+    and ride.components.list.get(part) is some(component)
+    and component.name == words[4]
+    and are_defects_named(ride.defects, defect.depends_on, dependencies_in(words))
+    and not defect.has_missing_dependency
+}
+
+// A repair is given by its position, since that's how the defects that it fixes know it.
+pub spec fn says_repair(record: [u8], ride: Ride, at: Int, clocks: Zone, now: Moment) -> Bool {
+  words = words_in(record)
+  repair = ride.repairs.get(at) else return false
+  is_repair(words)
+    and is_dated(repair.when, words[0], clocks, now)
+    and words[2] == repair.name
+    and are_named(ride.components, repair.touches, touched_in(words))
+    and (every defect in ride.defects { defect.fixes.has(at) == fixed_in(words).has(defect.name) })
+    and every name in fixed_in(words) {
+      any defect in ride.defects { defect.name == name }
+    }
+}
+
+pub spec fn says_result(
+  record: [u8],
+  has_passed: Bool,
+  test: Test,
+  when: When,
+  clocks: Zone,
+  now: Moment,
+) -> Bool {
+  words = words_in(record)
+  is_result(words, has_passed) and is_dated(when, words[0], clocks, now) and words[2] == test.name
+}
+
+pub spec fn keeps_event(ride: Ride, record: [u8], clocks: Zone, now: Moment) -> Bool {
+  has_nothing_after_note(record)
+    and ((any defect in ride.defects { says_defect(record, ride, defect, clocks, now) })
+      or (any at in 0..ride.repairs.size { says_repair(record, ride, at, clocks, now) })
+      or any test in ride.tests {
+        (any pass in test.passes { says_result(record, true, test, pass, clocks, now) })
+          or any failure in test.failures { says_result(record, false, test, failure, clocks, now) }
+      })
+}
+
+pub spec fn matches_history(records: [[u8]], ride: Ride, clocks: Zone, now: Moment) -> Bool {
+  (every record in records { keeps_event(ride, record, clocks, now) })
+    and (every defect in ride.defects {
+      any record in records { says_defect(record, ride, defect, clocks, now) }
+    })
+    and (every at in 0..ride.repairs.size {
+      any record in records { says_repair(record, ride, at, clocks, now) }
+    })
+    and (every test in ride.tests {
+      (every pass in test.passes {
+        any record in records { says_result(record, true, test, pass, clocks, now) }
+      })
+        and every failure in test.failures {
+          any record in records { says_result(record, false, test, failure, clocks, now) }
+        }
+    })
+    and ride.defects.all_distinct(defect => defect.name)
+    and ride.repairs.all_distinct(repair => repair.name)
+}
+
+// Whether these are the same tests, apart from their results.
+pub spec fn are_same_tests(these: [Test], those: [Test]) -> Bool {
+  these.size == those.size and every at, test in these {
+    test.name == those[at].name and test.covers == those[at].covers
+  }
 }

@@ -79,3 +79,131 @@ spec fn History.extends(self, before: History, record: [u8], clocks: Zone, now: 
         and identical(self, History { ..before, results: @results })
     }
 }
+
+spec fn has_result(results: [ResultLine], test: Test, has_passed: Bool, when: When) -> Bool {
+  any run in results {
+    run.test == test.name and run.has_passed == has_passed and run.when == when
+  }
+}
+
+spec fn keep_results(tests: [Test], results: [ResultLine]) -> Bool {
+  every run in results {
+    any test in tests {
+      test.name == run.test
+        and if run.has_passed { test.passes.has(run.when) } else { test.failures.has(run.when) }
+    }
+  }
+}
+
+spec fn have_only_results(tests: [Test], results: [ResultLine]) -> Bool {
+  every test in tests {
+    (every pass in test.passes { has_result(results, test, true, pass) })
+      and every failure in test.failures { has_result(results, test, false, failure) }
+  }
+}
+
+spec fn History.has_repairs(self, repairs: [Repair], components: Components) -> Bool {
+  repairs.size == @repairs.size and every at, repair in repairs {
+    repair.name == @repairs.key_at(at)
+      and repair.when == @repairs.value_at(at).when
+      and are_named(components, repair.touches, @repairs.value_at(at).touches)
+  }
+}
+
+// Whether `defect`, which is one of `defects`, has all that its line says.
+spec fn is_looked_up(
+  defect: Defect,
+  written: DefectLine,
+  defects: [Defect],
+  components: Components,
+) -> Bool {
+  defect.when == written.when
+    and defect.component is some(part)
+    and components.list.get(part) is some(component)
+    and component.name == written.component
+    and are_defects_named(defects, defect.depends_on, written.depends_on)
+    and not defect.has_missing_dependency
+}
+
+// The same, with the defects that it depends on given by their positions in the history.
+spec fn History.is_found(
+  self,
+  defect: Defect,
+  written: DefectLine,
+  components: Components,
+) -> Bool {
+  defect.when == written.when
+    and defect.component is some(part)
+    and components.list.get(part) is some(component)
+    and component.name == written.component
+    and @are_at(written.depends_on, defect.depends_on)
+    and not defect.has_missing_dependency
+}
+
+spec fn History.are_at(self, names: [Text], positions: [Size]) -> Bool {
+  positions.size == names.size
+    and every i, at in positions { at < @defects.size and @defects.key_at(at) == names[i] }
+}
+
+// The defects may be in any order.
+spec fn History.has_defects(self, defects: [Defect], components: Components) -> Bool {
+  defects.all_distinct(defect => defect.name)
+    and (every name, _ in @defects {
+      any defect in defects { defect.name == name }
+    })
+    and every defect in defects {
+      @defects.get(defect.name) is some(written)
+        and is_looked_up(defect, written, defects, components)
+    }
+}
+
+spec fn History.are_fixed_by(self, defects: [Defect], repair_at: Int, names: [Text]) -> Bool {
+  (every name in names { @defects.has(name) })
+    and every defect in defects { defect.fixes.has(repair_at) == names.has(defect.name) }
+}
+
+spec fn History.has_fixes(self, defects: [Defect]) -> Bool {
+  every at in 0..@repairs.size { @are_fixed_by(defects, at, @repairs.value_at(at).fixes) }
+}
+
+spec fn differ_only_in_fixes(these: [Defect], those: [Defect]) -> Bool {
+  these.size == those.size
+    and every at, defect in these { defect == Defect { ..those[at], fixes: defect.fixes } }
+}
+
+proof fn lookups_keep_records(
+  records: [[u8]],
+  history: History,
+  ride: Ride,
+  clocks: Zone,
+  now: Moment,
+) {
+  require history.matches(records, clocks, now)
+  require keep_results(ride.tests, history.results), have_only_results(ride.tests, history.results)
+  require history.has_repairs(ride.repairs, ride.components)
+  require history.has_defects(ride.defects, ride.components), history.has_fixes(ride.defects)
+  claim matches_history(records, ride, clocks, now)
+
+  prove every record in records {
+    every defect in ride.defects {
+      if history.defects.get(defect.name) is some(written)
+          and says_defect_line(record, defect.name, written, clocks, now) {
+        says_defect(record, ride, defect, clocks, now)
+      }
+    }
+  }
+
+  prove every record in records {
+    every at in 0..ride.repairs.size {
+      if says_repair_line(
+        record,
+        history.repairs.key_at(at),
+        history.repairs.value_at(at),
+        clocks,
+        now,
+      ) {
+        says_repair(record, ride, at, clocks, now)
+      }
+    }
+  }
+}
