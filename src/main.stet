@@ -3,7 +3,10 @@
 // Reads the two files, prints the verdict, and exits with 0 only if the ride is cleared.
 import cli
 import io
+import zone { Zone }
+import ./formats { records_in }
 import ./history { read_ride }
+import ./matching { is_read_from, results_leave_the_plan_alone }
 import ./plans { read_plan }
 import ./reports { FileNames }
 import ./rides { Ride }
@@ -23,8 +26,40 @@ const blocked: u8 = 1
 const report_lost: u8 = 3
 
 fn load(options: Options) -> Ride {
-  plan = read_plan(io.read_text(options.ride.path()))
-  read_ride(plan, io.read_text(options.history.path()), Clock.now())
+  claim if succeeds and result.problems.size == 0 {
+    any io.read_text(ride_path, _) returned ride_text {
+      ride_path == options.ride.path() and any io.read_text(history_path, _) returned history_text {
+        history_path == options.history.path()
+          and any Clock.now() returned now {
+            any clocks: Zone { is_read_from(result, ride_text, history_text, clocks, now) }
+          }
+      }
+    }
+  }
+
+  ride_from(io.read_text(options.ride.path()), io.read_text(options.history.path()), Clock.now())
+}
+
+fn ride_from(ride_text: Str, history_text: Str, now: Moment) -> Ride {
+  claim if result.problems.size == 0 {
+    any clocks: Zone { is_read_from(result, ride_text, history_text, clocks, now) }
+  }
+
+  plan = read_plan(ride_text)
+  ride = read_ride(plan, history_text, now)
+  prove if ride.problems.size == 0 {
+    is_read_from(ride, ride_text, history_text, plan.clocks, now)
+  } by {
+    results_leave_the_plan_alone(
+      records_in(ride_text),
+      plan.clocks,
+      plan.components,
+      plan.tests.values(),
+      ride.tests,
+    )
+  }
+
+  ride
 }
 
 fn announce(ride: Ride, files: FileNames) -> u8 {
@@ -43,6 +78,17 @@ fn finish(report: Str, exit_code: u8) -> u8 {
 }
 
 fn main() -> u8 {
+  // Once the command line is accepted, only a clearance of the files that it names exits with 0.
+  claim before load(named) {
+    any cli.read<Options>(_, _, _, _, _) returned options { named == options }
+  }
+
+  claim if result == 0 {
+    not load called or any load(_) returned ride { may_reopen(ride) }
+  }
+
+  claim after cli.read<Options>(_, _, _, _, _) returned _ { load called }
+
   options = cli.read<Options>("ride-gate") catch e { return cli.report(e) }
   ride = load(options) catch e { return finish(reports.unreadable("{e}"), blocked) }
   announce(ride, FileNames { ride: options.ride.text(), history: options.history.text() })

@@ -4,8 +4,9 @@ import tzdata
 import zone { Zone }
 import ./components { Component, Components }
 import ./formats {
-  assemblies_in, covered_in, dependencies_in, fixed_in, is_defect, is_repair, is_result, touched_in,
-  has_nothing_after_note, is_component, is_test, is_zone, words_in,
+  assemblies_in, covered_in, dependencies_in, fixed_in, is_defect, is_repair, is_result,
+  is_whole_file, records_in, touched_in, has_nothing_after_note, is_component, is_test, is_zone,
+  words_in,
 }
 import ./rides { Defect, Ride, Test }
 import ./times { When }
@@ -162,5 +163,37 @@ pub spec fn matches_history(records: [[u8]], ride: Ride, clocks: Zone, now: Mome
 pub spec fn are_same_tests(these: [Test], those: [Test]) -> Bool {
   these.size == those.size and every at, test in these {
     test.name == those[at].name and test.covers == those[at].covers
+  }
+}
+
+// Whether the ride holds just what these two files say, when they're read at `now`.
+pub spec fn is_read_from(
+  ride: Ride,
+  ride_text: Str,
+  history_text: Str,
+  clocks: Zone,
+  now: Moment,
+) -> Bool {
+  ride.name is some(name)
+    and is_whole_file(ride_text, name)
+    and is_whole_file(history_text, name)
+    and matches_ride_file(records_in(ride_text), clocks, ride.components, ride.tests)
+    and matches_history(records_in(history_text), ride, clocks, now)
+}
+
+pub proof fn results_leave_the_plan_alone(
+  records: [[u8]],
+  clocks: Zone,
+  components: Components,
+  planned: [Test],
+  tests: [Test],
+) {
+  require matches_ride_file(records, clocks, components, planned), are_same_tests(tests, planned)
+  claim matches_ride_file(records, clocks, components, tests)
+
+  prove every record in records {
+    every at, test in planned {
+      says_test(record, components, test) == says_test(record, components, tests[at])
+    }
   }
 }
