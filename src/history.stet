@@ -29,6 +29,12 @@ data History {
   results: List<ResultLine> = [],
 }
 
+spec fn are_in_dependency_order(defects: [Defect]) -> Bool {
+  every at, defect in defects {
+    every other in defect.depends_on { other < at }
+  }
+}
+
 // Keeps all that can be understood, so that a ride with problems in its records still gets a
 // report.
 pub fn read_ride(plan: Plan, text: Str, now: Moment) -> Ride {
@@ -40,6 +46,9 @@ pub fn read_ride(plan: Plan, text: Str, now: Moment) -> Ride {
       and (if plan.name is some(name) { is_whole_file(text, name) })
       and matches_history(records_in(text), result, plan.clocks, now)
   }
+
+  // So only a circle, which is a problem, can keep a defect open by its place in the list.
+  claim if result.problems.size == 0 { are_in_dependency_order(result.defects) }
 
   var problems = plan.problems
   file = lines.read_file(text, :history_file, edit problems)
@@ -283,9 +292,12 @@ fn in_dependency_order(
   }
 
   claim if history.has_fixes(defects) { history.has_fixes(result) }
+  claim if problems.size == 0 { are_in_dependency_order(result) }
 
   sorted = ordering.of(defects.map(defect => defect.depends_on))
-  for circle in sorted.circles {
+  for done, circle in sorted.circles {
+    invariant problems.size == old problems.size + done
+
     names = circle.map(at => defects[at].name).join(", ")
     line = history.defects.value_at(circle[0]).line
     problems.push(problem(line, "defects depend on each other in a circle: {names}"))
