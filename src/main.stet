@@ -66,6 +66,8 @@ fn announce(ride: Ride, files: FileNames) -> u8 {
   claim if result == 0 { may_reopen(ride) }
   claim if result == 1 { not may_reopen(ride) }
   claim before io.write_stdout(printed) { printed.starts_with("CLEARED") == may_reopen(ride) }
+  claim before io.write_stdout(printed) { printed == reports.report(ride, judge(ride), files) }
+  claim io.write_stdout called
 
   verdict = judge(ride)
   finish(reports.report(ride, verdict, files), if verdict.is_cleared { cleared } else { blocked })

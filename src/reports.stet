@@ -1,7 +1,9 @@
 // Puts a verdict into words.
+part proofs/reports
+
 import printf
 import ./defects { Finding }
-import ./rides { Defect, Problem, Ride, Test }
+import ./rides { Defect, Problem, Repair, Ride, Test }
 import ./standings { Standing }
 import ./times { When }
 import ./verdicts { Verdict }
@@ -10,6 +12,13 @@ pub data FileNames { ride: Str, history: Str }
 
 pub fn report(ride: Ride, verdict: Verdict, files: FileNames) -> Text {
   claim result.starts_with("CLEARED") == verdict.is_cleared
+  claim every at in verdict.open_defects {
+    result.contains(defect_entry(ride, verdict, ride.defects[at], verdict.findings[at]))
+  }
+
+  claim every at in verdict.needed_tests {
+    result.contains(test_entry(ride, ride.tests[at], verdict.standings[at]))
+  }
 
   name = ride.name else "the ride"
   details = details_of(ride, verdict, files)
@@ -25,6 +34,14 @@ pub fn unreadable(reason: Str) -> Text {
 }
 
 fn details_of(ride: Ride, verdict: Verdict, files: FileNames) -> Text {
+  claim every at in verdict.open_defects {
+    result.contains(defect_entry(ride, verdict, ride.defects[at], verdict.findings[at]))
+  }
+
+  claim every at in verdict.needed_tests {
+    result.contains(test_entry(ride, ride.tests[at], verdict.standings[at]))
+  }
+
   problems = ride.problems.map(problem => problem_entry(problem, files))
   open = verdict.open_defects
     .sorted_by(at => (ride.defects[at].when.earliest, ride.defects[at].name[..]))
@@ -45,11 +62,29 @@ fn details_of(ride: Ride, verdict: Verdict, files: FileNames) -> Text {
 }
 
 fn section(title: Str, entries: [Text]) -> Text {
+  claim every each in entries { result.contains(each) }
+
+  prove every at, each in entries { "\n{title}:\n{entries.join("")}".contains(each) } by {
+    found_in_itself(each)
+    found_in_join(entries, at, each)
+    found_in_middle("\n{title}:\n", entries.join(""), [], each)
+  }
+
   if entries.is_empty() { "" } else { "\n{title}:\n{entries.join("")}" }
 }
 
 fn entry(heading: Str, reasons: [Text]) -> Text {
-  "  {heading}\n{reasons.map(reason => "    - {reason}\n").join("")}"
+  claim result.starts_with("  {heading}\n")
+  claim every reason in reasons { result.contains("    - {reason}\n") }
+
+  lines = reasons.map(reason => "    - {reason}\n")
+  prove every at, line in lines { "  {heading}\n{lines.join("")}".contains(line) } by {
+    found_in_itself(line)
+    found_in_join(lines, at, line)
+    found_in_middle("  {heading}\n", lines.join(""), [], line)
+  }
+
+  "  {heading}\n{lines.join("")}"
 }
 
 fn problem_entry(problem: Problem, files: FileNames) -> Text {
@@ -63,6 +98,8 @@ fn problem_entry(problem: Problem, files: FileNames) -> Text {
 }
 
 fn defect_entry(ride: Ride, verdict: Verdict, defect: Defect, finding: Finding) -> Text {
+  claim result.starts_with("  {defect.name} on ")
+
   var reasons = List<Text>()
   if not finding.is_repaired {
     if defect.fixes.is_empty() { reasons.push("it hasn't been repaired") }
@@ -95,6 +132,13 @@ fn defect_entry(ride: Ride, verdict: Verdict, defect: Defect, finding: Finding) 
 }
 
 fn test_entry(ride: Ride, test: Test, standing: Standing) -> Text {
+  claim result.starts_with("  {test.name}")
+  claim if standing.pass is not none {
+    every at in standing.undermined_by {
+      result.contains("    - repair {ride.repairs[at].name} to ")
+    }
+  }
+
   pass = standing.pass else {
     failure = standing.last_failure else return entry(test.name, ["it has no recorded result"])
     return entry(test.name, ["it failed ({failure.written}), and has never passed"])
@@ -106,17 +150,36 @@ fn test_entry(ride: Ride, test: Test, standing: Standing) -> Text {
   }
 
   is_exposed = ride.components.overlapping(test.covers)
-  for at in standing.undermined_by.sorted_by(each => ride.repairs[each].when.earliest) {
-    repair = ride.repairs[at]
-    parts =
-      repair.touches.filter(part => is_exposed[part]).map(part => ride.components.list[part].name)
-    reasons.push(
-      "repair {repair.name} to {parts.join(", ")} ({repair.when.written}) "
-        + "{order_against(repair.when, pass)}{quoted(repair.note)}"
-    )
+  reasons += standing.undermined_by
+    .sorted_by(at => ride.repairs[at].when.earliest)
+    .map(at => repair_reason(ride, ride.repairs[at], is_exposed, pass))
+
+  text = entry("{test.name}, whose pass ({pass.written}) doesn't count", reasons)
+  prove every at in standing.undermined_by {
+    any reason in reasons { reason.starts_with("repair {ride.repairs[at].name} to ") }
   }
 
-  entry("{test.name}, whose pass ({pass.written}) doesn't count", reasons)
+  prove every at in standing.undermined_by {
+    every reason in reasons {
+      if reason.starts_with("repair {ride.repairs[at].name} to ") {
+        text.contains("    - repair {ride.repairs[at].name} to ")
+      }
+    }
+  } by {
+    start_is_found_too(text, "    - {reason}\n", "    - repair {ride.repairs[at].name} to ")
+  }
+
+  text
+}
+
+// `is_exposed` flags the components whose repair disturbs the test.
+fn repair_reason(ride: Ride, repair: Repair, is_exposed: [Bool], pass: When) -> Text {
+  claim result.starts_with("repair {repair.name} to ")
+
+  parts =
+    repair.touches.filter(part => is_exposed[part]).map(part => ride.components.list[part].name)
+  "repair {repair.name} to {parts.join(", ")} ({repair.when.written}) "
+    + "{order_against(repair.when, pass)}{quoted(repair.note)}"
 }
 
 const too_vague = "can't be put in order with"
