@@ -83,7 +83,6 @@ fn history_of(
 
   var history = History {}
   for at, record in records {
-    invariant problems.size >= old problems.size
     invariant if problems.size == 0 { history.matches(contents[..at], clocks, now) }
 
     history.add(record, clocks, now) catch mistake {
@@ -143,9 +142,6 @@ fn tests_of(plan: Plan, history: History, edit problems: List<Problem>) -> List<
 
   var tests = plan.tests.values()
   for done, run in history.results {
-    invariant problems.size >= old problems.size
-    invariant are_same_tests(tests, plan.tests.values())
-    invariant have_only_results(tests, history.results)
     invariant if problems.size == 0 { keep_results(tests, history.results[..done]) }
 
     at = plan.tests.position(run.test) else {
@@ -186,9 +182,6 @@ fn defects_of(plan: Plan, history: History, edit problems: List<Problem>) -> Lis
   var defects = List<Defect>()
   for at in 0..history.defects.size {
     invariant problems.size >= old problems.size and defects.size == at
-    invariant every done, defect in defects {
-      defect.name == history.defects.key_at(done) and defect.fixes.size == 0
-    }
 
     invariant if problems.size == 0 {
       every done, defect in defects {
@@ -231,25 +224,12 @@ fn add_fixes(
   }
 
   for repair_at, repair in repairs {
-    invariant problems.size >= old problems.size and differ_only_in_fixes(defects, old defects)
     invariant every defect in defects {
       every fix in defect.fixes { fix < repair_at }
     }
 
-    invariant if problems.size == 0 {
-      every done in 0..repair_at {
-        done < history.repairs.size
-          and history.are_fixed_by(defects, done, history.repairs.value_at(done).fixes)
-      }
-    }
-
     written = history.repairs.value_at(repair_at)
     for named, name in written.fixes {
-      invariant problems.size >= old problems.size and differ_only_in_fixes(defects, old defects)
-      invariant every defect in defects {
-        every fix in defect.fixes { fix <= repair_at }
-      }
-
       invariant if problems.size == 0 {
         every done in 0..repair_at {
           history.are_fixed_by(defects, done, history.repairs.value_at(done).fixes)
@@ -295,9 +275,7 @@ fn in_dependency_order(
   claim if problems.size == 0 { are_in_dependency_order(result) }
 
   sorted = ordering.of(defects.map(defect => defect.depends_on))
-  for done, circle in sorted.circles {
-    invariant problems.size == old problems.size + done
-
+  for circle in sorted.circles {
     names = circle.map(at => defects[at].name).join(", ")
     line = history.defects.value_at(circle[0]).line
     problems.push(problem(line, "defects depend on each other in a circle: {names}"))

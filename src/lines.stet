@@ -34,7 +34,6 @@ pub fn read_file(text: Str, source: Source, edit problems: List<Problem>) -> Fil
   for index, raw in raw_lines {
     spec contents = contents_of(raw_lines[..index])
 
-    invariant problems.size >= old problems.size
     invariant if problems.size == 0 { is_first == (contents.size == 0) }
     invariant if is_first { ride_name is none and records.size == 0 and not has_ended }
     invariant if problems.size == 0 and ride_name is some(name) {
@@ -121,7 +120,6 @@ pub fn Line.parse(record: Record) -> Line {
     spec before = words
     for word in piece.words() { words.push(word) }
     prove words == before + piece.word_list()
-    prove pieces[..index + 1][..index] == pieces[..index]
   }
 
   Line { number: record.number, note, words }

@@ -190,10 +190,4 @@ pub proof fn results_leave_the_plan_alone(
 ) {
   require matches_ride_file(records, clocks, components, planned), are_same_tests(tests, planned)
   claim matches_ride_file(records, clocks, components, tests)
-
-  prove every record in records {
-    every at, test in planned {
-      says_test(record, components, test) == says_test(record, components, tests[at])
-    }
-  }
 }

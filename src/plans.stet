@@ -85,7 +85,6 @@ fn draft_of(records: [Record], edit problems: List<Problem>) -> Draft {
 
   var draft = Draft {}
   for at, record in records {
-    invariant problems.size >= old problems.size
     invariant if problems.size == 0 { draft.matches(contents[..at]) }
 
     draft.add(record) catch mistake { problems.push(problem(record.number, mistake.message)) }
@@ -149,7 +148,6 @@ fn nest(declared: Map<Text, Declaration>, edit problems: List<Problem>) -> Compo
   assemblies =
     declared.map((_, each) => look_up(each, name => declared.position(name), edit problems))
   spec is_sound = problems.size == 0
-  prove problems.size >= old problems.size
   prove if is_sound {
     every at, found in assemblies {
       found.size == declared.value_at(at).components.size

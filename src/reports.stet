@@ -64,12 +64,6 @@ fn details_of(ride: Ride, verdict: Verdict, files: FileNames) -> Text {
 fn section(title: Str, entries: [Text]) -> Text {
   claim every each in entries { result.contains(each) }
 
-  prove every at, each in entries { "\n{title}:\n{entries.join("")}".contains(each) } by {
-    found_in_itself(each)
-    found_in_join(entries, at, each)
-    found_in_middle("\n{title}:\n", entries.join(""), [], each)
-  }
-
   if entries.is_empty() { "" } else { "\n{title}:\n{entries.join("")}" }
 }
 
@@ -78,11 +72,6 @@ fn entry(heading: Str, reasons: [Text]) -> Text {
   claim every reason in reasons { result.contains("    - {reason}\n") }
 
   lines = reasons.map(reason => "    - {reason}\n")
-  prove every at, line in lines { "  {heading}\n{lines.join("")}".contains(line) } by {
-    found_in_itself(line)
-    found_in_join(lines, at, line)
-    found_in_middle("  {heading}\n", lines.join(""), [], line)
-  }
 
   "  {heading}\n{lines.join("")}"
 }
@@ -155,9 +144,6 @@ fn test_entry(ride: Ride, test: Test, standing: Standing) -> Text {
     .map(at => repair_reason(ride, ride.repairs[at], is_exposed, pass))
 
   text = entry("{test.name}, whose pass ({pass.written}) doesn't count", reasons)
-  prove every at in standing.undermined_by {
-    any reason in reasons { reason.starts_with("repair {ride.repairs[at].name} to ") }
-  }
 
   prove every at in standing.undermined_by {
     every reason in reasons {

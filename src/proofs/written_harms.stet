@@ -21,9 +21,6 @@ proof fn touched_is_listed(record: [u8], name: [u8]) {
   claim touched_in(words_in(record)).has(name)
 
   list_has_every_word(words_in(record), 4)
-  prove if fixed_in(words_in(record)).size > 0 {
-    word(record, 3 + 2 * touched_in(words_in(record)).size) == "fixes"
-  }
 }
 
 proof fn covered_is_listed(record: [u8], name: [u8]) {
@@ -85,7 +82,6 @@ proof fn fix_is_written(record: [u8], name: [u8]) {
 
   from = 4 + 2 * touched_in(words).size
   list_has_every_word(words, from)
-  if fixed_in(words).find(name) is some(i) { prove word(record, from + 2 * i) == name }
 }
 
 proof fn closed_defect_has_fix(ride: Ride, at: Int) {
