@@ -1,4 +1,6 @@
+import random
 import tzdata
+import ./calendars { random_calendar }
 
 fn in_new_york(written: Str) -> When? {
   parse(written, tzdata.load("America/New_York") else panic("the zone is built in"))
@@ -58,4 +60,22 @@ test "anything else isn't a time" {
     "2027-01-01..2027-01-02..2027-01-03",
   )
   expect in_new_york(written) is none
+}
+
+test "a day lasts through an hour that's repeated at its end" {
+  clocks = tzdata.load("America/Santiago") else panic("the zone is built in")
+  expect parse("2020-04-04", clocks)?.latest == time.parse("2020-04-05T03:59:59.999Z")
+}
+
+test "random times around a change of the clocks mean just what the model says" {
+  var rng = random.new(1)
+  for _ in 0..1000 {
+    calendar = random_calendar(edit rng)
+    clocks = tzdata.load(calendar.zone) else panic("the zone is built in")
+    for step in 0..12 {
+      span = calendar.random_span(edit rng, step)
+      when = parse(span.written, clocks) else panic("{span.written} isn't a time")
+      expect (when.earliest.ms(), when.latest.ms()) == (span.first * 1000, span.last * 1000 + 999)
+    }
+  }
 }
