@@ -26,6 +26,7 @@
 5. Doubt keeps the ride closed: missing records, circular dependencies and times too vague to put in
    order never give a clearance.
 6. A blocked verdict lists every open defect and every test that's still needed.
+7. Every record of either file is kept whole, or else it blocks the ride. None is made up.
 
 ## Other rules that a user would notice
 

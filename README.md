@@ -67,26 +67,57 @@ repair or a failure that was never written down. NOTES.md has the finer rules.
 
 ## What's proved, and what's only tested
 
-These are proved for any records, once they've been read and their names looked up:
+**Reading the files.** These are proved for any two texts. src/formats.stet defines the files'
+grammar for the claims, and src/matching.stet says what "whole" means.
+
+- Every record of either file is kept whole, or else there's a problem, which blocks the ride. With
+  no problem, each line between `ride NAME` and `end` is blank, a comment or a record with no word
+  left over. The ride has that record's time and every name in it, and no time is in the future.
+- With no problem, nothing is made up either: the zone, and each component, test, defect, repair,
+  fix and result, comes from a line. No name has two records, and both files name the same ride.
+- Unless the command line asks for help, exit code 0 means that such a ride, read from the two files
+  that it names, is cleared.
+
+**The rules.** These are proved for any ride that was read:
 
 - The ride is cleared exactly when no problem was found in the records, it has a required test, each
-  test has a pass that counts, and each defect has closed. The report begins with CLEARED just then,
-  and the verdict's exit code is 0 only then.
+  test has a pass that counts, and each defect has closed. The report begins with CLEARED just then.
 - A pass counts exactly when it's certainly after every failure of its test, and after every repair
   that shares a part with what it covers, at any depth of assembly.
 - A defect is closed exactly when it was certainly repaired after it was found, a covering test has a
   pass that counts and that's certainly after all its repairs and all failures of covering tests,
   and the defects that it depends on are on record and have closed before it in the program's order.
+  With no problem in the records, they all come before it in that order.
 - The verdict holds every test that's still needed and every open defect, and no others. For each
   test it holds exactly the repairs that undermine its latest pass.
-- Stated apart from those rules, in src/harms.stet: on a cleared ride, no covered part can have been
-  worked on since its test passed, no test can have failed since, no defect lacks a repair or a
-  later covering pass, and no defects depend on each other in a circle.
+- The report has an entry for each of those defects and tests, and a test's own entry names each of
+  those repairs.
 
-These are only tested: reading the files, times and time zones; looking up names; finding the
-problems in the records; putting defects in dependency order (a slip there could keep a defect open);
-and the rest of the report's text. The tests include random rides that are compared with a slow
-model, from the files' text onward, and files that are cut short at every byte. That assemblies are
-in order, and that a defect's and a repair's references are in range, is checked on every run.
+**The harms.** These are proved too, and are stated apart from the rules:
+
+- In src/harms.stet: on a cleared ride, no covered part can have been worked on since its test
+  passed, no test can have failed since, no defect lacks a repair or a later covering pass, and no
+  defects depend on each other in a circle.
+- In src/written_harms.stet, of the words in a cleared ride's files: each `fail` line has a later
+  `pass` line for its test. So does each `repair` line, for every test that shares a part with it.
+  Each `defect` line has a later `repair` line that names it, and some test passes after that.
+
+**Checked on every run,** and not proved: that sorting the assemblies and the defects loses none, and
+puts each after those that it needs unless it reports a circle, and that references are in range. If
+a check failed, the program would stop with exit code 101 and no verdict. The proofs are about runs
+that finish, and don't rule out such a stop.
+
+**Only tested:**
+
+- Which instants a written time stands for, in the ride's zone. The proofs take that as given.
+- That sound files have no problems, so that a ride can be cleared at all, and that a circle is only
+  reported where there is one.
+- That a fix has to touch its defect's component, and that a file which can't be read is reported.
+- Each problem's wording and line, and which records are kept once there's a problem.
+- The rest of the report: its notes, times, reasons and order, and that it names nothing extra.
+
+Random rides are compared with a slow model, from the files' text to the report's entries. Their
+times are days, minutes, seconds and ranges, in seven zones and around changes of the clocks. Other
+tests drop, add or mistype each word of every form of record, and cut the files short at every byte.
 
 A ride with 20,000 components, 500 tests and 240,000 records takes about half a second and 80 MB.

@@ -1,5 +1,6 @@
 // Compares the whole path from the files' text to the verdict with a slow model of SPEC.md, on
-// small random rides. The proofs begin after names are looked up, so this is what checks that step.
+// small random rides. Unlike the proofs, it shows that sound files are accepted and their times
+// are read rightly, and that the report names nothing extra.
 import random { Rng }
 import ./calendars { Span, is_before, random_calendar }
 import ./history { read_ride }
