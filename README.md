@@ -75,8 +75,8 @@ grammar for the claims, and src/matching.stet says what "whole" means.
   left over. The ride has that record's time and every name in it, and no time is in the future.
 - With no problem, nothing is made up either: the zone, and each component, test, defect, repair,
   fix and result, comes from a line. No name has two records, and both files name the same ride.
-- Unless the command line asks for help, exit code 0 means that such a ride, read from the two files
-  that it names, is cleared.
+- Once the command line is accepted (so not after `--help`), exit code 0 means that such a ride, read
+  from the two files that it names, is cleared.
 
 **The rules.** These are proved for any ride that was read:
 
