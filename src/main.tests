@@ -128,3 +128,13 @@ test "a forgotten comma or a mistyped year can't hide a repair or a failure" wit
     expect_problem(parts, "2062-12-02 fail t", "b:3: 2062-12-02 is in the future")
   })
 }
+
+test "a pass can't clear the ride if its range ends in the future" with scenarios {
+  with_example(() => {
+    expect_problem(
+      "component bar",
+      "2027-01-02 repair R touches bar\n2027-01-05..2027-02-20 pass t",
+      "b:4: 2027-01-05..2027-02-20 ends in the future",
+    )
+  })
+}
