@@ -3,8 +3,9 @@
 import random { Rng }
 import time
 
-// The first and last seconds since 1970 that a written time may mean.
-pub data Span { first: Int, last: Int, written: Text }
+// The first and last seconds since 1970 that a written time may mean. `end_first` is the first that
+// the end of a range may mean by itself.
+pub data Span { first: Int, last: Int, end_first: Int, written: Text }
 
 pub fn is_before(a: Span, b: Span) -> Bool { a.last < b.first }
 
@@ -59,15 +60,17 @@ pub fn Calendar.random_span(self, edit rng: Rng, usual_step: Int) -> Span {
   from = @span_at(edit rng, steps)
   if rng.below(6) > 0 { return from }
   to = @span_at(edit rng, steps + rng.below(3))
-  Span { first: from.first, last: to.last, written: "{from.written}..{to.written}" }
+  Span { ..to, first: from.first, written: "{from.written}..{to.written}" }
 }
 
 fn Calendar.span_at(self, edit rng: Rng, steps: Int) -> Span {
   precision = if rng.below(8) == 0 { Precision.all[rng.below(Precision.all.size)] } else { @usual }
   begins = (@start + steps * @step) / precision.seconds * precision.seconds
+  first = @clocks.readings(begins).0
   Span {
-    first: @clocks.readings(begins).0,
+    first,
     last: @clocks.readings(begins + precision.seconds - 1).1,
+    end_first: first,
     written: time.format(Moment.from_seconds(begins))[..precision.size],
   }
 }

@@ -235,8 +235,12 @@ fn World.spans(self) -> List<Span> {
   @faults.map(each => each.when) + @works.map(each => each.when) + @runs.map(each => each.when)
 }
 
-// The first second in which none of the records is in the future.
-fn World.now(self) -> Int { @spans().map(span => span.first).max() else 0 }
+fn World.passes(self) -> List<Span> { @runs.filter(run => run.has_passed).map(run => run.when) }
+
+// The first second in which no record is in the future, and nor is the end of a pass's range.
+fn World.now(self) -> Int {
+  (@spans().map(span => span.first) + @passes().map(span => span.end_first)).max() else 0
+}
 
 // Returns whether the ride was cleared.
 fn compare(world: World, edit rng: Rng) -> Bool {
@@ -276,15 +280,23 @@ test "so do 3,000 fixed ones, and enough are cleared of defects to show that the
   expect cleared_of_defects >= 50
 }
 
-test "a second earlier, just the latest records are in the future" (seed: u64) {
+test "whenever it's read, a ride is refused for just the times that haven't come" (seed: u64) {
   var rng = random.new(seed)
   world = random_world(edit rng)
   plan = read_plan(shuffled_file(edit rng, world.ride_records()))
   events = shuffled_file(edit rng, world.history_records())
-  ride = read_ride(plan, events, Moment.from_seconds(world.now() - 1))
-  latest = world.spans().filter(span => span.first == world.now())
-  expect ride.problems.map(each => each.message).filter(each => each.ends_with("future")).sorted()
-    == latest.map(span => "{span.written} is in the future").sorted()
+  for edge in world.spans() {
+    for now in [edge.first - 1, edge.first, edge.end_first - 1, edge.end_first] {
+      not_begun = world.spans().filter(span => now < span.first)
+      not_ended = world.passes().filter(span => span.first <= now < span.end_first)
+      expected = not_begun.map(span => "{span.written} is in the future")
+        + not_ended.map(span => "{span.written} ends in the future")
+
+      ride = read_ride(plan, events, Moment.from_seconds(now))
+      messages = ride.problems.map(each => each.message)
+      expect messages.filter(each => each.ends_with("future")).sorted() == expected.sorted()
+    }
+  }
 }
 
 test "a slip in a random ride blocks it, and is reported with its line" (seed: u64) {
