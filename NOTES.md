@@ -37,8 +37,9 @@
   one.
 - A ride with no required tests is blocked, and so is one whose file is missing or isn't UTF-8.
 - A time in the hour that the clocks repeat or skip may be either of its two readings.
-- A time is in the future if all of it is, by the machine's clock. Such a record is reported as a
-  problem and otherwise left out, as is a line that can't be read or that uses a name again.
+- A time is in the future if all of it is, by the machine's clock, so today's date isn't. Such a
+  record is reported as a problem and otherwise left out. So is a pass whose range ends with such a
+  time, and a line that can't be read or that uses a name again.
 - A line with a control character other than a tab is refused, even in a comment.
 - A test that counts today, but that a defect will need after its repair, is named under that defect
   and not under "Tests still needed".

@@ -62,8 +62,9 @@ known. **Two records are only in order if their times can't overlap,** so a pass
 doesn't count after a repair on that day.
 
 A line that can't be read, a name with no record or with two, a circle of defects or of assemblies,
-and a time in the future each block the ride, and are reported with their line. Nothing can notice a
-repair or a failure that was never written down. NOTES.md has the finer rules.
+a time in the future, and a pass whose range ends in the future each block the ride, and are reported
+with their line. Nothing can notice a repair or a failure that was never written down. NOTES.md has
+the finer rules.
 
 ## What's proved, and what's only tested
 
@@ -72,7 +73,8 @@ grammar for the claims, and src/matching.stet says what "whole" means.
 
 - Every record of either file is kept whole, or else there's a problem, which blocks the ride. With
   no problem, each line between `ride NAME` and `end` is blank, a comment or a record with no word
-  left over. The ride has that record's time and every name in it, and no time is in the future.
+  left over. The ride has that record's time and every name in it. Each time has begun, and so has
+  the day, minute or second that ends a pass's range.
 - With no problem, nothing is made up either: the zone, and each component, test, defect, repair,
   fix and result, comes from a line. No name has two records, and both files name the same ride.
 - Once the command line is accepted (so not after `--help`), exit code 0 means that such a ride, read

@@ -130,6 +130,12 @@ fn History.add(edit self, record: Record, clocks: Zone, now: Moment) {
 
     test = line.word("a test")
     line.finish()
+
+    // A repair may still be going on, but a test that isn't over can't have passed.
+    if has_passed and when.end_earliest > now {
+      fail Mistake { message: "{written} ends in the future" }
+    }
+
     @results.push(ResultLine { line: line.number, when, test, has_passed })
   }
 }

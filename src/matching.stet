@@ -67,7 +67,7 @@ pub spec fn matches_ride_file(
     and tests.all_distinct(test => test.name)
 }
 
-// Whether `when` is what `word` means on the ride's clocks, and isn't in the future.
+// Whether `when` is what `word` means on the ride's clocks, and has begun by `now`.
 pub spec fn is_dated(when: When, word: [u8], clocks: Zone, now: Moment) -> Bool {
   when.written == word and is_read_on(when, clocks) and when.earliest <= now
 }
@@ -126,7 +126,10 @@ pub spec fn says_result(
   now: Moment,
 ) -> Bool {
   words = words_in(record)
-  is_result(words, has_passed) and is_dated(when, words[0], clocks, now) and words[2] == test.name
+  is_result(words, has_passed)
+    and is_dated(when, words[0], clocks, now)
+    and words[2] == test.name
+    and if has_passed { when.end_earliest <= now }
 }
 
 pub spec fn keeps_event(ride: Ride, record: [u8], clocks: Zone, now: Moment) -> Bool {

@@ -12,6 +12,7 @@ pub fn between(first_hour: Int, last_hour: Int) -> When {
   When {
     earliest: Moment.from_seconds(first_hour * 3600),
     latest: Moment.from_seconds(last_hour * 3600),
+    end_earliest: Moment.from_seconds(last_hour * 3600),
     written: "{first_hour}..{last_hour}",
   }
 }

@@ -6,7 +6,8 @@ import zone { LocalTime, Zone }
 pub data When {
   earliest: Moment,
   latest: Moment,
-  written: Text,  // as the user wrote it, for the report
+  end_earliest: Moment,  // the earliest that the end of a range may mean, or else `earliest`
+  written: Text,         // as the user wrote it, for the report
 } where earliest <= latest
 
 pub spec fn could_be(when: When, instant: Moment) -> Bool {
@@ -30,9 +31,9 @@ pub fn parse(written: Str, clocks: Zone) -> When? {
 
   (from, to) = written.cut_text("..")
   (earliest, _) = try bounds(from, clocks)
-  (_, latest) = try bounds(to else from, clocks)
+  (end_earliest, latest) = try bounds(to else from, clocks)
   if latest < earliest { return none }
-  When { earliest, latest, written }
+  When { earliest, latest, end_earliest, written }
 }
 
 // Returns the first and last instants of a day, a minute or a second.

@@ -36,6 +36,7 @@ spec fn says_result_line(record: [u8], run: ResultLine, clocks: Zone, now: Momen
   is_result(words, run.has_passed)
     and is_dated(run.when, words[0], clocks, now)
     and words[2] == run.test
+    and if run.has_passed { run.when.end_earliest <= now }
 }
 
 spec fn History.keeps(self, record: [u8], clocks: Zone, now: Moment) -> Bool {
