@@ -79,3 +79,9 @@ test "random times around a change of the clocks mean just what the model says" 
     }
   }
 }
+
+test "a day whose last hour is skipped ends when the next one begins" {
+  clocks = tzdata.load("America/Nuuk") else panic("the zone is built in")
+  expect parse("2026-03-28", clocks)?.latest == time.parse("2026-03-29T00:59:59.999Z")
+  expect parse("2026-03-29", clocks)?.earliest == time.parse("2026-03-29T01:00:00Z")
+}
