@@ -85,3 +85,34 @@ test "a day whose last hour is skipped ends when the next one begins" {
   expect parse("2026-03-28", clocks)?.latest == time.parse("2026-03-29T00:59:59.999Z")
   expect parse("2026-03-29", clocks)?.earliest == time.parse("2026-03-29T01:00:00Z")
 }
+
+// Calls `check` with each change of the clocks from 2005 to 2030, in every zone.
+fn for_each_change(check: fn(Zone, Moment)) {
+  from = time.parse("2005-01-01T00:00:00Z") else panic("a time")
+  until = time.parse("2031-01-01T00:00:00Z") else panic("a time")
+  for name in tzdata.names() {
+    clocks = tzdata.load(name) else panic("the zone is built in")
+    var after = from
+    while clocks.next_change(after) is some(change) and change < until {
+      check(clocks, change)
+      after = change
+    }
+  }
+}
+
+test "in every zone, a time lasts from when the clocks first show it until they last do" {
+  set_time_limit(120s)
+  for_each_change((clocks, change) => {
+    for instant in [change - 1h, change - 1ms, change, change + 1h] {
+      for pattern in ["%F", "%FT%H:%M", "%FT%H:%M:%S"] {
+        written = clocks.format(pattern, instant)
+        when = parse(written, clocks) else panic("{written} isn't a time")
+        expect when.earliest <= instant <= when.latest
+        expect clocks.format(pattern, when.earliest) == written
+        expect clocks.format(pattern, when.latest) == written
+        expect clocks.format(pattern, when.earliest - 1ms) != written
+        expect clocks.format(pattern, when.latest + 1ms) != written
+      }
+    }
+  })
+}
