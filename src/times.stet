@@ -40,10 +40,7 @@ pub fn parse(written: Str, clocks: Zone) -> When? {
 fn bounds(written: Str, clocks: Zone) -> (Moment, Moment)? {
   (day, time_of_day) = written.cut('T')
   date = try time.Date.parse(day)
-  clock = time_of_day else {
-    (_, last) = try readings(date, "23:59:59.999", clocks)
-    return (clocks.start_of_day(date), last)
-  }
+  clock = time_of_day else return (clocks.start_of_day(date), try end_of_day(date, clocks))
 
   to_the_end = if clock.size == "HH:MM".size {
     ":59.999"
@@ -56,6 +53,15 @@ fn bounds(written: Str, clocks: Zone) -> (Moment, Moment)? {
   (first, _) = try readings(date, clock, clocks)
   (_, last) = try readings(date, "{clock}{to_the_end}", clocks)
   (first, last)
+}
+
+// This isn't always just before the next day starts, since the clocks may go back over midnight.
+fn end_of_day(date: time.Date, clocks: Zone) -> Moment? {
+  last = time.TimeOfDay { hour: 23, minute: 59, second: 59, ms: 999 }
+  match clocks.to_moment(LocalTime { date, time: last }) {
+    :unique(instant) | :ambiguous(_, instant) => instant
+    :skipped(_, _) => clocks.start_of_day(try date.plus_days(1)) - 1ms
+  }
 }
 
 // Returns the earlier and the later instant that a local time may mean. They differ only in the
