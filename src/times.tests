@@ -116,3 +116,7 @@ test "in every zone, a time lasts from when the clocks first show it until they 
     }
   })
 }
+
+test "a backward range isn't a time in the hour that's skipped either" {
+  expect in_new_york("2026-03-08T02:50..2026-03-08T{each("01:55", "02:10")}") is none
+}
