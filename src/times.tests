@@ -120,3 +120,24 @@ test "in every zone, a time lasts from when the clocks first show it until they 
 test "a backward range isn't a time in the hour that's skipped either" {
   expect in_new_york("2026-03-08T02:50..2026-03-08T{each("01:55", "02:10")}") is none
 }
+
+// Whether the clocks show `from` and later `to`, at quarters of an hour close to `change`.
+fn shows_in_order(clocks: Zone, change: Moment, from: LocalTime, to: LocalTime) -> Bool {
+  shown = List.filled_by(33, n => clocks.to_local(change + 15m * (n - 16)))
+  shown.find(from) is some(at) and shown[at..].has(to)
+}
+
+test "a range may run backward only if the clocks did" {
+  name = each("America/New_York", "America/Santiago", "America/Nuuk", "Australia/Lord_Howe")
+  clocks = tzdata.load(name) else panic("the zone is built in")
+  after = time.parse("2026-{each("01", "07")}-01T00:00:00Z") else panic("a time")
+  change = clocks.next_change(after) else panic("the zone has summer time")
+  walls = List.filled_by(20, n => clocks.to_local(change - 2h).plus(15m * n) else panic("a time"))
+  for at, later in walls {
+    for earlier in walls[..at] {
+      expect parse("{earlier}..{later}", clocks) is not none
+      expect (parse("{later}..{earlier}", clocks) is not none)
+        == shows_in_order(clocks, change, later, earlier)
+    }
+  }
+}
