@@ -36,7 +36,8 @@
 - A defect on an assembly needs a test that covers the assembly. Tests of its parts don't add up to
   one.
 - A ride with no required tests is blocked, and so is one whose file is missing or isn't UTF-8.
-- A time in the hour that the clocks repeat or skip may be either of its two readings.
+- A time in the hour that the clocks repeat or skip may be either of its two readings. A range
+  may only run backward, as from 01:50 to 01:10, where the clocks did.
 - A time is in the future if all of it is, by the machine's clock, so today's date isn't. Such a
   record is reported as a problem and otherwise left out. So is a pass whose range ends with such a
   time, and a line that can't be read or that uses a name again.

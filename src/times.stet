@@ -33,6 +33,14 @@ pub fn parse(written: Str, clocks: Zone) -> When? {
   (earliest, _) = try bounds(from, clocks)
   (end_earliest, latest) = try bounds(to else from, clocks)
   if latest < earliest { return none }
+
+  // The two readings of a skipped time can put the instants in order when the words aren't. Written
+  // times sort as text does, and an end such as a whole day may include the start.
+  is_backward = to is some(end) and end < from.first_bytes(end.size)
+  if is_backward and clocks.offset_at(latest).seconds >= clocks.offset_at(earliest).seconds {
+    return none
+  }
+
   When { earliest, latest, end_earliest, written }
 }
 

@@ -43,6 +43,12 @@ test "a time is on the ride's clocks" {
   expect in_new_york("2027-01-01T10:00")?.earliest == time.parse("2027-01-01T15:00:00Z")
 }
 
+test "one end of a range may include the other" {
+  expect in_new_york("2027-01-05T15:00..2027-01-05")?.latest == in_new_york("2027-01-05")?.latest
+  expect in_new_york("2027-01-05T15:00:30..2027-01-05T15:00") is not none
+  expect in_new_york("2027-01-05..2027-01-05T15:00") is not none
+}
+
 test "anything else isn't a time" {
   written = each(
     "",
