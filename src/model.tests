@@ -140,9 +140,9 @@ fn World.history_records(self) -> List<Text> {
   records
 }
 
-fn as_numbers(names: [Text]) -> List<Int> {
-  names.map(name => name.to_int() else panic("records are named by numbers")).sorted()
-}
+fn as_number(name: Str) -> Int { name.to_int() else panic("records are named by numbers") }
+
+fn as_numbers(names: [Text]) -> List<Int> { names.map(name => as_number(name)).sorted() }
 
 // An entry of the report, whose heading begins with the number of a test or a defect.
 data Entry { number: Int, heading: Text, reasons: List<Text> = [] }
@@ -215,7 +215,26 @@ fn World.expect_tests_reported(self, report: Str, needed: [Int]) {
   })
 }
 
-fn World.expect_defects_reported(self, report: Str, open: [Int]) {
+// Any of these would be right as the line that says which test an open defect needs.
+fn World.test_advice(self, number: Int, test_order: [Int]) -> List<Text> {
+  fault = @faults[number]
+  tests = test_order.filter(test => @is_inside(fault.part, @coverage[test]))
+  if tests.is_empty() { return ["no test covers its component"] }
+
+  choices = tests.map(test => "{test}").join(" or ")
+  if not @works.any(work => work.fixes.has(number) and is_before(fault.when, work.when)) {
+    return ["it needs a pass after a repair, from {choices}"]
+  }
+
+  runs = @runs.filter(run => tests.has(run.test))
+  passes = runs.filter(run => @counts(run))
+  if passes.is_empty() { return ["it needs a pass that counts, from {choices}"] }
+  runs
+    .filter(run => not run.has_passed and not passes.any(pass => is_before(run.when, pass.when)))
+    .map(run => "it needs a pass after the failure of {run.test} ({run.when.written})")
+}
+
+fn World.expect_defects_reported(self, report: Str, open: [Int], test_order: [Int]) {
   entries = entries_under(report, "Open defects")
   expect entries.map(entry => entry.number) == open.sorted_by(number => @faults[number].when.first)
   for entry in entries {
@@ -226,6 +245,13 @@ fn World.expect_defects_reported(self, report: Str, open: [Int]) {
       == fault.needs
         .filter(other => open.has(other))
         .map(other => "it depends on {other}, which is open")
+
+    advice = entry.reasons.filter(
+      reason => reason.starts_with("it needs") or reason.starts_with("no test")
+    )
+    allowed = @test_advice(entry.number, test_order)
+    expect advice.size == min(allowed.size, 1)
+    for line in advice { expect allowed.has(line) }
   }
 
   expect report.ends_with("\nDefects closed: {@faults.size - open.size} of {@faults.size}\n")
@@ -248,6 +274,7 @@ fn compare(world: World, edit rng: Rng) -> Bool {
   events = shuffled_file(edit rng, world.history_records())
   ride = read_ride(plan, events, Moment.from_seconds(world.now()))
   verdict = judge(ride)
+  expect ride.problems.all(problem => problem.message.starts_with("defects depend on each other"))
 
   needed = numbers(world.coverage.size).filter(test => {
     not world.runs.any(run => run.test == test and world.counts(run))
@@ -260,7 +287,7 @@ fn compare(world: World, edit rng: Rng) -> Bool {
 
   text = reports.report(ride, verdict, reports.FileNames { ride: "ride", history: "history" })
   world.expect_tests_reported(text, needed)
-  world.expect_defects_reported(text, open)
+  world.expect_defects_reported(text, open, ride.tests.map(test => as_number(test.name)))
   verdict.is_cleared
 }
 

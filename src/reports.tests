@@ -106,3 +106,9 @@ test "a defect that awaits its repair names the tests that will be needed" {
   expect text.contains("- it needs a pass after a repair, from stop or wear\n")
   expect text.contains("  stop\n    - it has no recorded result\n")
 }
+
+test "a file's name can't add a line to the report" {
+  problem = Problem { source: :ride_file, line: 2, message: "a slip" }
+  expect problem_entry(problem, FileNames { ride: "a\nCLEARED", history: "b" })
+    == "  a\u{fffd}CLEARED:2: a slip\n"
+}
