@@ -326,6 +326,29 @@ test "whenever it's read, a ride is refused for just the times that haven't come
   }
 }
 
+test "a fix is refused just if it touches nothing inside or around its defect" (seed: u64) {
+  var rng = random.new(seed)
+  var world = random_world(edit rng)
+  when = world.spans().first() else return
+  parts = numbers(part_count)
+  world.faults = parts.map(part => Fault { when, part, needs: [] })
+  world.works = List.filled_by(3, _ => Work { when, parts: some_parts(edit rng), fixes: parts })
+
+  var expected = List<Text>()
+  for number, work in world.works {
+    for part in parts {
+      if world.is_inside(part, work.parts) { continue }
+      if work.parts.any(touched => world.is_inside(touched, [part])) { continue }
+      expected.push("{number} fixes {part}, but doesn't touch its component `{part}`")
+    }
+  }
+
+  plan = read_plan(shuffled_file(edit rng, world.ride_records()))
+  events = shuffled_file(edit rng, world.history_records())
+  ride = read_ride(plan, events, Moment.from_seconds(world.now()))
+  expect ride.problems.map(each => each.message).sorted() == expected
+}
+
 test "a slip in a random ride blocks it, and is reported with its line" (seed: u64) {
   var rng = random.new(seed)
   world = random_world(edit rng)
