@@ -235,6 +235,9 @@ fn add_fixes(
     }
 
     written = history.repairs.value_at(repair_at)
+    if written.fixes.is_empty() { continue }
+
+    work = Work { touched: Set.of(repair.touches), around: around(plan, repair.touches) }
     for named, name in written.fixes {
       invariant if problems.size == 0 {
         every done in 0..repair_at {
@@ -247,7 +250,7 @@ fn add_fixes(
       }
 
       at = history.find_defect(name, written.line, edit problems) else continue
-      if defects[at].component is some(part) and not works_on(plan, repair, part) {
+      if defects[at].component is some(part) and not work.is_on(plan, part) {
         part_name = plan.components.list[part].name
         message = "{repair.name} fixes {name}, but doesn't touch its component `{part_name}`"
         problems.push(problem(written.line, message))
@@ -258,13 +261,19 @@ fn add_fixes(
   }
 }
 
+// What a repair touched, without and with the assemblies around that.
+data Work { touched: Set<Size>, around: Set<Size> }
+
 // Whether the repair touched the component, a part inside it or an assembly around it. If a fix
 // didn't, one of its names is probably mistyped, and the tests of what it really touched would
 // stand.
-fn works_on(plan: Plan, repair: Repair, component: Size) -> Bool {
-  around = graph.reachable([component], at => plan.components.list[at].assemblies)
-  repair.touches.any(touched => around.has(touched))
-    or graph.reachable(repair.touches, at => plan.components.list[at].assemblies).has(component)
+fn Work.is_on(self, plan: Plan, component: Size) -> Bool {
+  @around.has(component) or around(plan, [component]).has_any(@touched)
+}
+
+// Returns `parts` and every assembly that holds one of them, at any depth.
+fn around(plan: Plan, parts: [Size]) -> Set<Size> {
+  graph.reachable(parts, at => plan.components.list[at].assemblies)
 }
 
 fn in_dependency_order(
