@@ -3,7 +3,8 @@
 ## Open questions about the spec
 
 - **Does a closed defect stay closed?** We say no. The pass that closed it "stops counting" after a
-  later repair, so the defect is listed as open again until a covering test passes.
+  later repair, so the defect is listed as open again until a covering test passes. That never changes
+  the verdict, but one repair can put years of old defects in the report.
 - **Does a repair to a whole assembly touch the parts inside it?** We say yes, since the record
   leaves that in doubt. To keep the other parts' tests, name only the parts that were worked on.
 - **Does a failure outweigh the pass of a different test?** For closing a defect, yes, if both tests
@@ -11,8 +12,18 @@
 - **Must a defect be retested after the defects that it depends on have closed?** We say no. They
   only have to be closed too.
 - **Does a repair to a component that no test covers block the ride?** We say no, because all
-  inspection requirements come from the user. A defect on such a component can never close.
+  inspection requirements come from the user. That holds even if its range says that the work is
+  still going on. A defect on such a component can never close.
 - **Does a pass expire with age?** We say no, for the same reason.
+- **Should a fix that's dated before its defect was found block the ride?** We say no: it just
+  doesn't repair the defect, and another fix can. But if it's really the latest repair, with last
+  year's date by mistake, the ride is cleared on a pass from before it. It could be a problem in the
+  records instead.
+- **Is a test "still needed" if it counts today, but a defect will need it after its repair?** We
+  say no. It's named under that defect, and listed under "Tests that count". Which tests the repair
+  will undermine isn't known until it's on record.
+- **Should `--help` exit with 0, as a clearance does?** It does, as is usual, even after the two
+  files' names. A script that only reads the exit code can't tell them apart.
 
 ## Rules that must always hold
 
@@ -42,7 +53,5 @@
   record is reported as a problem and otherwise left out. So is a pass whose range ends with such a
   time, and a line that can't be read or that uses a name again.
 - A line with a control character other than a tab is refused, even in a comment.
-- A test that counts today, but that a defect will need after its repair, is named under that defect
-  and not under "Tests still needed".
 - Open defects are listed oldest first, and tests in the ride file's order. The notes of defects and
   repairs are shown, and other notes aren't.

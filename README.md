@@ -46,7 +46,7 @@ what's in brackets may be left out.
 
 | In the ride file | |
 |-|-|
-| `zone America/New_York` | The time zone of the ride's clocks. |
+| `zone America/New_York` | The time zone of the ride's clocks. Name a place, since `EST` has no summer time. |
 | `component NAME [in ASSEMBLY…]` | An assembly is a component too. A part may be in several. |
 | `test NAME covers COMPONENT…` | A required test. It covers all that's inside those components. |
 
@@ -76,7 +76,8 @@ grammar for the claims, and src/matching.stet says what "whole" means.
   left over. The ride has that record's time and every name in it. Each time has begun, and so has
   the day, minute or second that ends a pass's range.
 - With no problem, nothing is made up either: the zone, and each component, test, defect, repair,
-  fix and result, comes from a line. No name has two records, and both files name the same ride.
+  fix and result, comes from a line. No two components, tests, defects or repairs share a name, and
+  both files name the same ride.
 - Once the command line is accepted (so not after `--help`), exit code 0 means that such a ride, read
   from the two files that it names, is cleared.
 
@@ -115,11 +116,16 @@ that finish, and don't rule out such a stop.
 - That sound files have no problems, so that a ride can be cleared at all, and that a circle is only
   reported where there is one.
 - That a fix has to touch its defect's component, and that a file which can't be read is reported.
+- That a name's second record is refused even if it says just what the first does.
 - Each problem's wording and line, and which records are kept once there's a problem.
 - The rest of the report: its notes, times, reasons and order, and that it names nothing extra.
 
 Random rides are compared with a slow model, from the files' text to the report's entries. Their
 times are days, minutes, seconds and ranges, in seven zones and around changes of the clocks. Other
 tests drop, add or mistype each word of every form of record, and cut the files short at every byte.
+Written times are also checked against every zone's clocks, around each change from 2005 to 2030.
 
 A ride with 20,000 components, 500 tests and 240,000 records takes about half a second and 80 MB.
+The work grows as the tests times the components and records, and as the fixes times their depth of
+assembly. With a test and a defect for each component, 5,000 take under a second and 50 MB, but
+20,000 take about 10 seconds and 660 MB.
