@@ -138,3 +138,63 @@ test "a pass can't clear the ride if its range ends in the future" with scenario
     )
   })
 }
+
+// No test covers the gate or the fence.
+const brake_and_gate: List<Text> = [
+  "component brake",
+  "component gate",
+  "component fence",
+  "test stop covers brake",
+]
+
+fn run_on(plan: [Text], events: [Str]) -> CommandResult {
+  write_file("r", "ride X\nzone UTC\n{plan.join("\n")}\nend\n")
+  write_file("h", "ride X\n{events.join("\n")}\nend\n")
+  run_command("r h")
+}
+
+test "a fix that's dated before its defect was found blocks the ride" with scenarios {
+  stdout = """
+    BLOCKED: X may not reopen.
+
+    Problems in the records (until they're mended, the lists below may be wrong):
+      h:5: R2 fixes D1, but is dated before it was found
+
+    Tests that count:
+      stop, passed 2026-12-01T10:00
+
+    Defects closed: 1 of 1
+
+    """
+  events = [
+    "2026-12-01T08:00 defect D1 on brake",
+    "2026-12-01T09:00 repair R1 touches brake fixes D1",
+    "2026-12-01T10:00 pass stop",
+    "2026-01-04T09:00 repair R2 touches brake fixes D1",
+  ]
+  with_example(() => {
+    expect run_on(brake_and_gate, events) == CommandResult { exit_code: 1, stdout }
+  })
+}
+
+test "a fix that's too close to tell doesn't, and nor does finished work on a gate" with scenarios {
+  stdout = """
+    CLEARED: X may reopen.
+
+    Tests that count:
+      stop, passed 2026-12-02T10:00
+
+    Defects closed: 1 of 1
+
+    """
+  events = [
+    "2026-12-01T08:00 defect D1 on brake",
+    "2026-12-01 repair R1 touches brake fixes D1",
+    "2026-12-02T09:00 repair R2 touches brake fixes D1",
+    "2026-12-02T10:00 pass stop",
+    "2026-12-03..2026-12-04 repair R3 touches gate",
+  ]
+  with_example(() => {
+    expect run_on(brake_and_gate, events) == CommandResult { exit_code: 0, stdout }
+  })
+}
