@@ -10,8 +10,8 @@ import ./formats {
 }
 import ./lines { Line, Mistake, Record }
 import ./matching {
-  are_defects_named, are_named, are_same_tests, is_dated, is_read_on, matches_history, says_defect,
-  says_repair,
+  are_defects_named, are_fixes_in_time, are_named, are_same_tests, is_dated, is_read_on,
+  matches_history, says_defect, says_repair,
 }
 import ./ordering
 import ./plans { Plan, add_new }
@@ -45,6 +45,7 @@ pub fn read_ride(plan: Plan, text: Str, now: Moment) -> Ride {
     plan.problems.size == 0
       and (if plan.name is some(name) { is_whole_file(text, name) })
       and matches_history(records_in(text), result, plan.clocks, now)
+      and are_fixes_in_time(result.defects, result.repairs)
   }
 
   // So only a circle, which is a problem, can keep a defect open by its place in the list.

@@ -8,7 +8,7 @@ import ./formats {
   is_whole_file, records_in, touched_in, has_nothing_after_note, is_component, is_test, is_zone,
   words_in,
 }
-import ./rides { Defect, Ride, Test }
+import ./rides { Defect, Repair, Ride, Test }
 import ./times { When }
 
 // Whether the components at these positions are just the ones with these names.
@@ -162,6 +162,15 @@ pub spec fn matches_history(records: [[u8]], ride: Ride, clocks: Zone, now: Mome
     and ride.repairs.all_distinct(repair => repair.name)
 }
 
+// Whether each fix may have been made once its defect had been found.
+pub spec fn are_fixes_in_time(defects: [Defect], repairs: [Repair]) -> Bool {
+  every defect in defects {
+    every at, repair in repairs {
+      if defect.fixes.has(at) { defect.when.earliest <= repair.when.latest }
+    }
+  }
+}
+
 // Whether these are the same tests, apart from their results.
 pub spec fn are_same_tests(these: [Test], those: [Test]) -> Bool {
   these.size == those.size and every at, test in these {
@@ -182,6 +191,7 @@ pub spec fn is_read_from(
     and is_whole_file(history_text, name)
     and matches_ride_file(records_in(ride_text), clocks, ride.components, ride.tests)
     and matches_history(records_in(history_text), ride, clocks, now)
+    and are_fixes_in_time(ride.defects, ride.repairs)
 }
 
 pub proof fn results_leave_the_plan_alone(

@@ -268,13 +268,29 @@ fn World.now(self) -> Int {
   (@spans().map(span => span.first) + @passes().map(span => span.end_first)).max() else 0
 }
 
+fn World.misdated_fixes(self) -> List<Text> {
+  var messages = List<Text>()
+  for number, work in @works {
+    for fixed in work.fixes {
+      if is_before(work.when, @faults[fixed].when) {
+        messages.push("{number} fixes {fixed}, but is dated before it was found")
+      }
+    }
+  }
+
+  messages
+}
+
 // Returns whether the ride was cleared.
 fn compare(world: World, edit rng: Rng) -> Bool {
   plan = read_plan(shuffled_file(edit rng, world.ride_records()))
   events = shuffled_file(edit rng, world.history_records())
   ride = read_ride(plan, events, Moment.from_seconds(world.now()))
   verdict = judge(ride)
-  expect ride.problems.all(problem => problem.message.starts_with("defects depend on each other"))
+  misdated = world.misdated_fixes()
+  messages = ride.problems.map(problem => problem.message)
+  expect messages.filter(each => not each.starts_with("defects depend on each other")).sorted()
+    == misdated.sorted()
 
   needed = numbers(world.coverage.size).filter(test => {
     not world.runs.any(run => run.test == test and world.counts(run))
@@ -283,7 +299,7 @@ fn compare(world: World, edit rng: Rng) -> Bool {
   open = numbers(world.faults.size).filter(number => not world.is_closed(number, []))
   expect as_numbers(verdict.needed_tests.map(at => ride.tests[at].name)) == needed
   expect as_numbers(verdict.open_defects.map(at => ride.defects[at].name)) == open
-  expect verdict.is_cleared == (needed.is_empty() and open.is_empty())
+  expect verdict.is_cleared == (needed.is_empty() and open.is_empty() and misdated.is_empty())
 
   text = reports.report(ride, verdict, reports.FileNames { ride: "ride", history: "history" })
   world.expect_tests_reported(text, needed)

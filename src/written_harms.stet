@@ -41,6 +41,13 @@ spec fn touches(record: [u8], name: [u8]) -> Bool {
   }
 }
 
+// Whether `name` is anywhere after the word `fixes`, unless that's a component's name.
+spec fn fixes(record: [u8], name: [u8]) -> Bool {
+  any at in 5..words_in(record).size {
+    word(record, at) == "fixes" and word(record, at - 1) != "," and mentions(record, at + 1, name)
+  }
+}
+
 // Whether `part` is `whole`, or up to `depth` component lines lead from it to `whole`.
 spec fn Run.is_inside(self, part: [u8], whole: [u8], depth: Int) -> Bool {
   decreases depth
@@ -144,4 +151,13 @@ pub proof fn no_defect_is_overlooked(run: Run, defect: [u8]) {
       tested_fix_is_written(run, defect, ride.defects[at], fix)
     }
   }
+}
+
+// A `repair` line that's dated before a defect that it fixes has a wrong date, and may really be
+// later than any pass. So it blocks the ride, whatever else is written.
+pub proof fn no_misdated_fix_is_overlooked(run: Run, repair: [u8], defect: [u8]) {
+  require records_in(run.history_text).has(defect), word(defect, 1) == "defect"
+  require records_in(run.history_text).has(repair), word(repair, 1) == "repair"
+  require fixes(repair, word(defect, 2))
+  claim if run.is_cleared() { not run.is_certainly_before(repair, defect) }
 }
