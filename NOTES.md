@@ -15,10 +15,6 @@
   inspection requirements come from the user. That holds even if its range says that the work is
   still going on. A defect on such a component can never close.
 - **Does a pass expire with age?** We say no, for the same reason.
-- **Should a fix that's dated before its defect was found block the ride?** We say no: it just
-  doesn't repair the defect, and another fix can. But if it's really the latest repair, with last
-  year's date by mistake, the ride is cleared on a pass from before it. It could be a problem in the
-  records instead.
 - **Is a test "still needed" if it counts today, but a defect will need it after its repair?** We
   say no. It's named under that defect, and listed under "Tests that count". Which tests the repair
   will undermine isn't known until it's on record.
@@ -38,10 +34,13 @@
    order never give a clearance.
 6. A blocked verdict lists every open defect and every test that's still needed.
 7. Every record of either file is kept whole, or else it blocks the ride. None is made up.
+8. No ride is cleared with a fix that's dated before its defect was found.
 
 ## Other rules that a user would notice
 
-- A repair that's dated before a defect was found, or too close to tell, doesn't repair it.
+- A fix that's certainly before its defect was found is a problem on the repair's line, unless it's
+  already one for not touching that defect. One that's too close to tell is no problem. Neither
+  repairs the defect.
 - A repair that fixes a defect has to touch its component, or something inside or around that.
   Otherwise it's a problem in the records, since one of the names is probably mistyped.
 - A defect on an assembly needs a test that covers the assembly. Tests of its parts don't add up to

@@ -62,9 +62,9 @@ known. **Two records are only in order if their times can't overlap,** so a pass
 doesn't count after a repair on that day.
 
 A line that can't be read, a name with no record or with two, a circle of defects or of assemblies,
-a time in the future, and a pass whose range ends in the future each block the ride, and are reported
-with their line. Nothing can notice a repair or a failure that was never written down. NOTES.md has
-the finer rules.
+a time in the future, a pass whose range ends in the future, and a fix that's dated before its defect
+was found each block the ride, and are reported with their line. Nothing can notice a repair or a
+failure that was never written down. NOTES.md has the finer rules.
 
 ## What's proved, and what's only tested
 
@@ -74,7 +74,7 @@ grammar for the claims, and src/matching.stet says what "whole" means.
 - Every record of either file is kept whole, or else there's a problem, which blocks the ride. With
   no problem, each line between `ride NAME` and `end` is blank, a comment or a record with no word
   left over. The ride has that record's time and every name in it. Each time has begun, and so has
-  the day, minute or second that ends a pass's range.
+  the day, minute or second that ends a pass's range. No fix is certainly before its defect was found.
 - With no problem, nothing is made up either: the zone, and each component, test, defect, repair,
   fix and result, comes from a line. No two components, tests, defects or repairs share a name, and
   both files name the same ride.
@@ -104,6 +104,7 @@ grammar for the claims, and src/matching.stet says what "whole" means.
 - In src/written_harms.stet, of the words in a cleared ride's files: each `fail` line has a later
   `pass` line for its test. So does each `repair` line, for every test that shares a part with it.
   Each `defect` line has a later `repair` line that names it, and some test passes after that.
+  No `repair` line is dated before a defect that it fixes.
 
 **Checked on every run,** and not proved: that sorting the assemblies and the defects loses none, and
 puts each after those that it needs unless it reports a circle, and that references are in range. If

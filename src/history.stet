@@ -230,6 +230,8 @@ fn add_fixes(
     history.has_fixes(defects)
   }
 
+  claim if problems.size == 0 { are_fixes_in_time(defects, repairs) }
+
   for repair_at, repair in repairs {
     invariant every defect in defects {
       every fix in defect.fixes { fix < repair_at }
@@ -255,9 +257,16 @@ fn add_fixes(
         part_name = plan.components.list[part].name
         message = "{repair.name} fixes {name}, but doesn't touch its component `{part_name}`"
         problems.push(problem(written.line, message))
-      } else {
-        defects[at].fixes.push(repair_at)
+        continue
       }
+
+      // One of the dates is mistyped, so the work may really be later than any pass.
+      if repair.when.is_before(defects[at].when) {
+        message = "{repair.name} fixes {name}, but is dated before it was found"
+        problems.push(problem(written.line, message))
+      }
+
+      defects[at].fixes.push(repair_at)
     }
   }
 }

@@ -80,6 +80,24 @@ test "a fix has to touch the defect's component, or something inside or around i
     == ["3: R fixes D, but doesn't touch its component `brakes`"]
 }
 
+test "a repair has one problem for each defect that it's dated before or doesn't touch" {
+  expect problems_in([
+    "2027-01-02 repair R touches pad fixes A, B, C, D, E, A",
+    "2027-01-03T00:00:00 defect A on pad",
+    "2027-01-02T23:59:59 defect B on pad",
+    "2027-01-03 defect C on seat",
+    "2027-01-03 defect D on brakes",
+    "2027-01-03 defect E on pda",
+  ])
+    == [
+      "2: R fixes A, but is dated before it was found",
+      "2: R fixes C, but doesn't touch its component `seat`",
+      "2: R fixes D, but is dated before it was found",
+      "2: R fixes E, but is dated before it was found",
+      "7: there's no record of component `pda`",
+    ]
+}
+
 test "a circle of defects is named" {
   expect problems_in([
     "2027-01-01 defect A on pad depends-on B",

@@ -73,6 +73,7 @@ test "each open defect says what it's waiting for" {
     Problems in the records (until they're mended, the lists below may be wrong):
       comet.history:3: there's no record of defect `D-9`
       comet.history:5: there's no record of component `pda`
+      comet.history:6: R-1 fixes D-3, but is dated before it was found
 
     Open defects:
       D-1 on pad, found 2027-01-01: "worn"

@@ -160,4 +160,17 @@ pub proof fn no_misdated_fix_is_overlooked(run: Run, repair: [u8], defect: [u8])
   require records_in(run.history_text).has(repair), word(repair, 1) == "repair"
   require fixes(repair, word(defect, 2))
   claim if run.is_cleared() { not run.is_certainly_before(repair, defect) }
+
+  ride = run.ride
+  if run.is_cleared()
+      and range_list(0, ride.repairs.size)
+          .first_where(at => says_repair(repair, ride, at, run.clocks, run.now))
+        is some(at)
+      and ride.defects.first_where(each => says_defect(defect, ride, each, run.clocks, run.now))
+        is some(found) {
+    fixed_is_listed(repair, found.name)
+    prove found.when.earliest <= ride.repairs[at].when.latest
+    word_has_one_time(ride.repairs[at].when, run.clocks)
+    word_has_one_time(found.when, run.clocks)
+  }
 }

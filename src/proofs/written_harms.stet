@@ -23,6 +23,34 @@ proof fn touched_is_listed(record: [u8], name: [u8]) {
   list_has_every_word(words_in(record), 4)
 }
 
+proof fn list_has_commas(words: [[u8]], from: Int) {
+  require from >= 0
+  claim every at in from + 1..from + 2 * list_at(words, from).size - 1 {
+    at < words.size and (words[at] == "," or words[at - 1] == ",")
+  }
+
+  decreases words.size - from
+
+  if from + 1 < words.size and words[from + 1] == "," { list_has_commas(words, from + 2) }
+}
+
+proof fn fixed_is_listed(record: [u8], name: [u8]) {
+  spec words = words_in(record)
+
+  require formats.is_repair(words), fixes(record, name)
+  claim fixed_in(words).has(name)
+
+  list_has_commas(words, 4)
+  list_has_every_word(words, 4 + 2 * touched_in(words).size)
+}
+
+proof fn word_has_one_time(when: When, clocks: Zone) {
+  require is_read_on(when, clocks)
+  claim every other: When {
+    if other.written == when.written and is_read_on(other, clocks) { other == when }
+  }
+}
+
 proof fn covered_is_listed(record: [u8], name: [u8]) {
   require formats.is_test(words_in(record)), mentions(record, 3, name)
   claim covered_in(words_in(record)).has(name)
