@@ -198,3 +198,52 @@ test "a fix that's too close to tell doesn't, and nor does finished work on a ga
     expect run_on(brake_and_gate, events) == CommandResult { exit_code: 0, stdout }
   })
 }
+
+test "a repair that isn't finished blocks the ride, though no test covers it" with scenarios {
+  stdout = """
+    BLOCKED: X may not reopen.
+
+    Repairs not finished:
+      R1 to gate (2027-01-05..2099-02-01)
+
+    Tests that count:
+      stop, passed 2027-01-05T10:00
+
+    Defects closed: 0 of 0
+
+    """
+  events = ["2027-01-05T10:00 pass stop", "2027-01-05..2099-02-01 repair R1 touches gate"]
+  with_example(() => {
+    expect run_on(brake_and_gate, events) == CommandResult { exit_code: 1, stdout }
+  })
+}
+
+test "unfinished repairs are listed as they were written, and undermine tests" with scenarios {
+  stdout = """
+    BLOCKED: X may not reopen.
+
+    Repairs not finished:
+      R2 to fence, gate (2027-01-05..2099-02-01): "new latch"
+      R1 to gate, brake (2027-01-04..2099-01-01)
+
+    Open defects:
+      D1 on brake, found 2027-01-03
+        - it needs a pass that counts, from stop
+
+    Tests still needed:
+      stop, whose pass (2027-01-02T10:00) doesn't count
+        - repair R1 to brake (2027-01-04..2099-01-01) came after that pass
+
+    Defects closed: 0 of 1
+
+    """
+  events = [
+    "2027-01-02T10:00 pass stop",
+    "2027-01-03 defect D1 on brake",
+    `2027-01-05..2099-02-01 repair R2 touches fence, gate "new latch"`,
+    "2027-01-04..2099-01-01 repair R1 touches gate, brake fixes D1",
+  ]
+  with_example(() => {
+    expect run_on(brake_and_gate, events) == CommandResult { exit_code: 1, stdout }
+  })
+}

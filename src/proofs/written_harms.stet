@@ -38,6 +38,7 @@ proof fn fixed_is_listed(record: [u8], name: [u8]) {
   spec words = words_in(record)
 
   require formats.is_repair(words), fixes(record, name)
+
   claim fixed_in(words).has(name)
 
   list_has_commas(words, 4)
