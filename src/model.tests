@@ -24,6 +24,7 @@ data World {
 }
 
 const part_count = 5
+const file_names = reports.FileNames { ride: "ride", history: "history" }
 
 fn numbers(count: Int) -> List<Int> { List.filled_by(count, n => n) }
 
@@ -281,6 +282,20 @@ fn World.misdated_fixes(self) -> List<Text> {
   messages
 }
 
+// The heading that each repair should have if it isn't finished by `now`.
+fn World.unfinished(self, now: Int) -> List<Text> {
+  numbers(@works.size)
+    .filter(number => @works[number].when.first <= now < @works[number].when.end_first)
+    .map(number => {
+      work = @works[number]
+      "{number} to {listed(Set.of(work.parts).keys())} ({work.when.written})"
+    })
+}
+
+fn unfinished_in(report: Str) -> List<Text> {
+  entries_under(report, "Repairs not finished").map(entry => entry.heading).sorted()
+}
+
 // Returns whether the ride was cleared.
 fn compare(world: World, edit rng: Rng) -> Bool {
   plan = read_plan(shuffled_file(edit rng, world.ride_records()))
@@ -299,9 +314,12 @@ fn compare(world: World, edit rng: Rng) -> Bool {
   open = numbers(world.faults.size).filter(number => not world.is_closed(number, []))
   expect as_numbers(verdict.needed_tests.map(at => ride.tests[at].name)) == needed
   expect as_numbers(verdict.open_defects.map(at => ride.defects[at].name)) == open
-  expect verdict.is_cleared == (needed.is_empty() and open.is_empty() and misdated.is_empty())
+  unfinished = world.unfinished(world.now())
+  expect verdict.is_cleared
+    == (needed.is_empty() and open.is_empty() and misdated.is_empty() and unfinished.is_empty())
 
-  text = reports.report(ride, verdict, reports.FileNames { ride: "ride", history: "history" })
+  text = reports.report(ride, verdict, file_names)
+  expect unfinished_in(text) == unfinished
   world.expect_tests_reported(text, needed)
   world.expect_defects_reported(text, open, ride.tests.map(test => as_number(test.name)))
   verdict.is_cleared
@@ -338,6 +356,21 @@ test "whenever it's read, a ride is refused for just the times that haven't come
       ride = read_ride(plan, events, Moment.from_seconds(now))
       messages = ride.problems.map(each => each.message)
       expect messages.filter(each => each.ends_with("future")).sorted() == expected.sorted()
+    }
+  }
+}
+
+test "a repair is unfinished from when it begins until the end of its range does" (seed: u64) {
+  var rng = random.new(seed)
+  world = random_world(edit rng)
+  plan = read_plan(shuffled_file(edit rng, world.ride_records()))
+  events = shuffled_file(edit rng, world.history_records())
+  for edge in world.works.map(work => work.when) {
+    for now in [edge.first - 1, edge.first, edge.end_first - 1, edge.end_first] {
+      ride = read_ride(plan, events, Moment.from_seconds(now))
+      text = reports.report(ride, judge(ride), file_names)
+      expect unfinished_in(text) == world.unfinished(now)
+      expect world.unfinished(now).is_empty() or text.starts_with("BLOCKED")
     }
   }
 }

@@ -174,3 +174,15 @@ pub proof fn no_misdated_fix_is_overlooked(run: Run, repair: [u8], defect: [u8])
     word_has_one_time(found.when, run.clocks)
   }
 }
+
+// Nobody rides while a `repair` line says that the work is going on, whatever it touches.
+pub proof fn no_work_is_going_on(run: Run, repair: [u8]) {
+  require records_in(run.history_text).has(repair), word(repair, 1) == "repair"
+  claim if run.is_cleared() {
+    any when: When {
+      when.written == word(repair, 0)
+        and is_read_on(when, run.clocks)
+        and when.end_earliest <= run.now
+    }
+  }
+}
