@@ -11,9 +11,8 @@
   cover the defect's component. A required test is judged by its own results.
 - **Must a defect be retested after the defects that it depends on have closed?** We say no. They
   only have to be closed too.
-- **Does a repair to a component that no test covers block the ride?** We say no, because all
-  inspection requirements come from the user. That holds even if its range says that the work is
-  still going on. A defect on such a component can never close.
+- **Does a finished repair to a component that no test covers block the ride?** We say no, because
+  all inspection requirements come from the user. A defect on such a component can never close.
 - **Does a pass expire with age?** We say no, for the same reason.
 - **Is a test "still needed" if it counts today, but a defect will need it after its repair?** We
   say no. It's named under that defect, and listed under "Tests that count". Which tests the repair
@@ -34,7 +33,7 @@
    order never give a clearance.
 6. A blocked verdict lists every open defect and every test that's still needed.
 7. Every record of either file is kept whole, or else it blocks the ride. None is made up.
-8. No ride is cleared with a fix that's dated before its defect was found.
+8. No ride is cleared with a repair unfinished, or a fix that's dated before its defect was found.
 
 ## Other rules that a user would notice
 
@@ -51,6 +50,9 @@
 - A time is in the future if all of it is, by the machine's clock, so today's date isn't. Such a
   record is reported as a problem and otherwise left out. So is a pass whose range ends with such a
   time, and a line that can't be read or that uses a name again.
+- A repair that has begun is unfinished if its range ends with such a time. That isn't a problem in
+  the records, and it still undermines tests. Unfinished repairs are listed after any problems, in
+  the history's order, each with every name that it touches, even one that has no record.
 - A line with a control character other than a tab is refused, even in a comment.
 - Open defects are listed oldest first, and tests in the ride file's order. The notes of defects and
   repairs are shown, and other notes aren't.

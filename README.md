@@ -1,8 +1,9 @@
 # Ride Reopening Gate
 
 Decides from an amusement ride's inspection, defect and repair records whether it may reopen. The
-verdict is CLEARED or BLOCKED. A blocked one lists each open defect and each test still needed, and
-names the repairs that undermined a pass. It only reads the two files that it's given.
+verdict is CLEARED or BLOCKED. A blocked one lists each unfinished repair, each open defect and each
+test still needed, and names the repairs that undermined a pass. It only reads the two files that
+it's given.
 
     stet build
     tmp/main example/thunder-run.ride example/thunder-run.history
@@ -59,7 +60,8 @@ what's in brackets may be left out.
 A TIME is a day (`2026-12-03`), a minute (`2026-12-03T08:00`), a second (`2026-12-03T08:00:15`) or a
 range (`2026-12-03T08:00..2026-12-04`). Use a range for work that took a while, or whose time isn't
 known. **Two records are only in order if their times can't overlap,** so a pass dated `2026-12-03`
-doesn't count after a repair on that day.
+doesn't count after a repair on that day. A repair whose range ends in the future isn't finished, and
+blocks the ride whatever it touches.
 
 A line that can't be read, a name with no record or with two, a circle of defects or of assemblies,
 a time in the future, a pass whose range ends in the future, and a fix that's dated before its defect
@@ -84,17 +86,18 @@ grammar for the claims, and src/matching.stet says what "whole" means.
 **The rules.** These are proved for any ride that was read:
 
 - The ride is cleared exactly when no problem was found in the records, it has a required test, each
-  test has a pass that counts, and each defect has closed. The report begins with CLEARED just then.
+  repair is finished, each test has a pass that counts, and each defect has closed. The report begins
+  with CLEARED just then.
 - A pass counts exactly when it's certainly after every failure of its test, and after every repair
   that shares a part with what it covers, at any depth of assembly.
 - A defect is closed exactly when it was certainly repaired after it was found, a covering test has a
   pass that counts and that's certainly after all its repairs and all failures of covering tests,
   and the defects that it depends on are on record and have closed before it in the program's order.
   With no problem in the records, they all come before it in that order.
-- The verdict holds every test that's still needed and every open defect, and no others. For each
-  test it holds exactly the repairs that undermine its latest pass.
-- The report has an entry for each of those defects and tests, and a test's own entry names each of
-  those repairs.
+- The verdict holds every unfinished repair, every test that's still needed and every open defect,
+  and no others. For each test it holds exactly the repairs that undermine its latest pass.
+- The report has an entry for each of those repairs, defects and tests, and a test's own entry names
+  each repair that undermines it.
 
 **The harms.** These are proved too, and are stated apart from the rules:
 
@@ -104,7 +107,7 @@ grammar for the claims, and src/matching.stet says what "whole" means.
 - In src/written_harms.stet, of the words in a cleared ride's files: each `fail` line has a later
   `pass` line for its test. So does each `repair` line, for every test that shares a part with it.
   Each `defect` line has a later `repair` line that names it, and some test passes after that.
-  No `repair` line is dated before a defect that it fixes.
+  No `repair` line is dated before a defect that it fixes, or has a range that ends in the future.
 
 **Checked on every run,** and not proved: that sorting the assemblies and the defects loses none, and
 puts each after those that it needs unless it reports a circle, and that references are in range. If

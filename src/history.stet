@@ -39,7 +39,7 @@ spec fn are_in_dependency_order(defects: [Defect]) -> Bool {
 // report.
 pub fn read_ride(plan: Plan, text: Str, now: Moment) -> Ride {
   proved require plan.is_ready()
-  claim result.name == plan.name and result.components == plan.components
+  claim result.name == plan.name and result.components == plan.components and result.read_at == now
   claim are_same_tests(result.tests, plan.tests.values())
   claim if result.problems.size == 0 {
     plan.problems.size == 0
@@ -64,7 +64,16 @@ pub fn read_ride(plan: Plan, text: Str, now: Moment) -> Ride {
   add_fixes(edit as_written, plan, history, repairs, edit problems)
   defects = in_dependency_order(as_written, history, edit problems)
   problems.sort_by(each => (Int(each.source), each.line else 0))
-  ride = Ride { name: plan.name, components: plan.components, tests, repairs, defects, problems }
+  ride = Ride {
+    name: plan.name,
+    read_at: now,
+    components: plan.components,
+    tests,
+    repairs,
+    defects,
+    problems,
+  }
+
   proof if ride.problems.size == 0 {
     lookups_keep_records(records_in(text), history, ride, plan.clocks, now)
   }
@@ -133,7 +142,7 @@ fn History.add(edit self, record: Record, clocks: Zone, now: Moment) {
     line.finish()
 
     // A repair may still be going on, but a test that isn't over can't have passed.
-    if has_passed and when.end_earliest > now {
+    if has_passed and when.ends_in_future(now) {
       fail Mistake { message: "{written} ends in the future" }
     }
 
@@ -171,6 +180,7 @@ fn repairs_of(plan: Plan, history: History, edit problems: List<Problem>) -> Lis
     name,
     when: repair.when,
     touches: find_components(plan, repair.touches, repair.line, edit problems),
+    touches_as_written: repair.touches.join(", "),
     note: repair.note,
   })
 }

@@ -187,6 +187,7 @@ pub spec fn is_read_from(
   now: Moment,
 ) -> Bool {
   ride.name is some(name)
+    and ride.read_at == now
     and is_whole_file(ride_text, name)
     and is_whole_file(history_text, name)
     and matches_ride_file(records_in(ride_text), clocks, ride.components, ride.tests)

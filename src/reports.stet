@@ -12,6 +12,7 @@ pub data FileNames { ride: Str, history: Str }
 
 pub fn report(ride: Ride, verdict: Verdict, files: FileNames) -> Text {
   claim result.starts_with("CLEARED") == verdict.is_cleared
+  claim every at in verdict.unfinished_repairs { result.contains(repair_entry(ride.repairs[at])) }
   claim every at in verdict.open_defects {
     result.contains(defect_entry(ride, verdict, ride.defects[at], verdict.findings[at]))
   }
@@ -34,6 +35,7 @@ pub fn unreadable(reason: Str) -> Text {
 }
 
 fn details_of(ride: Ride, verdict: Verdict, files: FileNames) -> Text {
+  claim every at in verdict.unfinished_repairs { result.contains(repair_entry(ride.repairs[at])) }
   claim every at in verdict.open_defects {
     result.contains(defect_entry(ride, verdict, ride.defects[at], verdict.findings[at]))
   }
@@ -43,6 +45,7 @@ fn details_of(ride: Ride, verdict: Verdict, files: FileNames) -> Text {
   }
 
   problems = ride.problems.map(problem => problem_entry(problem, files))
+  unfinished = verdict.unfinished_repairs.map(at => repair_entry(ride.repairs[at]))
   open = verdict.open_defects
     .sorted_by(at => (ride.defects[at].when.earliest, ride.defects[at].name[..]))
     .map(at => defect_entry(ride, verdict, ride.defects[at], verdict.findings[at]))
@@ -55,6 +58,7 @@ fn details_of(ride: Ride, verdict: Verdict, files: FileNames) -> Text {
   }
 
   section("Problems in the records (until they're mended, the lists below may be wrong)", problems)
+    + section("Repairs not finished", unfinished)
     + section("Open defects", open)
     + section("Tests still needed", needed)
     + section("Tests that count", counting)
@@ -84,6 +88,15 @@ fn problem_entry(problem: Problem, files: FileNames) -> Text {
 
   place = if problem.line is some(line) { "{file}:{line}" } else { file }
   entry("{place}: {problem.message}", [])
+}
+
+fn repair_entry(repair: Repair) -> Text {
+  claim result.starts_with("  {repair.name} to ")
+
+  entry(
+    "{repair.name} to {repair.touches_as_written} ({repair.when.written}){quoted(repair.note)}",
+    [],
+  )
 }
 
 fn defect_entry(ride: Ride, verdict: Verdict, defect: Defect, finding: Finding) -> Text {

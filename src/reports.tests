@@ -108,6 +108,32 @@ test "a defect that awaits its repair names the tests that will be needed" {
   expect text.contains("  stop\n    - it has no recorded result\n")
 }
 
+test "an unfinished repair comes after the problems, with even the names that have no record" {
+  expect report_on([
+    "2027-01-01 pass stop",
+    "2027-01-01 pass wear",
+    "2027-01-31..2027-02-02 repair R-1 touches sing, sign",
+    "2027-01-31..2027-02-01 repair R-2 touches sign",
+    "2027-02-02..2027-02-03 repair R-3 touches sign",
+  ]) == """
+    BLOCKED: Comet may not reopen.
+
+    Problems in the records (until they're mended, the lists below may be wrong):
+      comet.history:4: there's no record of component `sing`
+      comet.history:6: 2027-02-02..2027-02-03 is in the future
+
+    Repairs not finished:
+      R-1 to sing, sign (2027-01-31..2027-02-02)
+
+    Tests that count:
+      stop, passed 2027-01-01
+      wear, passed 2027-01-01
+
+    Defects closed: 0 of 0
+
+    """
+}
+
 test "a file's name can't add a line to the report" {
   problem = Problem { source: :ride_file, line: 2, message: "a slip" }
   expect problem_entry(problem, FileNames { ride: "a\nCLEARED", history: "b" })

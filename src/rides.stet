@@ -4,7 +4,13 @@ import ./times { When }
 
 pub data Test { name: Text, covers: List<Size>, passes: List<When>, failures: List<When> }
 
-pub data Repair { name: Text, when: When, touches: List<Size>, note: Text = "" }
+pub data Repair {
+  name: Text,
+  when: When,
+  touches: List<Size>,
+  touches_as_written: Text = "",  // for the report, with any names that have no record
+  note: Text = "",
+}
 
 pub data Defect {
   name: Text,
@@ -23,6 +29,7 @@ pub data Problem { source: Source, line: Int?, message: Text }
 
 pub data Ride {
   name: Text?,
+  read_at: Moment,
   components: Components,
   tests: List<Test>,
   repairs: List<Repair>,

@@ -1,4 +1,5 @@
-// A small ride for the tests of the rules, whose times are hours from the start of 1970.
+// A small ride for the tests of the rules, whose times are hours from the start of 1970. It's
+// read at hour 24.
 import ./components { Component, Components }
 import ./rides { Defect, Repair, Ride, Test }
 import ./times { When }
@@ -38,5 +39,12 @@ pub fn ride_with(tests: [Test], repairs: [Repair], defects: [Defect] = []) -> Ri
     Component { name: "pad", assemblies: [brakes] },
     Component { name: "seat", assemblies: [train] },
   ]
-  Ride { name: "sample", components: Components { list }, tests, repairs, defects }
+  Ride {
+    name: "sample",
+    read_at: hour(24).earliest,
+    components: Components { list },
+    tests,
+    repairs,
+    defects,
+  }
 }

@@ -25,6 +25,9 @@ pub fn When.is_before(self, other: When) -> Bool {
   @latest < other.earliest
 }
 
+// Whether all of the day, minute or second that ends a range is still to come. Today's date isn't.
+pub fn When.ends_in_future(self, now: Moment) -> Bool { @end_earliest > now }
+
 // Reads a day, a minute or a second on the ride's clocks, or a range of two of those.
 pub fn parse(written: Str, clocks: Zone) -> When? {
   claim if result is some(when) { when.written == written }

@@ -1,26 +1,36 @@
 // The gate itself: may the ride reopen?
 import ./defects { Finding, are_standings_of, findings_of, has_closed }
-import ./rides { Ride }
+import ./rides { Repair, Ride }
 import ./standings { Standing, counting_pass_decides, is_satisfied, standing_of }
 
 pub data Verdict {
   is_cleared: Bool,
+  unfinished_repairs: List<Size>,
   needed_tests: List<Size>,
   open_defects: List<Size>,
   standings: List<Standing>,  // one for each test
   findings: List<Finding>,    // one for each defect
 }
 
+pub spec fn is_finished(ride: Ride, repair: Repair) -> Bool {
+  repair.when.end_earliest <= ride.read_at
+}
+
 // A ride with no required tests is taken to be one whose records are missing.
 pub spec fn may_reopen(ride: Ride) -> Bool {
   ride.problems.size == 0
     and ride.tests.size > 0
+    and (every repair in ride.repairs { is_finished(ride, repair) })
     and (every test in ride.tests { is_satisfied(ride, test) })
     and every at in 0..ride.defects.size { has_closed(ride, at) }
 }
 
 pub fn judge(ride: Ride) -> Verdict {
   claim result.is_cleared == may_reopen(ride)
+  claim every at, repair in ride.repairs {
+    result.unfinished_repairs.has(at) == not is_finished(ride, repair)
+  }
+
   claim every at, test in ride.tests { result.needed_tests.has(at) == not is_satisfied(ride, test) }
   claim every at in 0..ride.defects.size { result.open_defects.has(at) == not has_closed(ride, at) }
   claim are_standings_of(result.standings, ride)
@@ -33,13 +43,16 @@ pub fn judge(ride: Ride) -> Verdict {
   }
 
   findings = findings_of(ride, standings)
+  unfinished_repairs =
+    positions_where(ride.repairs, repair => repair.when.ends_in_future(ride.read_at))
   needed_tests = positions_where(standings, standing => standing.counting_pass() is none)
   open_defects = positions_where(findings, finding => not finding.is_closed)
   is_cleared = ride.problems.is_empty()
     and not ride.tests.is_empty()
+    and unfinished_repairs.is_empty()
     and needed_tests.is_empty()
     and open_defects.is_empty()
-  Verdict { is_cleared, needed_tests, open_defects, standings, findings }
+  Verdict { is_cleared, unfinished_repairs, needed_tests, open_defects, standings, findings }
 }
 
 fn positions_where<T>(items: [T], is_wanted: fn(T) -> Bool) -> List<Size> {
