@@ -95,6 +95,13 @@ test "the command line needs both files" with scenarios {
   })
 }
 
+test "`--help` after the files' names is a wrong command line" with scenarios {
+  with_example(() => {
+    outcome = run_command("ride history --help")
+    expect outcome.exit_code == 2 and outcome.stdout == "" and outcome.stderr.contains("--help")
+  })
+}
+
 test "a clearance that can't be printed doesn't exit with 0" with scenarios {
   with_example(() => {
     process = start_command("ride retested")
