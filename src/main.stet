@@ -3,6 +3,7 @@
 // Reads the two files, prints the verdict, and exits with 0 only if the ride is cleared.
 import cli
 import io
+import tasks
 import zone { Zone }
 import ./formats { records_in }
 import ./history { read_ride }
@@ -82,13 +83,15 @@ fn finish(report: Str, exit_code: u8) -> u8 {
 }
 
 fn main() -> u8 {
-  // Once the command line is accepted, only a clearance of the files that it names exits with 0.
+  // Given more than one argument, only a clearance of the files that they name exits with 0.
+  claim tasks.Exit.quit never called
   claim before load(named) {
     any cli.read<Options>(_, _, _, _, _) returned options { named == options }
   }
 
   claim if result == 0 {
-    not load called or any load(_) returned ride { may_reopen(ride) }
+    (not load called and any Env.args() returned args { args.size <= 1 })
+      or any load(_) returned ride { may_reopen(ride) }
   }
 
   claim after cli.read<Options>(_, _, _, _, _) returned _ { load called }

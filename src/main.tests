@@ -102,6 +102,22 @@ test "`--help` after the files' names is a wrong command line" with scenarios {
   })
 }
 
+test "help is only given if it's asked for alone" with scenarios {
+  help = each("--help", "-h")
+  with_example(() => {
+    alone = run_command(help)
+    expect alone.exit_code == 0 and alone.stdout.starts_with("usage: ") and alone.stderr == ""
+
+    for others in ["ride", "ride retested", "ride history x", "--help", "-h", "-x", "-", "--"] {
+      words: List<Text> = others.words().map(word => "{word}")
+      for at in 0..=words.size {
+        outcome = run_command((words[..at] + ["{help}"] + words[at..]).join(" "))
+        expect outcome.exit_code == 2 and outcome.stdout == "" and outcome.stderr.contains("--help")
+      }
+    }
+  })
+}
+
 test "a clearance that can't be printed doesn't exit with 0" with scenarios {
   with_example(() => {
     process = start_command("ride retested")
