@@ -17,8 +17,6 @@
 - **Is a test "still needed" if it counts today, but a defect will need it after its repair?** We
   say no. It's named under that defect, and listed under "Tests that count". Which tests the repair
   will undermine isn't known until it's on record.
-- **Should `--help` exit with 0, as a clearance does?** It does, as is usual, even after the two
-  files' names. A script that only reads the exit code can't tell them apart.
 
 ## Rules that must always hold
 
@@ -34,6 +32,7 @@
 6. A blocked verdict lists every open defect and every test that's still needed.
 7. Every record of either file is kept whole, or else it blocks the ride. None is made up.
 8. No ride is cleared with a repair unfinished, or a fix that's dated before its defect was found.
+9. Given files, only a clearance exits with 0.
 
 ## Other rules that a user would notice
 

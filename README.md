@@ -33,8 +33,9 @@ To clear it, add these above the history's `end`:
     2026-12-03T10:00 pass brake-stop
     2026-12-03T10:30 pass emergency-stop
 
-It exits with 0 if the ride is cleared (and after `--help`), 1 if it's blocked, 2 for a wrong command
-line, and 3 if the report couldn't be written.
+It exits with 0 if the ride is cleared, 1 if it's blocked, 2 for a wrong command line, and 3 if the
+report couldn't be written. `--help` or `-h` alone also exits with 0. Beside any other argument, it's
+a wrong command line.
 
 ## The files
 
@@ -80,8 +81,8 @@ grammar for the claims, and src/matching.stet says what "whole" means.
 - With no problem, nothing is made up either: the zone, and each component, test, defect, repair,
   fix and result, comes from a line. No two components, tests, defects or repairs share a name, and
   both files name the same ride.
-- Once the command line is accepted (so not after `--help`), exit code 0 means that such a ride, read
-  from the two files that it names, is cleared.
+- With more than one argument, exit code 0 means that such a ride, read from the two files that the
+  command line names, is cleared.
 
 **The rules.** These are proved for any ride that was read:
 

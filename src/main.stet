@@ -96,7 +96,17 @@ fn main() -> u8 {
 
   claim after cli.read<Options>(_, _, _, _, _) returned _ { load called }
 
-  options = cli.read<Options>("ride-gate") catch e { return cli.report(e) }
+  options = cli.read<Options>("ride-gate", prints_help: false) catch e {
+    // The help exits with 0, which a script that named its files would take for a clearance.
+    if e.reason is :help and Env.args().size > 1 {
+      return cli.report(
+        cli.invalid("ride-gate", "--help and -h can't be used with other arguments")
+      )
+    }
+
+    return cli.report(e)
+  }
+
   ride = load(options) catch e { return finish(reports.unreadable("{e}"), blocked) }
   announce(ride, FileNames { ride: options.ride.text(), history: options.history.text() })
 }

@@ -36,5 +36,7 @@ expect_exit 1 "$PROGRAM" ride missing
 expect_text out 'no such file or folder'
 
 expect_exit 2 "$PROGRAM"
+expect_exit 2 "$PROGRAM" ride history --help
+expect_text err --help
 expect_exit 0 "$PROGRAM" --help
 expect_text out usage
