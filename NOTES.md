@@ -2,21 +2,7 @@
 
 ## Open questions about the spec
 
-- **Does a closed defect stay closed?** We say no. The pass that closed it "stops counting" after a
-  later repair, so the defect is listed as open again until a covering test passes. That never changes
-  the verdict, but one repair can put years of old defects in the report.
-- **Does a repair to a whole assembly touch the parts inside it?** We say yes, since the record
-  leaves that in doubt. To keep the other parts' tests, name only the parts that were worked on.
-- **Does a failure outweigh the pass of a different test?** For closing a defect, yes, if both tests
-  cover the defect's component. A required test is judged by its own results.
-- **Must a defect be retested after the defects that it depends on have closed?** We say no. They
-  only have to be closed too.
-- **Does a finished repair to a component that no test covers block the ride?** We say no, because
-  all inspection requirements come from the user. A defect on such a component can never close.
-- **Does a pass expire with age?** We say no, for the same reason.
-- **Is a test "still needed" if it counts today, but a defect will need it after its repair?** We
-  say no. It's named under that defect, and listed under "Tests that count". Which tests the repair
-  will undermine isn't known until it's on record.
+None.
 
 ## Rules that must always hold
 
@@ -29,13 +15,35 @@
    defect that it depends on has closed.
 5. Doubt keeps the ride closed: missing records, circular dependencies and times too vague to put in
    order never give a clearance.
-6. A blocked verdict lists every open defect and every test that's still needed.
+6. A blocked report lists every open defect exactly once, in full or by name, and every test that's
+   still needed.
 7. Every record of either file is kept whole, or else it blocks the ride. None is made up.
 8. No ride is cleared with a repair unfinished, or a fix that's dated before its defect was found.
 9. Given files, only a clearance exits with 0.
+10. With sound records, a defect that's said only to wait for tests closes once every test still
+    needed has a pass that counts.
 
 ## Other rules that a user would notice
 
+- A closed defect opens again when its pass stops counting.
+- A repair to an assembly touches the parts inside it. To keep the other parts' tests, name only the
+  parts that were worked on.
+- The failure of any test that covers a defect holds it open, even against another test's pass. A
+  required test is judged by its own results.
+- A defect needs no retest after the defects that it depends on have closed.
+- A finished repair that no test covers doesn't block the ride. A defect that no test covers can
+  never close.
+- A pass doesn't expire with age.
+- A test that counts today isn't listed as still needed, even if a defect will need it after its
+  repair. It's named under that defect.
+- An open defect only waits for tests if all of these are true:
+  - It was certainly repaired after it was found.
+  - Some test covers it, and every test that covers it has a pass, counting or not, that's certainly
+    after all of its fixes.
+  - Each defect that it depends on is on record, and is closed or itself only waits for tests.
+    Defects in a circle never qualify.
+- Such a defect has no entry, and isn't counted as closed. It's named straight after the tests still
+  needed, with ten names to a line.
 - A fix that's certainly before its defect was found is a problem on the repair's line, unless it's
   already one for not touching that defect. One that's too close to tell is no problem. Neither
   repairs the defect.
