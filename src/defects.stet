@@ -9,6 +9,7 @@ pub data Finding {
   retest: Retest,
   waiting_for: List<Size>,  // the defects that it depends on and that haven't closed
   is_closed: Bool,
+  only_waits_for_tests: Bool,  // it's open, but passing the tests still needed will close it
 }
 
 pub type Retest =
@@ -60,6 +61,29 @@ pub spec fn has_closed(ride: Ride, at: Int) -> Bool {
     and every other in defect.depends_on { other < at and has_closed(ride, other) }
 }
 
+// Whether some test covers the defect, and each that does has passed since all of its fixes. Those
+// passes needn't count any more.
+pub spec fn was_fully_tested(ride: Ride, defect: Defect) -> Bool {
+  (any test in ride.tests { covers(ride, test, defect) }) and every test in ride.tests {
+    if covers(ride, test, defect) {
+      any pass in test.passes { follows_every_fix(ride, defect, pass) }
+    }
+  }
+}
+
+pub spec fn only_waits(ride: Ride, at: Int) -> Bool {
+  decreases at
+
+  defect = ride.defects.get(at) else return false
+  not has_closed(ride, at)
+    and was_repaired(ride, defect)
+    and was_fully_tested(ride, defect)
+    and not defect.has_missing_dependency
+    and every other in defect.depends_on {
+      other < at and (has_closed(ride, other) or only_waits(ride, other))
+    }
+}
+
 pub spec fn are_standings_of(standings: [Standing], ride: Ride) -> Bool {
   standings.size == ride.tests.size
     and every at, test in ride.tests { describes(standings[at], ride, test) }
@@ -70,12 +94,16 @@ pub fn findings_of(ride: Ride, standings: [Standing]) -> List<Finding> {
   proved require are_standings_of(standings, ride)
   claim result.size == ride.defects.size
   claim every at, finding in result { finding.is_closed == has_closed(ride, at) }
+  claim every at, finding in result { finding.only_waits_for_tests == only_waits(ride, at) }
 
   coverage = ride.tests.map(test => ride.components.within(test.covers))
   var findings = List<Finding>()
   for at, defect in ride.defects {
     invariant findings.size == at
     invariant every done, finding in findings { finding.is_closed == has_closed(ride, done) }
+    invariant every done, finding in findings {
+      finding.only_waits_for_tests == only_waits(ride, done)
+    }
 
     is_repaired = defect.fixes.any(fix => defect.when.is_before(ride.repairs[fix].when))
     covering = covering_tests(coverage, defect)
@@ -85,7 +113,19 @@ pub fn findings_of(ride: Ride, standings: [Standing]) -> List<Finding> {
       and retest is :passed
       and not defect.has_missing_dependency
       and waiting_for.is_empty()
-    findings.push(Finding { is_repaired, covering, retest, waiting_for, is_closed })
+    only_waits_for_tests = not is_closed
+      and is_repaired
+      and have_all_passed_since_fixes(ride, standings, defect, covering)
+      and not defect.has_missing_dependency
+      and waiting_for.all(other => other < at and findings[other].only_waits_for_tests)
+    findings.push(Finding {
+      is_repaired,
+      covering,
+      retest,
+      waiting_for,
+      is_closed,
+      only_waits_for_tests,
+    })
   }
 
   findings
@@ -121,6 +161,23 @@ fn retest_of(ride: Ride, standings: [Standing], defect: Defect, covering: [Size]
   }
 
   :passed
+}
+
+fn have_all_passed_since_fixes(
+  ride: Ride,
+  standings: [Standing],
+  defect: Defect,
+  covering: [Size],
+) -> Bool {
+  proved require are_standings_of(standings, ride)
+  proved require every at in covering { at < ride.tests.size }
+  proved require every at, test in ride.tests { covering.has(at) == covers(ride, test, defect) }
+  claim result == (defect.fixes.size > 0 and was_fully_tested(ride, defect))
+
+  last_fix = defect.fixes.max_by(fix => ride.repairs[fix].when.latest) else return false
+  not covering.is_empty() and covering.all(test => {
+    standings[test].pass is some(pass) and ride.repairs[last_fix].when.is_before(pass)
+  })
 }
 
 // Of the passes of these tests that count, returns the one that's after all that the others are.

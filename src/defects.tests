@@ -67,3 +67,37 @@ test "a circular or missing dependency keeps a defect open" {
   expect closed([Defect { ..defect_on(pad, hour(1), [0]), has_missing_dependency: true }])
     == [false]
 }
+
+// Which of these only wait for tests, if repairs 0 and 1 are at hours 2 and 6, and the brakes
+// passed at hour 3.
+fn waiting(defects: [Defect]) -> List<Bool> {
+  repairs = [repair_of(pad, hour(2)), repair_of(pad, hour(6))]
+  ride = ride_with([test_of(brakes, [hour(3)])], repairs, defects)
+  findings(ride).map(finding => finding.only_waits_for_tests)
+}
+
+test "a defect only waits for tests if it was repaired, and tested after all of its fixes" {
+  expect waiting([defect_on(pad, hour(1), [0])]) == [true]
+  expect waiting([defect_on(pad, hour(1), [])]) == [false]
+  expect waiting([defect_on(pad, hour(2), [0])]) == [false]
+  expect waiting([defect_on(pad, hour(1), [1, 0])]) == [false]
+  expect waiting([defect_on(seat, hour(1), [0])]) == [false]
+}
+
+test "every covering test has to have passed since, and a closed defect doesn't wait" {
+  failed = test_of(pad, [hour(3)], [hour(5)])
+  expect repaired_pad([failed, test_of(train, [hour(4), hour(1)])]).only_waits_for_tests
+  expect repaired_pad([failed, test_of(seat, [])]).only_waits_for_tests
+  expect not repaired_pad([failed, test_of(train, [])]).only_waits_for_tests
+  expect not repaired_pad([failed, test_of(train, [between(2, 4)])]).only_waits_for_tests
+  expect not repaired_pad([test_of(pad, [hour(3)])]).only_waits_for_tests
+}
+
+test "a defect that depends on more than tests doesn't only wait for them" {
+  rest = [defect_on(pad, hour(1), [0], [0]), defect_on(pad, hour(1), [0], [1])]
+  expect waiting([defect_on(pad, hour(1), [0])] + rest) == [true, true, true]
+  expect waiting([defect_on(pad, hour(1), [])] + rest) == [false, false, false]
+  expect waiting([defect_on(pad, hour(1), [0], [each(0, 1)])] + rest) == [false, false, false]
+  expect waiting([Defect { ..defect_on(pad, hour(1), [0]), has_missing_dependency: true }])
+    == [false]
+}

@@ -1,5 +1,5 @@
 // The gate itself: may the ride reopen?
-import ./defects { Finding, are_standings_of, findings_of, has_closed }
+import ./defects { Finding, are_standings_of, findings_of, has_closed, only_waits }
 import ./rides { Repair, Ride }
 import ./standings { Standing, counting_pass_decides, is_satisfied, standing_of }
 
@@ -33,6 +33,11 @@ pub fn judge(ride: Ride) -> Verdict {
 
   claim every at, test in ride.tests { result.needed_tests.has(at) == not is_satisfied(ride, test) }
   claim every at in 0..ride.defects.size { result.open_defects.has(at) == not has_closed(ride, at) }
+  claim result.findings.size == ride.defects.size
+  claim every at, finding in result.findings {
+    finding.only_waits_for_tests == only_waits(ride, at)
+  }
+
   claim are_standings_of(result.standings, ride)
 
   standings = ride.tests.map(test => standing_of(ride, test))
