@@ -1,6 +1,10 @@
 // What must never happen to the people on the ride. These claims use none of the rules' own
 // definitions, apart from what's inside what, so they don't share a mistake in those.
-import ./rides { Ride }
+part proofs/harms
+
+import ./defects { covers, has_closed, only_waits, was_retested, was_fully_tested }
+import ./rides { Defect, Ride }
+import ./standings { counts, is_satisfied }
 import ./times { When, could_be }
 import ./verdicts { judge }
 
@@ -56,4 +60,31 @@ pub proof fn no_circle_is_cleared(ride: Ride, chain: [Size]) {
   decreases chain.size
 
   if chain.size > 2 { no_circle_is_cleared(ride, chain[..chain.size - 1]) }
+}
+
+// Whether `retested` is `ride` with nothing new but passes.
+spec fn only_adds_passes(retested: Ride, ride: Ride) -> Bool {
+  retested.components == ride.components
+    and retested.repairs == ride.repairs
+    and retested.defects == ride.defects
+    and retested.tests.size == ride.tests.size
+    and every at, test in ride.tests {
+      retested.tests[at].covers == test.covers
+        and retested.tests[at].failures == test.failures
+        and every pass in test.passes { retested.tests[at].passes.has(pass) }
+    }
+}
+
+// A defect that gets no entry hides no work: passing the tests still needed is enough to close it.
+pub proof fn no_work_is_hidden(ride: Ride, retested: Ride, defect_at: Size) {
+  require defect_at < ride.defects.size, only_adds_passes(retested, ride)
+  claim if judge(ride).findings[defect_at].only_waits_for_tests
+      and not judge(ride).needed_tests.any(at => judge(retested).needed_tests.has(at)) {
+    not judge(retested).open_defects.has(defect_at)
+  }
+
+  passes_still_count(ride, retested)
+  if retested.tests.all(test => is_satisfied(retested, test)) {
+    closes_when_all_count(ride, retested, defect_at)
+  }
 }

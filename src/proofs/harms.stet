@@ -1,0 +1,67 @@
+// Lemmas about a ride whose tests have been run again.
+part of harms
+
+proof fn passes_still_count(ride: Ride, retested: Ride) {
+  require only_adds_passes(retested, ride)
+  claim every at, test in ride.tests {
+    every pass in test.passes {
+      if counts(ride, test, pass) { counts(retested, retested.tests[at], pass) }
+    }
+  }
+}
+
+spec fn latest_of(passes: [When]) -> When? {
+  claim (result is none) == (passes.size == 0)
+  claim if result is some(latest) {
+    passes.has(latest) and every pass in passes { pass.earliest <= latest.earliest }
+  }
+
+  last = passes.last() else return none
+  other = latest_of(passes[..passes.size - 1]) else return last
+  if other.earliest <= last.earliest { last } else { other }
+}
+
+// The latest pass of any covering test is after the fixes, and after each of those tests' failures.
+proof fn latest_pass_retests(ride: Ride, defect: Defect) {
+  require every test in ride.tests { is_satisfied(ride, test) }
+  require was_fully_tested(ride, defect)
+  claim was_retested(ride, defect)
+
+  passes = ride.tests.filter(test => covers(ride, test, defect)).flat_map(test => test.passes)
+  if latest_of(passes) is some(latest) {
+    prove every test in ride.tests {
+      if covers(ride, test, defect) {
+        every pass in test.passes { pass.earliest <= latest.earliest }
+      }
+    }
+
+    prove defects.follows_every_fix(ride, defect, latest)
+    prove defects.follows_every_failure(ride, defect, latest)
+    prove any test in ride.tests {
+      covers(ride, test, defect) and test.passes.has(latest) and counts(ride, test, latest)
+    }
+  }
+}
+
+proof fn closes_when_all_count(ride: Ride, retested: Ride, at: Int) {
+  require only_adds_passes(retested, ride), 0 <= at < ride.defects.size
+  require every test in retested.tests { is_satisfied(retested, test) }
+  claim if has_closed(ride, at) or only_waits(ride, at) { has_closed(retested, at) }
+  decreases at
+
+  defect = ride.defects[at]
+  if has_closed(ride, at) {
+    passes_still_count(ride, retested)
+    prove was_retested(retested, defect)
+  } else if only_waits(ride, at) {
+    latest_pass_retests(retested, defect)
+  }
+
+  prove every other in defect.depends_on {
+    if other < at and (has_closed(ride, other) or only_waits(ride, other)) {
+      has_closed(retested, other)
+    }
+  } by {
+    closes_when_all_count(ride, retested, other)
+  }
+}
