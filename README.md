@@ -33,6 +33,10 @@ To clear it, add these above the history's `end`:
     2026-12-03T10:00 pass brake-stop
     2026-12-03T10:30 pass emergency-stop
 
+A closed defect opens again when its pass stops counting, so one repair can reopen years of them.
+Those that just need the tests still needed have no entry. They're named after those tests, under
+`Open defects that only wait for those tests:`.
+
 It exits with 0 if the ride is cleared, 1 if it's blocked, 2 for a wrong command line, and 3 if the
 report couldn't be written. `--help` or `-h` alone also exits with 0. Beside any other argument, it's
 a wrong command line.
@@ -95,16 +99,21 @@ grammar for the claims, and src/matching.stet says what "whole" means.
   pass that counts and that's certainly after all its repairs and all failures of covering tests,
   and the defects that it depends on are on record and have closed before it in the program's order.
   With no problem in the records, they all come before it in that order.
+- An open defect only waits for tests exactly when it was certainly repaired after it was found, some
+  test covers it, every such test has a pass that's certainly after all its repairs, and the defects
+  that it depends on are on record, come before it, and are closed or only wait for tests too.
 - The verdict holds every unfinished repair, every test that's still needed and every open defect,
   and no others. For each test it holds exactly the repairs that undermine its latest pass.
 - The report has an entry for each of those repairs, defects and tests, and a test's own entry names
-  each repair that undermines it.
+  each repair that undermines it. For a defect that only waits for tests, what's proved is that the
+  report has its name.
 
 **The harms.** These are proved too, and are stated apart from the rules:
 
 - In src/harms.stet: on a cleared ride, no covered part can have been worked on since its test
   passed, no test can have failed since, no defect lacks a repair or a later covering pass, and no
-  defects depend on each other in a circle.
+  defects depend on each other in a circle. If nothing is added to a ride but passes, and they leave
+  none of its needed tests still needed, then each defect that only waited for tests has closed.
 - In src/written_harms.stet, of the words in a cleared ride's files: each `fail` line has a later
   `pass` line for its test. So does each `repair` line, for every test that shares a part with it.
   Each `defect` line has a later `repair` line that names it, and some test passes after that.
@@ -122,8 +131,10 @@ that finish, and don't rule out such a stop.
   reported where there is one.
 - That a fix has to touch its defect's component, and that a file which can't be read is reported.
 - That a name's second record is refused even if it says just what the first does.
+- That `--help` beside another argument exits with 2, and prints nothing but an error.
 - Each problem's wording and line, and which records are kept once there's a problem.
-- The rest of the report: its notes, times, reasons and order, and that it names nothing extra.
+- The rest of the report: its notes, times, reasons and order, that it lists no defect twice, and
+  that it names nothing extra.
 
 Random rides are compared with a slow model, from the files' text to the report's entries. Their
 times are days, minutes, seconds and ranges, in seven zones and around changes of the clocks. Other

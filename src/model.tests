@@ -62,6 +62,18 @@ fn World.is_closed(self, number: Int, asked_by: [Int]) -> Bool {
     and fault.needs.all(other => @is_closed(other, asked_by + [number]))
 }
 
+fn World.only_waits(self, number: Int, asked_by: [Int]) -> Bool {
+  if asked_by.has(number) or @is_closed(number, []) { return false }
+  fault = @faults[number]
+  fixes = @works.filter(work => work.fixes.has(number))
+  tests = numbers(@coverage.size).filter(test => @is_inside(fault.part, @coverage[test]))
+  later = @runs.filter(run => run.has_passed and fixes.all(fix => is_before(fix.when, run.when)))
+  fixes.any(fix => is_before(fault.when, fix.when))
+    and not tests.is_empty()
+    and tests.all(test => later.any(run => run.test == test))
+    and fault.needs.all(other => @is_closed(other, []) or @only_waits(other, asked_by + [number]))
+}
+
 fn some_of(edit rng: Rng, choices: [Int], one_in: Int) -> List<Int> {
   choices.filter(_ => rng.below(one_in) == 0)
 }
@@ -236,8 +248,14 @@ fn World.test_advice(self, number: Int, test_order: [Int]) -> List<Text> {
 }
 
 fn World.expect_defects_reported(self, report: Str, open: [Int], test_order: [Int]) {
+  oldest_first = open.sorted_by(number => @faults[number].when.first)
+  waiting = oldest_first.filter(number => @only_waits(number, []))
+  rows = entries_under(report, "Open defects that only wait for those tests")
+  expect rows.map(row => row.heading).join("\n") == listed(waiting)
+
   entries = entries_under(report, "Open defects")
-  expect entries.map(entry => entry.number) == open.sorted_by(number => @faults[number].when.first)
+  expect entries.map(entry => entry.number)
+    == oldest_first.filter(number => not waiting.has(number))
   for entry in entries {
     fault = @faults[entry.number]
     expect entry.heading == "{entry.number} on {fault.part}, found {fault.when.written}"
@@ -330,15 +348,17 @@ test "a random ride gets the model's verdict" (seed: u64) {
   _ = compare(random_world(edit rng), edit rng)
 }
 
-test "so do 3,000 fixed ones, and enough are cleared of defects to show that they can be" {
+test "so do 3,000 fixed ones, with enough cleared of defects, and enough defects that only wait" {
   set_time_limit(120s)
-  var rng = random.new(1), cleared_of_defects = 0
+  var rng = random.new(1), cleared_of_defects = 0, waiting = 0
   for _ in 0..3000 {
     world = random_world(edit rng)
     if compare(world, edit rng) and not world.faults.is_empty() { cleared_of_defects += 1 }
+    waiting += numbers(world.faults.size).count(number => world.only_waits(number, []))
   }
 
   expect cleared_of_defects >= 50
+  expect waiting >= 100
 }
 
 test "whenever it's read, a ride is refused for just the times that haven't come" (seed: u64) {

@@ -8,13 +8,19 @@ import ./standings { Standing }
 import ./times { When }
 import ./verdicts { Verdict }
 
+const names_per_row = 10
+
 pub data FileNames { ride: Str, history: Str }
 
 pub fn report(ride: Ride, verdict: Verdict, files: FileNames) -> Text {
   claim result.starts_with("CLEARED") == verdict.is_cleared
   claim every at in verdict.unfinished_repairs { result.contains(repair_entry(ride.repairs[at])) }
   claim every at in verdict.open_defects {
-    result.contains(defect_entry(ride, verdict, ride.defects[at], verdict.findings[at]))
+    if verdict.findings[at].only_waits_for_tests {
+      result.contains(ride.defects[at].name)
+    } else {
+      result.contains(defect_entry(ride, verdict, ride.defects[at], verdict.findings[at]))
+    }
   }
 
   claim every at in verdict.needed_tests {
@@ -37,7 +43,11 @@ pub fn unreadable(reason: Str) -> Text {
 fn details_of(ride: Ride, verdict: Verdict, files: FileNames) -> Text {
   claim every at in verdict.unfinished_repairs { result.contains(repair_entry(ride.repairs[at])) }
   claim every at in verdict.open_defects {
-    result.contains(defect_entry(ride, verdict, ride.defects[at], verdict.findings[at]))
+    if verdict.findings[at].only_waits_for_tests {
+      result.contains(ride.defects[at].name)
+    } else {
+      result.contains(defect_entry(ride, verdict, ride.defects[at], verdict.findings[at]))
+    }
   }
 
   claim every at in verdict.needed_tests {
@@ -46,9 +56,14 @@ fn details_of(ride: Ride, verdict: Verdict, files: FileNames) -> Text {
 
   problems = ride.problems.map(problem => problem_entry(problem, files))
   unfinished = verdict.unfinished_repairs.map(at => repair_entry(ride.repairs[at]))
-  open = verdict.open_defects
-    .sorted_by(at => (ride.defects[at].when.earliest, ride.defects[at].name[..]))
+  open = verdict.open_defects.sorted_by(
+    at => (ride.defects[at].when.earliest, ride.defects[at].name[..])
+  )
+  in_full = open
+    .filter(at => not verdict.findings[at].only_waits_for_tests)
     .map(at => defect_entry(ride, verdict, ride.defects[at], verdict.findings[at]))
+  waiting =
+    open.filter(at => verdict.findings[at].only_waits_for_tests).map(at => ride.defects[at].name)
   needed = verdict.needed_tests.map(at => test_entry(ride, ride.tests[at], verdict.standings[at]))
 
   var counting = List<Text>()
@@ -59,8 +74,9 @@ fn details_of(ride: Ride, verdict: Verdict, files: FileNames) -> Text {
 
   section("Problems in the records (until they're mended, the lists below may be wrong)", problems)
     + section("Repairs not finished", unfinished)
-    + section("Open defects", open)
+    + section("Open defects", in_full)
     + section("Tests still needed", needed)
+    + section("Open defects that only wait for those tests", rows_of(waiting))
     + section("Tests that count", counting)
     + "\nDefects closed: {ride.defects.size - open.size} of {ride.defects.size}\n"
 }
@@ -78,6 +94,22 @@ fn entry(heading: Str, reasons: [Text]) -> Text {
   lines = reasons.map(reason => "    - {reason}\n")
 
   "  {heading}\n{lines.join("")}"
+}
+
+fn rows_of(names: [Text]) -> List<Text> {
+  claim every name in names {
+    any row in result { row.contains(name) }
+  }
+
+  groups = names.chunks(names_per_row).list()
+  prove groups.flat_map(group => group) == names
+  groups.map(group => row_of(group))
+}
+
+fn row_of(names: [Text]) -> Text {
+  claim every name in names { result.contains(name) }
+
+  "  {names.join(", ")}\n"
 }
 
 fn problem_entry(problem: Problem, files: FileNames) -> Text {

@@ -134,6 +134,13 @@ test "an unfinished repair comes after the problems, with even the names that ha
     """
 }
 
+test "a full row of names has no comma at its end, and no empty row after it" {
+  names = List.filled_by(20, n => "{n}")
+  expect rows_of([]).is_empty()
+  expect rows_of(names)
+    == ["  0, 1, 2, 3, 4, 5, 6, 7, 8, 9\n", "  10, 11, 12, 13, 14, 15, 16, 17, 18, 19\n"]
+}
+
 test "a file's name can't add a line to the report" {
   problem = Problem { source: :ride_file, line: 2, message: "a slip" }
   expect problem_entry(problem, FileNames { ride: "a\nCLEARED", history: "b" })

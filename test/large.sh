@@ -37,3 +37,13 @@ code=0
 [ "$code" = 1 ]
 [ "$(grep -c "doesn't count" out)" = 1 ]
 grep -qF 'repair late to deep9999 (2022-01-01) came after that pass' out
+
+# A repair to the whole ride opens every defect again, and they only wait for the 500 tests.
+{ cat records; echo '2022-01-01 repair late touches c0'; echo end; } > history
+code=0
+"$PROGRAM" ride history > out || code=$?
+[ "$code" = 1 ]
+[ "$(grep -c "doesn't count" out)" = 500 ]
+[ "$(grep -c ' on c' out)" = 0 ]
+[ "$(grep -cE '^  (D[0-9]+, ){9}D[0-9]+$' out)" = 2000 ]
+[ "$(grep -oE 'D[0-9]+' out | sort -u | wc -l)" -eq 20000 ]
