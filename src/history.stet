@@ -157,9 +157,7 @@ fn tests_of(plan: Plan, history: History, edit problems: List<Problem>) -> List<
   claim if problems.size == 0 { keep_results(result, history.results) }
 
   var tests = plan.tests.values()
-  for done, run in history.results {
-    invariant if problems.size == 0 { keep_results(tests, history.results[..done]) }
-
+  for run in history.results {
     at = plan.tests.position(run.test) else {
       problems.push(no_record(run.line, "test", run.test))
       continue

@@ -35,6 +35,7 @@ proof fn latest_pass_retests(ride: Ride, defect: Defect) {
       }
     }
 
+    // Some covering pass follows the fixes, and each covering test has one that counts.
     prove defects.follows_every_fix(ride, defect, latest)
     prove defects.follows_every_failure(ride, defect, latest)
     prove any test in ride.tests {
