@@ -60,6 +60,7 @@ None.
 - A repair that has begun is unfinished if its range ends with such a time. That isn't a problem in
   the records, and it still undermines tests. Unfinished repairs are listed after any problems, in
   the history's order, each with every name that it touches, even one that has no record.
+- After `--`, `--help` and `-h` are files' names.
 - A line with a control character other than a tab is refused, even in a comment.
 - Open defects are listed oldest first, and tests in the ride file's order. The notes of defects and
   repairs are shown, and other notes aren't.

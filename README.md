@@ -38,8 +38,8 @@ Those that just need the tests still needed have no entry. They're named after t
 `Open defects that only wait for those tests:`.
 
 It exits with 0 if the ride is cleared, 1 if it's blocked, 2 for a wrong command line, and 3 if the
-report couldn't be written. `--help` or `-h` alone also exits with 0. Beside any other argument, it's
-a wrong command line.
+report couldn't be written. `--help` or `-h` alone also exits with 0. Beside any other argument,
+it's a wrong command line.
 
 ## The files
 
@@ -65,13 +65,13 @@ what's in brackets may be left out.
 A TIME is a day (`2026-12-03`), a minute (`2026-12-03T08:00`), a second (`2026-12-03T08:00:15`) or a
 range (`2026-12-03T08:00..2026-12-04`). Use a range for work that took a while, or whose time isn't
 known. **Two records are only in order if their times can't overlap,** so a pass dated `2026-12-03`
-doesn't count after a repair on that day. A repair whose range ends in the future isn't finished, and
-blocks the ride whatever it touches.
+doesn't count after a repair on that day. A repair whose range ends in the future isn't finished,
+and blocks the ride whatever it touches.
 
 A line that can't be read, a name with no record or with two, a circle of defects or of assemblies,
-a time in the future, a pass whose range ends in the future, and a fix that's dated before its defect
-was found each block the ride, and are reported with their line. Nothing can notice a repair or a
-failure that was never written down. NOTES.md has the finer rules.
+a time in the future, a pass whose range ends in the future, and a fix that's dated before its
+defect was found each block the ride, and are reported with their line. Nothing can notice a repair
+or a failure that was never written down. NOTES.md has the finer rules.
 
 ## What's proved, and what's only tested
 
@@ -81,7 +81,8 @@ grammar for the claims, and src/matching.stet says what "whole" means.
 - Every record of either file is kept whole, or else there's a problem, which blocks the ride. With
   no problem, each line between `ride NAME` and `end` is blank, a comment or a record with no word
   left over. The ride has that record's time and every name in it. Each time has begun, and so has
-  the day, minute or second that ends a pass's range. No fix is certainly before its defect was found.
+  the day, minute or second that ends a pass's range. No fix is certainly before its defect was
+  found.
 - With no problem, nothing is made up either: the zone, and each component, test, defect, repair,
   fix and result, comes from a line. No two components, tests, defects or repairs share a name, and
   both files name the same ride.
@@ -91,17 +92,18 @@ grammar for the claims, and src/matching.stet says what "whole" means.
 **The rules.** These are proved for any ride that was read:
 
 - The ride is cleared exactly when no problem was found in the records, it has a required test, each
-  repair is finished, each test has a pass that counts, and each defect has closed. The report begins
-  with CLEARED just then.
+  repair is finished, each test has a pass that counts, and each defect has closed. The report
+  begins with CLEARED just then.
 - A pass counts exactly when it's certainly after every failure of its test, and after every repair
   that shares a part with what it covers, at any depth of assembly.
-- A defect is closed exactly when it was certainly repaired after it was found, a covering test has a
-  pass that counts and that's certainly after all its repairs and all failures of covering tests,
+- A defect is closed exactly when it was certainly repaired after it was found, a covering test has
+  a pass that counts and that's certainly after all its repairs and all failures of covering tests,
   and the defects that it depends on are on record and have closed before it in the program's order.
   With no problem in the records, they all come before it in that order.
-- An open defect only waits for tests exactly when it was certainly repaired after it was found, some
-  test covers it, every such test has a pass that's certainly after all its repairs, and the defects
-  that it depends on are on record, come before it, and are closed or only wait for tests too.
+- An open defect only waits for tests exactly when it was certainly repaired after it was found,
+  some test covers it, every such test has a pass that's certainly after all its repairs, and the
+  defects that it depends on are on record, come before it, and are closed or only wait for tests
+  too.
 - The verdict holds every unfinished repair, every test that's still needed and every open defect,
   and no others. For each test it holds exactly the repairs that undermine its latest pass.
 - The report has an entry for each of those repairs, defects and tests, and a test's own entry names
@@ -119,10 +121,10 @@ grammar for the claims, and src/matching.stet says what "whole" means.
   Each `defect` line has a later `repair` line that names it, and some test passes after that.
   No `repair` line is dated before a defect that it fixes, or has a range that ends in the future.
 
-**Checked on every run,** and not proved: that sorting the assemblies and the defects loses none, and
-puts each after those that it needs unless it reports a circle, and that references are in range. If
-a check failed, the program would stop with exit code 101 and no verdict. The proofs are about runs
-that finish, and don't rule out such a stop.
+**Checked on every run,** and not proved: that sorting the assemblies and the defects loses none,
+and puts each after those that it needs unless it reports a circle, and that references are in
+range. If a check failed, the program would stop with exit code 101 and no verdict. The proofs are
+about runs that finish, and don't rule out such a stop.
 
 **Only tested:**
 
@@ -133,15 +135,15 @@ that finish, and don't rule out such a stop.
 - That a name's second record is refused even if it says just what the first does.
 - That `--help` beside another argument exits with 2, and prints nothing but an error.
 - Each problem's wording and line, and which records are kept once there's a problem.
-- The rest of the report: its notes, times, reasons and order, that it lists no defect twice, and
-  that it names nothing extra.
+- The rest of the report: its sections, notes, times, reasons and order, that it lists no defect
+  twice, and that it names nothing extra.
 
 Random rides are compared with a slow model, from the files' text to the report's entries. Their
 times are days, minutes, seconds and ranges, in seven zones and around changes of the clocks. Other
 tests drop, add or mistype each word of every form of record, and cut the files short at every byte.
 Written times are also checked against every zone's clocks, around each change from 2005 to 2030.
 
-A ride with 20,000 components, 500 tests and 240,000 records takes about half a second and 80 MB.
+A ride with 20,000 components, 500 tests and 240,000 records takes about half a second and 90 MB.
 The work grows as the tests times the components and records, and as the fixes times their depth of
 assembly. With a test and a defect for each component, 5,000 take under a second and 50 MB, but
 20,000 take about 10 seconds and 660 MB.
