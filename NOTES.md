@@ -22,10 +22,15 @@ None.
 9. Given files, only a clearance exits with 0.
 10. With sound records, a defect that's said only to wait for tests closes once every test still
     needed has a pass that counts.
+11. No ride is cleared on a pass whose last good day is before today, or before the day asked about.
+12. With the same records, a clearance holds on every day through the one that it states, and not on
+    the day after.
+13. `--on` never clears a ride that's blocked without it.
+14. Age never opens a defect, and plays no part in whether one only waits for tests.
 
 ## Other rules that a user would notice
 
-- A closed defect opens again when its pass stops counting.
+- A closed defect opens again when a repair or a failure discounts its pass.
 - A repair to an assembly touches the parts inside it. To keep the other parts' tests, name only the
   parts that were worked on.
 - The failure of any test that covers a defect holds it open, even against another test's pass. A
@@ -33,7 +38,14 @@ None.
 - A defect needs no retest after the defects that it depends on have closed.
 - A finished repair that no test covers doesn't block the ride. A defect that no test covers can
   never close.
-- A pass doesn't expire with age.
+- A pass's age goes by the day that's written first, even in an hour that the clocks repeat or skip.
+  If a test with an interval has several passes that count, the report gives the one that's good for
+  longest. A test that's still needed shows its latest pass.
+- A word that's left over after an interval gets the interval's problem too. `every` is still a
+  component's name straight after `covers` or a comma.
+- The day of `--on` is compared with today once both files have been read, so a file that can't be
+  read is reported even if that day is past. A ride with no usable zone, which is blocked anyway,
+  has its today in UTC.
 - A test that counts today isn't listed as still needed, even if a defect will need it after its
   repair. It's named under that defect.
 - An open defect only waits for tests if all of these are true:
