@@ -1,6 +1,6 @@
 // Decides whether each defect has closed, and if not, what it's waiting for.
 import ./rides { Defect, Ride, Test }
-import ./standings { Standing, counting_pass_decides, counts, describes, is_satisfied }
+import ./standings { Standing, intact_pass_decides, is_intact, describes, has_intact_pass }
 import ./times { When }
 
 pub data Finding {
@@ -44,7 +44,7 @@ pub spec fn follows_every_failure(ride: Ride, defect: Defect, pass: When) -> Boo
 pub spec fn was_retested(ride: Ride, defect: Defect) -> Bool {
   any test in ride.tests {
     covers(ride, test, defect) and any pass in test.passes {
-      counts(ride, test, pass)
+      is_intact(ride, test, pass)
         and follows_every_fix(ride, defect, pass)
         and follows_every_failure(ride, defect, pass)
     }
@@ -62,7 +62,7 @@ pub spec fn has_closed(ride: Ride, at: Int) -> Bool {
 }
 
 // Whether some test covers the defect, and each that does has passed since all of its fixes. Those
-// passes needn't count any more.
+// passes needn't be intact.
 pub spec fn was_fully_tested(ride: Ride, defect: Defect) -> Bool {
   (any test in ride.tests { covers(ride, test, defect) }) and every test in ride.tests {
     if covers(ride, test, defect) {
@@ -153,7 +153,7 @@ fn retest_of(ride: Ride, standings: [Standing], defect: Defect, covering: [Size]
   proved require every at, test in ride.tests { covering.has(at) == covers(ride, test, defect) }
   claim (result is :passed) == was_retested(ride, defect)
 
-  pass = best_counting_pass(ride, standings, covering) else return :needed
+  pass = best_intact_pass(ride, standings, covering) else return :needed
   if not defect.fixes.all(fix => ride.repairs[fix].when.is_before(pass)) { return :needed }
 
   if covering.first_where(test => standings[test].failure_against(pass) is not none) is some(test) {
@@ -180,29 +180,29 @@ fn have_all_passed_since_fixes(
   })
 }
 
-// Of the passes of these tests that count, returns the one that's after all that the others are.
-fn best_counting_pass(ride: Ride, standings: [Standing], tests: [Size]) -> When? {
+// Of the intact passes of these tests, returns the one that's after all that the others are.
+fn best_intact_pass(ride: Ride, standings: [Standing], tests: [Size]) -> When? {
   proved require are_standings_of(standings, ride)
   proved require every at in tests { at < ride.tests.size }
   claim if result is some(best) {
     any at in tests {
-      ride.tests[at].passes.has(best) and counts(ride, ride.tests[at], best)
+      ride.tests[at].passes.has(best) and is_intact(ride, ride.tests[at], best)
     }
   }
 
   claim every at in tests {
     every pass in ride.tests[at].passes {
-      if counts(ride, ride.tests[at], pass) {
+      if is_intact(ride, ride.tests[at], pass) {
         result is some(best) and pass.earliest <= best.earliest
       }
     }
   }
 
   prove every at in tests {
-    (standings[at].counting_pass() is not none) == is_satisfied(ride, ride.tests[at])
+    (standings[at].intact_pass() is not none) == has_intact_pass(ride, ride.tests[at])
   } by {
-    counting_pass_decides(standings[at], ride, ride.tests[at])
+    intact_pass_decides(standings[at], ride, ride.tests[at])
   }
 
-  tests.filter_map(at => standings[at].counting_pass()).max_by(pass => pass.earliest)
+  tests.filter_map(at => standings[at].intact_pass()).max_by(pass => pass.earliest)
 }

@@ -4,7 +4,7 @@ part proofs/harms
 
 import ./defects { covers, has_closed, only_waits, was_retested, was_fully_tested }
 import ./rides { Defect, Ride }
-import ./standings { counts, is_satisfied }
+import ./standings { is_intact, has_intact_pass }
 import ./times { When, could_be }
 import ./verdicts { judge }
 
@@ -83,8 +83,8 @@ pub proof fn no_work_is_hidden(ride: Ride, retested: Ride, defect_at: Size) {
     not judge(retested).open_defects.has(defect_at)
   }
 
-  passes_still_count(ride, retested)
-  if retested.tests.all(test => is_satisfied(retested, test)) {
-    closes_when_all_count(ride, retested, defect_at)
+  passes_stay_intact(ride, retested)
+  if retested.tests.all(test => has_intact_pass(retested, test)) {
+    closes_when_all_have_passed(ride, retested, defect_at)
   }
 }

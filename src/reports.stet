@@ -68,7 +68,7 @@ fn details_of(ride: Ride, verdict: Verdict, files: FileNames) -> Text {
 
   var counting = List<Text>()
   for at, standing in verdict.standings {
-    pass = standing.counting_pass() else continue
+    pass = standing.intact_pass() else continue
     counting.push(entry("{ride.tests[at].name}, passed {pass.written}", []))
   }
 

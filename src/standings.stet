@@ -18,13 +18,14 @@ pub spec fn undermines(ride: Ride, repair: Repair, test: Test, pass: When) -> Bo
   disturbs(ride, repair, test) and repair.when.latest >= pass.earliest
 }
 
-pub spec fn counts(ride: Ride, test: Test, pass: When) -> Bool {
+// Whether no repair or failure has discounted the pass.
+pub spec fn is_intact(ride: Ride, test: Test, pass: When) -> Bool {
   (every repair in ride.repairs { not undermines(ride, repair, test, pass) })
     and every failure in test.failures { failure.latest < pass.earliest }
 }
 
-pub spec fn is_satisfied(ride: Ride, test: Test) -> Bool {
-  any pass in test.passes { counts(ride, test, pass) }
+pub spec fn has_intact_pass(ride: Ride, test: Test) -> Bool {
+  any pass in test.passes { is_intact(ride, test, pass) }
 }
 
 // Whether `standing` has the test's best pass, its last failure, and exactly the repairs that
@@ -81,17 +82,20 @@ pub fn Standing.failure_against(self, pass: When) -> read When? {
   if failure.is_before(pass) { none } else { failure }
 }
 
-pub fn Standing.counting_pass(self) -> read When? {
+pub fn Standing.intact_pass(self) -> read When? {
   pass = try @pass
   if @undermined_by.is_empty() and @failure_against(pass) is none { pass } else { none }
 }
 
-pub proof fn counting_pass_decides(standing: Standing, ride: Ride, test: Test) {
+pub proof fn intact_pass_decides(standing: Standing, ride: Ride, test: Test) {
   require describes(standing, ride, test)
-  claim (standing.counting_pass() is not none) == is_satisfied(ride, test)
-  claim if standing.counting_pass() is some(pass) { counts(ride, test, pass) }
+  claim (standing.intact_pass() is not none) == has_intact_pass(ride, test)
+  claim if standing.intact_pass() is some(pass) { is_intact(ride, test, pass) }
 
-  // If any pass counts then the best one does, since it's after all that the others are after.
-  prove if standing.pass is some(best) and is_satisfied(ride, test) { counts(ride, test, best) }
+  // If any pass is intact then the best one is, since it's after all that the others are after.
+  prove if standing.pass is some(best) and has_intact_pass(ride, test) {
+    is_intact(ride, test, best)
+  }
+
   prove if standing.undermined_by.size > 0 { standing.undermined_by.has(standing.undermined_by[0]) }
 }

@@ -5,17 +5,17 @@ fn standing(required: Test, repairs: [Repair] = []) -> Standing {
 }
 
 test "a test that has never passed doesn't count" {
-  expect standing(test_of(brakes, [])).counting_pass() is none
+  expect standing(test_of(brakes, [])).intact_pass() is none
 }
 
 test "a later repair to a covered part, or inside or around it, undermines a pass" {
   repairs = [repair_of(pad, hour(1)), repair_of(each(train, brakes, pad), hour(3))]
   found = standing(test_of(brakes, [hour(2)]), repairs)
-  expect found.counting_pass() is none and found.undermined_by == [1]
+  expect found.intact_pass() is none and found.undermined_by == [1]
 }
 
 test "a repair elsewhere leaves a pass alone" {
-  expect standing(test_of(brakes, [hour(2)]), [repair_of(seat, hour(3))]).counting_pass() == hour(2)
+  expect standing(test_of(brakes, [hour(2)]), [repair_of(seat, hour(3))]).intact_pass() == hour(2)
 }
 
 test "a repair that may have been later undermines a pass" {
@@ -25,10 +25,10 @@ test "a repair that may have been later undermines a pass" {
 
 test "a failure outweighs a pass unless it was certainly earlier" {
   failures = [each(hour(2), hour(3), between(0, 2)), hour(1)]
-  expect standing(test_of(brakes, [hour(2)], failures)).counting_pass() is none
+  expect standing(test_of(brakes, [hour(2)], failures)).intact_pass() is none
 }
 
 test "a new pass counts, wherever it's listed and whatever vaguer ones there are" {
   required = test_of(brakes, [between(0, 9), hour(5), hour(1)], [hour(2)])
-  expect standing(required, [repair_of(pad, hour(4))]).counting_pass() == hour(5)
+  expect standing(required, [repair_of(pad, hour(4))]).intact_pass() == hour(5)
 }

@@ -1,7 +1,7 @@
 // The gate itself: may the ride reopen?
 import ./defects { Finding, are_standings_of, findings_of, has_closed, only_waits }
 import ./rides { Repair, Ride }
-import ./standings { Standing, counting_pass_decides, is_satisfied, standing_of }
+import ./standings { Standing, intact_pass_decides, has_intact_pass, standing_of }
 
 pub data Verdict {
   is_cleared: Bool,
@@ -21,7 +21,7 @@ pub spec fn may_reopen(ride: Ride) -> Bool {
   ride.problems.size == 0
     and ride.tests.size > 0
     and (every repair in ride.repairs { is_finished(ride, repair) })
-    and (every test in ride.tests { is_satisfied(ride, test) })
+    and (every test in ride.tests { has_intact_pass(ride, test) })
     and every at in 0..ride.defects.size { has_closed(ride, at) }
 }
 
@@ -31,7 +31,10 @@ pub fn judge(ride: Ride) -> Verdict {
     result.unfinished_repairs.has(at) == not is_finished(ride, repair)
   }
 
-  claim every at, test in ride.tests { result.needed_tests.has(at) == not is_satisfied(ride, test) }
+  claim every at, test in ride.tests {
+    result.needed_tests.has(at) == not has_intact_pass(ride, test)
+  }
+
   claim every at in 0..ride.defects.size { result.open_defects.has(at) == not has_closed(ride, at) }
   claim result.findings.size == ride.defects.size
   claim every at, finding in result.findings {
@@ -42,15 +45,15 @@ pub fn judge(ride: Ride) -> Verdict {
 
   standings = ride.tests.map(test => standing_of(ride, test))
   prove every at, test in ride.tests {
-    (standings[at].counting_pass() is not none) == is_satisfied(ride, test)
+    (standings[at].intact_pass() is not none) == has_intact_pass(ride, test)
   } by {
-    counting_pass_decides(standings[at], ride, test)
+    intact_pass_decides(standings[at], ride, test)
   }
 
   findings = findings_of(ride, standings)
   unfinished_repairs =
     positions_where(ride.repairs, repair => repair.when.ends_in_future(ride.read_at))
-  needed_tests = positions_where(standings, standing => standing.counting_pass() is none)
+  needed_tests = positions_where(standings, standing => standing.intact_pass() is none)
   open_defects = positions_where(findings, finding => not finding.is_closed)
   is_cleared = ride.problems.is_empty()
     and not ride.tests.is_empty()

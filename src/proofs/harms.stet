@@ -1,11 +1,11 @@
 // Lemmas about a ride whose tests have been run again.
 part of harms
 
-proof fn passes_still_count(ride: Ride, retested: Ride) {
+proof fn passes_stay_intact(ride: Ride, retested: Ride) {
   require only_adds_passes(retested, ride)
   claim every at, test in ride.tests {
     every pass in test.passes {
-      if counts(ride, test, pass) { counts(retested, retested.tests[at], pass) }
+      if is_intact(ride, test, pass) { is_intact(retested, retested.tests[at], pass) }
     }
   }
 }
@@ -23,7 +23,7 @@ spec fn latest_of(passes: [When]) -> When? {
 
 // The latest pass of any covering test is after the fixes, and after each of those tests' failures.
 proof fn latest_pass_retests(ride: Ride, defect: Defect) {
-  require every test in ride.tests { is_satisfied(ride, test) }
+  require every test in ride.tests { has_intact_pass(ride, test) }
   require was_fully_tested(ride, defect)
   claim was_retested(ride, defect)
 
@@ -35,24 +35,24 @@ proof fn latest_pass_retests(ride: Ride, defect: Defect) {
       }
     }
 
-    // Some covering pass follows the fixes, and each covering test has one that counts.
+    // Some covering pass follows the fixes, and each covering test has one that's intact.
     prove defects.follows_every_fix(ride, defect, latest)
     prove defects.follows_every_failure(ride, defect, latest)
     prove any test in ride.tests {
-      covers(ride, test, defect) and test.passes.has(latest) and counts(ride, test, latest)
+      covers(ride, test, defect) and test.passes.has(latest) and is_intact(ride, test, latest)
     }
   }
 }
 
-proof fn closes_when_all_count(ride: Ride, retested: Ride, at: Int) {
+proof fn closes_when_all_have_passed(ride: Ride, retested: Ride, at: Int) {
   require only_adds_passes(retested, ride), 0 <= at < ride.defects.size
-  require every test in retested.tests { is_satisfied(retested, test) }
+  require every test in retested.tests { has_intact_pass(retested, test) }
   claim if has_closed(ride, at) or only_waits(ride, at) { has_closed(retested, at) }
   decreases at
 
   defect = ride.defects[at]
   if has_closed(ride, at) {
-    passes_still_count(ride, retested)
+    passes_stay_intact(ride, retested)
     prove was_retested(retested, defect)
   } else if only_waits(ride, at) {
     latest_pass_retests(retested, defect)
@@ -63,6 +63,6 @@ proof fn closes_when_all_count(ride: Ride, retested: Ride, at: Int) {
       has_closed(retested, other)
     }
   } by {
-    closes_when_all_count(ride, retested, other)
+    closes_when_all_have_passed(ride, retested, other)
   }
 }
