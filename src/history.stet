@@ -40,6 +40,7 @@ spec fn are_in_dependency_order(defects: [Defect]) -> Bool {
 pub fn read_ride(plan: Plan, text: Str, now: Moment) -> Ride {
   proved require plan.is_ready()
   claim result.name == plan.name and result.components == plan.components and result.read_at == now
+  claim result.today == plan.clocks.to_local(now).date
   claim are_same_tests(result.tests, plan.tests.values())
   claim if result.problems.size == 0 {
     plan.problems.size == 0
@@ -67,6 +68,7 @@ pub fn read_ride(plan: Plan, text: Str, now: Moment) -> Ride {
   ride = Ride {
     name: plan.name,
     read_at: now,
+    today: plan.clocks.to_local(now).date,
     components: plan.components,
     tests,
     repairs,

@@ -64,9 +64,12 @@ fn ride_from(ride_text: Str, history_text: Str, now: Moment) -> Ride {
 }
 
 fn announce(ride: Ride, files: FileNames) -> u8 {
-  claim if result == 0 { may_reopen(ride) }
-  claim if result == 1 { not may_reopen(ride) }
-  claim before io.write_stdout(printed) { printed.starts_with("CLEARED") == may_reopen(ride) }
+  claim if result == 0 { may_reopen(ride, ride.today) }
+  claim if result == 1 { not may_reopen(ride, ride.today) }
+  claim before io.write_stdout(printed) {
+    printed.starts_with("CLEARED") == may_reopen(ride, ride.today)
+  }
+
   claim before io.write_stdout(printed) { printed == reports.report(ride, judge(ride), files) }
   claim io.write_stdout called
 
@@ -91,7 +94,7 @@ fn main() -> u8 {
 
   claim if result == 0 {
     (not load called and any Env.args() returned args { args.size <= 1 })
-      or any load(_) returned ride { may_reopen(ride) }
+      or any load(_) returned ride { may_reopen(ride, ride.today) }
   }
 
   claim after cli.read<Options>(_, _, _, _, _) returned _ { load called }

@@ -188,6 +188,7 @@ pub spec fn is_read_from(
 ) -> Bool {
   ride.name is some(name)
     and ride.read_at == now
+    and ride.today == clocks.to_local(now).date
     and is_whole_file(ride_text, name)
     and is_whole_file(history_text, name)
     and matches_ride_file(records_in(ride_text), clocks, ride.components, ride.tests)

@@ -67,9 +67,10 @@ fn details_of(ride: Ride, verdict: Verdict, files: FileNames) -> Text {
   needed = verdict.needed_tests.map(at => test_entry(ride, ride.tests[at], verdict.standings[at]))
 
   var counting = List<Text>()
-  for at, standing in verdict.standings {
-    pass = standing.intact_pass() else continue
-    counting.push(entry("{ride.tests[at].name}, passed {pass.written}", []))
+  for at, test in ride.tests {
+    pass = verdict.counting_passes[at] else continue
+    term = test.last_good_day(pass).map(last => ", good through {last}") else ""
+    counting.push(entry("{test.name}, passed {pass.written}{term}", []))
   }
 
   section("Problems in the records (until they're mended, the lists below may be wrong)", problems)
@@ -187,6 +188,13 @@ fn test_entry(ride: Ride, test: Test, standing: Standing) -> Text {
   reasons += standing.undermined_by
     .sorted_by(at => ride.repairs[at].when.earliest)
     .map(at => repair_reason(ride, ride.repairs[at], is_exposed, pass))
+
+  if test.interval is some(interval) {
+    last = interval.last_good_day(pass.day)
+    if last < ride.today {
+      reasons.push("it's due every {interval.written}, and that pass is only good through {last}")
+    }
+  }
 
   text = entry("{test.name}, whose pass ({pass.written}) doesn't count", reasons)
 

@@ -1,8 +1,18 @@
 // All that the records say about a ride. Records refer to each other by position in these lists.
+import time { Date }
 import ./components { Components }
+import ./intervals { Interval }
 import ./times { When }
 
-pub data Test { name: Text, covers: List<Size>, passes: List<When>, failures: List<When> }
+pub data Test {
+  name: Text,
+  covers: List<Size>,
+  interval: Interval? = none,  // none if its passes never run out
+  passes: List<When>,
+  failures: List<When>,
+}
+
+pub fn Test.last_good_day(self, pass: When) -> Date? { (try @interval).last_good_day(pass.day) }
 
 pub data Repair {
   name: Text,
@@ -30,6 +40,7 @@ pub data Problem { source: Source, line: Int?, message: Text }
 pub data Ride {
   name: Text?,
   read_at: Moment,
+  today: Date,  // the day of `read_at`, on the ride's clocks
   components: Components,
   tests: List<Test>,
   repairs: List<Repair>,

@@ -1,6 +1,8 @@
 // A small ride for the tests of the rules, whose times are hours from the start of 1970. It's
 // read at hour 24.
+import time
 import ./components { Component, Components }
+import ./intervals { Count, Interval }
 import ./rides { Defect, Repair, Ride, Test }
 import ./times { When }
 
@@ -14,6 +16,7 @@ pub fn between(first_hour: Int, last_hour: Int) -> When {
     earliest: Moment.from_seconds(first_hour * 3600),
     latest: Moment.from_seconds(last_hour * 3600),
     end_earliest: Moment.from_seconds(last_hour * 3600),
+    day: time.date(Moment.from_seconds(first_hour * 3600)),
     written: "{first_hour}..{last_hour}",
   }
 }
@@ -26,6 +29,10 @@ pub fn repair_of(touched: Size, when: When) -> Repair {
 
 pub fn test_of(covered: Size, passes: [When], failures: [When] = []) -> Test {
   Test { name: "test", covers: [covered], passes, failures }
+}
+
+pub fn every_days(count: Count, take required: Test) -> Test {
+  Test { ..required, interval: Interval { count, unit: :day, written: "{count} days" } }
 }
 
 pub fn defect_on(component: Size, when: When, fixes: [Size], depends_on: [Size] = []) -> Defect {
@@ -42,6 +49,7 @@ pub fn ride_with(tests: [Test], repairs: [Repair], defects: [Defect] = []) -> Ri
   Ride {
     name: "sample",
     read_at: hour(24).earliest,
+    today: hour(24).day,
     components: Components { list },
     tests,
     repairs,

@@ -1,4 +1,5 @@
 // Decides whether a required test has a pass that still counts, and if not, why.
+import time { Date }
 import ./rides { Repair, Ride, Test }
 import ./times { When }
 
@@ -26,6 +27,15 @@ pub spec fn is_intact(ride: Ride, test: Test, pass: When) -> Bool {
 
 pub spec fn has_intact_pass(ride: Ride, test: Test) -> Bool {
   any pass in test.passes { is_intact(ride, test, pass) }
+}
+
+pub spec fn counts(ride: Ride, test: Test, pass: When, day: Date) -> Bool {
+  is_intact(ride, test, pass)
+    and if test.interval is some(interval) { interval.lasts(pass.day, day) }
+}
+
+pub spec fn is_satisfied(ride: Ride, test: Test, day: Date) -> Bool {
+  any pass in test.passes { counts(ride, test, pass, day) }
 }
 
 // Whether `standing` has the test's best pass, its last failure, and exactly the repairs that
@@ -98,4 +108,29 @@ pub proof fn intact_pass_decides(standing: Standing, ride: Ride, test: Test) {
   }
 
   prove if standing.undermined_by.size > 0 { standing.undermined_by.has(standing.undermined_by[0]) }
+}
+
+// Of the test's passes that count on `day`, returns the one that's good for longest.
+pub fn counting_pass(ride: Ride, test: Test, standing: Standing, day: Date) -> When? {
+  proved require describes(standing, ride, test)
+  claim (result is not none) == is_satisfied(ride, test, day)
+  claim if result is some(pass) {
+    test.passes.has(pass) and every other: Date {
+      counts(ride, test, pass, other) == is_satisfied(ride, test, other)
+    }
+  }
+
+  proof intact_pass_decides(standing, ride, test)
+  latest = try standing.intact_pass()
+  interval = test.interval else return latest
+
+  // Where the clocks skip midnight, a pass may have a later day than the latest pass has.
+  later_dated = test.passes.filter(pass => {
+    pass.day > latest.day
+      and standing.failure_against(pass) is none
+      and undermining_repairs(ride, test, pass).is_empty()
+  })
+
+  pass = later_dated.max_by(each => each.day) else latest
+  if day <= interval.last_good_day(pass.day) { pass } else { none }
 }

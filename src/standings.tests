@@ -1,4 +1,6 @@
-import ./samples { between, brakes, hour, pad, repair_of, ride_with, seat, test_of, train }
+import ./samples {
+  between, brakes, every_days, hour, pad, repair_of, ride_with, seat, test_of, train,
+}
 
 fn standing(required: Test, repairs: [Repair] = []) -> Standing {
   standing_of(ride_with([required], repairs), required)
@@ -31,4 +33,26 @@ test "a failure outweighs a pass unless it was certainly earlier" {
 test "a new pass counts, wherever it's listed and whatever vaguer ones there are" {
   required = test_of(brakes, [between(0, 9), hour(5), hour(1)], [hour(2)])
   expect standing(required, [repair_of(pad, hour(4))]).intact_pass() == hour(5)
+}
+
+// The pass that counts on the day of hour `n`.
+fn counting_at(n: Int, required: Test, repairs: [Repair] = []) -> When? {
+  counting_pass(ride_with([required], repairs), required, standing(required, repairs), hour(n).day)
+}
+
+test "a pass only runs out if its test has an interval" {
+  required = test_of(brakes, [hour(2)])
+  expect counting_at(1_000_000, required) == hour(2)
+  expect counting_at(47, every_days(2, required)) == hour(2)
+  expect counting_at(48, every_days(2, required)) is none
+}
+
+test "a range's age is counted from its first day" {
+  expect counting_at(24, every_days(1, test_of(brakes, [between(23, 24)]))) is none
+}
+
+test "a pass that's in date still has to be intact" {
+  expect counting_at(5, every_days(9, test_of(brakes, [hour(2)], [hour(3)]))) is none
+  expect counting_at(5, every_days(9, test_of(brakes, [hour(2)])), [repair_of(pad, hour(3))])
+    is none
 }

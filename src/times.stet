@@ -7,6 +7,7 @@ pub data When {
   earliest: Moment,
   latest: Moment,
   end_earliest: Moment,  // the earliest that the end of a range may mean, or else `earliest`
+  day: time.Date,        // the day that's written, or the first of a range
   written: Text,         // as the user wrote it, for the report
 } where earliest <= latest
 
@@ -30,7 +31,9 @@ pub fn When.ends_in_future(self, now: Moment) -> Bool { @end_earliest > now }
 
 // Reads a day, a minute or a second on the ride's clocks, or a range of two of those.
 pub fn parse(written: Str, clocks: Zone) -> When? {
-  claim if result is some(when) { when.written == written }
+  claim if result is some(when) {
+    when.written == written and time.Date.parse(written.bytes.first_items(10)) == when.day
+  }
 
   (from, to) = written.cut_text("..")
   (earliest, _) = try bounds(from, clocks)
@@ -44,7 +47,8 @@ pub fn parse(written: Str, clocks: Zone) -> When? {
     return none
   }
 
-  When { earliest, latest, end_earliest, written }
+  day = try time.Date.parse(written.bytes.first_items("YYYY-MM-DD".size))
+  When { earliest, latest, end_earliest, day, written }
 }
 
 // Returns the first and last instants of a day, a minute or a second.

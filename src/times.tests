@@ -49,6 +49,11 @@ test "one end of a range may include the other" {
   expect in_new_york("2027-01-05..2027-01-05T15:00") is not none
 }
 
+test "a time's day is the one that's written first" {
+  written = each("2027-01-05", "2027-01-05T23:59:59", "2027-01-05..2027-01-07T08:00")
+  expect in_new_york(written)?.day == time.Date.of(2027, 1, 5)
+}
+
 test "anything else isn't a time" {
   written = each(
     "",

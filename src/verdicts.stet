@@ -1,15 +1,18 @@
 // The gate itself: may the ride reopen?
+import time { Date }
 import ./defects { Finding, are_standings_of, findings_of, has_closed, only_waits }
 import ./rides { Repair, Ride }
-import ./standings { Standing, intact_pass_decides, has_intact_pass, standing_of }
+import ./standings { Standing, counting_pass, is_satisfied, standing_of }
+import ./times { When }
 
 pub data Verdict {
   is_cleared: Bool,
   unfinished_repairs: List<Size>,
   needed_tests: List<Size>,
   open_defects: List<Size>,
-  standings: List<Standing>,  // one for each test
-  findings: List<Finding>,    // one for each defect
+  standings: List<Standing>,     // one for each test
+  counting_passes: List<When?>,  // one for each test
+  findings: List<Finding>,       // one for each defect
 }
 
 pub spec fn is_finished(ride: Ride, repair: Repair) -> Bool {
@@ -17,22 +20,22 @@ pub spec fn is_finished(ride: Ride, repair: Repair) -> Bool {
 }
 
 // A ride with no required tests is taken to be one whose records are missing.
-pub spec fn may_reopen(ride: Ride) -> Bool {
+pub spec fn may_reopen(ride: Ride, day: Date) -> Bool {
   ride.problems.size == 0
     and ride.tests.size > 0
     and (every repair in ride.repairs { is_finished(ride, repair) })
-    and (every test in ride.tests { has_intact_pass(ride, test) })
+    and (every test in ride.tests { is_satisfied(ride, test, day) })
     and every at in 0..ride.defects.size { has_closed(ride, at) }
 }
 
 pub fn judge(ride: Ride) -> Verdict {
-  claim result.is_cleared == may_reopen(ride)
+  claim result.is_cleared == may_reopen(ride, ride.today)
   claim every at, repair in ride.repairs {
     result.unfinished_repairs.has(at) == not is_finished(ride, repair)
   }
 
   claim every at, test in ride.tests {
-    result.needed_tests.has(at) == not has_intact_pass(ride, test)
+    result.needed_tests.has(at) == not is_satisfied(ride, test, ride.today)
   }
 
   claim every at in 0..ride.defects.size { result.open_defects.has(at) == not has_closed(ride, at) }
@@ -44,23 +47,29 @@ pub fn judge(ride: Ride) -> Verdict {
   claim are_standings_of(result.standings, ride)
 
   standings = ride.tests.map(test => standing_of(ride, test))
-  prove every at, test in ride.tests {
-    (standings[at].intact_pass() is not none) == has_intact_pass(ride, test)
-  } by {
-    intact_pass_decides(standings[at], ride, test)
-  }
+  counting_passes = List.filled_by(ride.tests.size, at => {
+    counting_pass(ride, ride.tests[at], standings[at], ride.today)
+  })
 
   findings = findings_of(ride, standings)
   unfinished_repairs =
     positions_where(ride.repairs, repair => repair.when.ends_in_future(ride.read_at))
-  needed_tests = positions_where(standings, standing => standing.intact_pass() is none)
+  needed_tests = positions_where(counting_passes, pass => pass is none)
   open_defects = positions_where(findings, finding => not finding.is_closed)
   is_cleared = ride.problems.is_empty()
     and not ride.tests.is_empty()
     and unfinished_repairs.is_empty()
     and needed_tests.is_empty()
     and open_defects.is_empty()
-  Verdict { is_cleared, unfinished_repairs, needed_tests, open_defects, standings, findings }
+  Verdict {
+    is_cleared,
+    unfinished_repairs,
+    needed_tests,
+    open_defects,
+    standings,
+    counting_passes,
+    findings,
+  }
 }
 
 fn positions_where<T>(items: [T], is_wanted: fn(T) -> Bool) -> List<Size> {

@@ -1,5 +1,5 @@
 import ./rides { Problem }
-import ./samples { brakes, defect_on, hour, pad, repair_of, ride_with, seat, test_of }
+import ./samples { brakes, defect_on, every_days, hour, pad, repair_of, ride_with, seat, test_of }
 
 fn sound_ride() -> Ride {
   ride_with([test_of(brakes, [hour(3)])], [repair_of(pad, hour(2))], [defect_on(pad, hour(1), [0])])
@@ -23,4 +23,14 @@ test "a problem in the records blocks the ride, and so does having no tests" {
   problem = Problem { source: :history_file, line: 1, message: "unreadable" }
   expect not judge(Ride { ..sound_ride(), problems: [problem] }).is_cleared
   expect not judge(ride_with([], [])).is_cleared
+}
+
+test "a test is needed again after its pass's last good day, but its defect stays closed" {
+  var ride = sound_ride()
+  ride.tests[0] = every_days(2, ride.tests[0])
+  expect judge(ride).is_cleared
+
+  ride.tests[0] = every_days(1, ride.tests[0])
+  verdict = judge(ride)
+  expect not verdict.is_cleared and verdict.needed_tests == [0] and verdict.open_defects.is_empty()
 }

@@ -21,7 +21,7 @@ import ./verdicts { may_reopen }
 pub data Run { ride_text: Text, history_text: Text, clocks: Zone, now: Moment, ride: Ride }
 
 pub spec fn Run.is_cleared(self) -> Bool {
-  is_read_from(@ride, @ride_text, @history_text, @clocks, @now) and may_reopen(@ride)
+  is_read_from(@ride, @ride_text, @history_text, @clocks, @now) and may_reopen(@ride, @ride.today)
 }
 
 spec fn word(record: [u8], at: Int) -> [u8] {
