@@ -1,5 +1,6 @@
 // What the two files say, as README.md describes them. These definitions are only for claims. They
 // share no code with the readers, so that a slip in a reader can't change them.
+import ./intervals { Interval }
 
 // The lines that aren't blank or comments, without the space around them.
 pub spec fn contents_of(lines: [[u8]]) -> [[u8]] {
@@ -88,11 +89,33 @@ pub spec fn is_component(words: [[u8]]) -> Bool {
   words.size == 2 + 2 * assemblies_in(words).size and words[0] == "component"
 }
 
-// `test NAME covers COMPONENT…`
+// `test NAME covers COMPONENT… [every NUMBER UNIT]`
 pub spec fn covered_in(words: [[u8]]) -> [[u8]] { clause(words, 2, "covers") }
 
 pub spec fn is_test(words: [[u8]]) -> Bool {
-  words.size >= 4 and words.size == 2 + 2 * covered_in(words).size and words[0] == "test"
+  covered_in(words).size > 0
+    and (words.size == 2 + 2 * covered_in(words).size or has_interval(words))
+    and words[0] == "test"
+}
+
+pub spec fn has_interval(words: [[u8]]) -> Bool {
+  words.size == 5 + 2 * covered_in(words).size and words[words.size - 3] == "every"
+}
+
+pub spec fn gives_interval(words: [[u8]], interval: Interval?) -> Bool {
+  given = interval else return not has_interval(words)
+  has_interval(words) and spells(words[words.size - 2], words[words.size - 1], given)
+}
+
+pub spec fn spells(number: [u8], unit: [u8], interval: Interval) -> Bool {
+  number.parse_digits(10) == interval.count
+    and not number.starts_with("0")
+    and match interval.unit {
+      :day => unit == "day" or unit == "days"
+      :week => unit == "week" or unit == "weeks"
+      :month => unit == "month" or unit == "months"
+      :year => unit == "year" or unit == "years"
+    }
 }
 
 // `TIME defect NAME on COMPONENT [depends-on DEFECT…]`

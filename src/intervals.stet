@@ -1,5 +1,6 @@
 // How often a test falls due, and so how long a pass of it is good for.
 import time { Date }
+import ./formats { spells }
 
 pub type Count = Int where 1 <= it <= 999
 pub type Unit = day | week | month | year
@@ -44,6 +45,8 @@ fn same_date_after(date: Date, months: Int) -> Date? {
 
 // Reads the two words of an interval, such as `7` and `days`.
 pub fn parse(number: Str, unit_name: Str) -> Interval? {
+  claim if result is some(interval) { spells(number, unit_name, interval) }
+
   if number.starts_with("0") { return none }
   count = try Count.of(try number.parse_digits(10))
   unit = try Unit.from_name(unit_name.trim_suffix("s"))

@@ -170,9 +170,13 @@ const brake_and_gate: List<Text> = [
   "test stop covers brake",
 ]
 
-fn run_on(plan: [Text], events: [Str]) -> CommandResult {
-  write_file("r", "ride X\nzone UTC\n{plan.join("\n")}\nend\n")
+fn write_records(zone_name: Str, plan: [Text], events: [Str]) {
+  write_file("r", "ride X\nzone {zone_name}\n{plan.join("\n")}\nend\n")
   write_file("h", "ride X\n{events.join("\n")}\nend\n")
+}
+
+fn run_on(plan: [Text], events: [Str], zone_name: Str = "UTC") -> CommandResult {
+  write_records(zone_name, plan, events)
   run_command("r h")
 }
 
@@ -397,5 +401,142 @@ test "defects in a circle keep their entries" with scenarios {
   ]
   with_example(() => {
     expect run_on(coaster, events) == CommandResult { exit_code: 1, stdout }
+  })
+}
+
+test "a pass that has run out blocks the ride, and opens no defect" with scenarios {
+  stdout = """
+    BLOCKED: X may not reopen.
+
+    Tests still needed:
+      stop, whose pass (2019-06-01T23:30) doesn't count
+        - it's due every 1 day, and that pass is only good through 2019-06-01
+
+    Tests that count:
+      survey, passed 2019-06-01T10:00
+
+    Defects closed: 1 of 1
+
+    """
+  plan: List<Text> = [
+    "component brake",
+    "component track",
+    `test stop covers brake every 1 day "before opening"`,
+    "test survey covers track",
+  ]
+  events = [
+    "2019-06-01T06:00 defect D1 on brake",
+    "2019-06-01T07:00 repair R1 touches brake fixes D1",
+    "2019-06-01T23:30 pass stop",
+    "2019-06-01T10:00 pass survey",
+  ]
+  with_example(() => {
+    expect run_on(plan, events, "America/Los_Angeles") == CommandResult { exit_code: 1, stdout }
+  })
+}
+
+test "a pass's age is the last of its reasons" with scenarios {
+  stdout = """
+    BLOCKED: X may not reopen.
+
+    Tests still needed:
+      loaded, whose pass (2026-10-25..2026-10-28) doesn't count
+        - a failure (2026-10-30T09:00) came after that pass
+        - repair R2 to wheel (2026-10-31T09:00) came after that pass: "new tyre"
+        - it's due every 2 weeks, and that pass is only good through 2026-11-07
+      walk, whose pass (2026-01-30T09:00) doesn't count
+        - it's due every 1 month, and that pass is only good through 2026-02-28
+      latch, whose pass (2026-03-01T09:00) doesn't count
+        - it's due every 1 months, and that pass is only good through 2026-03-31
+      posts
+        - it has no recorded result
+
+    Open defects that only wait for those tests:
+      D1
+
+    Defects closed: 0 of 1
+
+    """
+  plan: List<Text> = [
+    "component train",
+    "component wheel in train",
+    "component track",
+    "component gate",
+    "component fence",
+    "test loaded covers train every 2 weeks",
+    "test walk covers track every 1 month",
+    "test latch covers gate every 1 months",
+    "test posts covers fence every 7 days",
+  ]
+  events = [
+    "2026-10-20T06:00 defect D1 on wheel",
+    "2026-10-20T07:00 repair R1 touches wheel fixes D1",
+    "2026-10-25..2026-10-28 pass loaded",
+    "2026-10-30T09:00 fail loaded",
+    `2026-10-31T09:00 repair R2 touches wheel "new tyre"`,
+    "2026-01-02 pass walk",
+    "2026-01-30T09:00 pass walk",
+    "2026-03-01T09:00 pass latch",
+  ]
+  with_example(() => {
+    expect run_on(plan, events, "America/New_York") == CommandResult { exit_code: 1, stdout }
+  })
+}
+
+test "an interval that can't be read blocks the ride" with scenarios {
+  stdout = """
+    BLOCKED: X may not reopen.
+
+    Problems in the records (until they're mended, the lists below may be wrong):
+      r:5: expected an interval, such as `every 7 days`
+      r:6: expected an interval, such as `every 7 days`
+      r:7: expected an interval, such as `every 7 days`
+      r:8: expected an interval, such as `every 7 days`
+      r:9: expected an interval, such as `every 7 days`
+
+    Tests that count:
+      stop, passed 2026-12-01T09:00, good through 3025-11-30
+
+    Defects closed: 0 of 0
+
+    """
+  plan: List<Text> = [
+    "component brake",
+    "test stop covers brake every 999 years",
+    "test a covers brake every 0 days",
+    "test b covers brake every 1000 days",
+    "test c covers brake every 4 hours",
+    "test d covers brake every week",
+    "test e covers brake every",
+  ]
+  events = ["2026-12-01T09:00 pass stop"]
+  with_example(() => {
+    expect run_on(plan, events) == CommandResult { exit_code: 1, stdout }
+  })
+}
+
+const daily: List<Text> = ["component brake", "test stop covers brake every 1 day"]
+
+test "a day is one on the ride's clocks" with scenarios {
+  with_example(() => {
+    // It's 01:00 on the 7th in Auckland.
+    expect run_on(daily, ["2027-01-06T23:59 pass stop"], "Pacific/Auckland").exit_code == 1
+    expect run_on(daily, ["2027-01-07T00:00 pass stop"], "Pacific/Auckland").exit_code == 0
+  })
+}
+
+test "a pass goes by its written day where the clocks skip midnight" with scenarios {
+  // In Havana, 00:10 on 8 March 2026 never came, and may mean 23:10 on the 7th.
+  plan: List<Text> = ["component brake", "test stop covers brake every 305 days"]
+  passes: List<Text> = ["2026-03-07T23:45 pass stop", "2026-03-08T00:10 pass stop"]
+  setback = "2026-03-07T23:30 {each("fail stop", "repair R1 touches brake")}"
+  with_example(() => {
+    cleared_run = run_on(plan, passes, "America/Havana")
+    expect cleared_run.exit_code == 0
+    expect cleared_run.stdout.contains("stop, passed 2026-03-08T00:10, good through 2027-01-06\n")
+
+    blocked_run = run_on(plan, passes + [setback], "America/Havana")
+    expect blocked_run.exit_code == 1
+    expect blocked_run.stdout.contains("that pass is only good through 2027-01-05\n")
   })
 }

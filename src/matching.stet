@@ -6,7 +6,7 @@ import ./components { Component, Components }
 import ./formats {
   assemblies_in, covered_in, dependencies_in, fixed_in, is_defect, is_repair, is_result,
   is_whole_file, records_in, touched_in, has_nothing_after_note, is_component, is_test, is_zone,
-  words_in,
+  gives_interval, words_in,
 }
 import ./rides { Defect, Repair, Ride, Test }
 import ./times { When }
@@ -41,7 +41,10 @@ pub spec fn says_component(record: [u8], components: Components, component: Comp
 
 pub spec fn says_test(record: [u8], components: Components, test: Test) -> Bool {
   words = words_in(record)
-  is_test(words) and words[1] == test.name and are_named(components, test.covers, covered_in(words))
+  is_test(words)
+    and words[1] == test.name
+    and are_named(components, test.covers, covered_in(words))
+    and gives_interval(words, test.interval)
 }
 
 pub spec fn matches_ride_file(
@@ -174,7 +177,9 @@ pub spec fn are_fixes_in_time(defects: [Defect], repairs: [Repair]) -> Bool {
 // Whether these are the same tests, apart from their results.
 pub spec fn are_same_tests(these: [Test], those: [Test]) -> Bool {
   these.size == those.size and every at, test in these {
-    test.name == those[at].name and test.covers == those[at].covers
+    test.name == those[at].name
+      and test.covers == those[at].covers
+      and test.interval == those[at].interval
   }
 }
 

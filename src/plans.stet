@@ -6,8 +6,9 @@ import zone { Zone }
 import ./components { Component, Components }
 import ./formats {
   are_same_names, assemblies_in, covered_in, has_nothing_after_note, is_component, is_test,
-  is_whole_file, is_zone, records_in, words_in,
+  gives_interval, is_whole_file, is_zone, spells, records_in, words_in,
 }
+import ./intervals { Interval }
 import ./lines { Line, Mistake, Record }
 import ./matching {
   are_named, is_zone_called, matches_ride_file, says_component, says_test, says_zone,
@@ -25,7 +26,11 @@ pub data Plan {
 }
 
 // A component and the assemblies that it's in, or a test and the components that it covers.
-data Declaration { line: Int, components: List<Text> }
+data Declaration {
+  line: Int,
+  components: List<Text>,
+  interval: Interval? = none,  // only for a test
+}
 
 data Draft {
   clocks: Zone? = none,
@@ -116,11 +121,26 @@ fn Draft.add(edit self, record: Record) {
     name = line.word("the test's name")
     line.keyword("covers")
     covered = line.list("a component")
-    line.finish()
-    add_new(edit @tests, "test", name, Declaration { line: line.number, components: covered })
+    interval: Interval? = if line.accept("every") {
+      read_interval(line.words[line.at..])
+    } else {
+      line.finish()
+      none
+    }
+
+    declared = Declaration { line: line.number, components: covered, interval }
+    add_new(edit @tests, "test", name, declared)
   } else {
     fail line.expected("`zone`, `component` or `test`")
   }
+}
+
+// `words` is all that follows `every`.
+fn read_interval(words: [Str]) -> Interval {
+  claim if succeeds { words.size == 2 and spells(words[0], words[1], result) }
+
+  if words is [number, unit] and intervals.parse(number, unit) is some(interval) { return interval }
+  fail Mistake { message: "expected an interval, such as `every 7 days`" }
 }
 
 pub fn add_new<T>(edit records: Map<Text, T>, kind: Str, name: Str, take record: T) {
@@ -228,14 +248,14 @@ fn tests_of(
 
   claim if problems.size == 0 {
     every name, each in declared {
-      result.get(name) is some(test) and are_named(components, test.covers, each.components)
+      result.get(name) is some(test) and is_looked_up(test, each, components)
     }
   }
 
   var tests = Map<Text, Test>()
   for name, each in declared {
     covers = look_up(each, part => positions.get(part), edit problems)
-    tests[name] = Test { name, covers, passes: [], failures: [] }
+    tests[name] = Test { name, covers, interval: each.interval, passes: [], failures: [] }
   }
 
   tests

@@ -66,3 +66,25 @@ test "a record of no known kind is a problem" {
   expect problems_adding("tests hold covers brakes")
     == ["5: expected `zone`, `component` or `test`, but found `tests`"]
 }
+
+test "anything but an interval after `every` is a problem" {
+  rest =
+    each("", "7", "days", "0 days", "4 hours", "7, days", "7 days brakes", "7 days every 1 day")
+  expect problems_adding("test hold covers brakes every {rest}")
+    == ["5: expected an interval, such as `every 7 days`"]
+}
+
+test "a component may be called `every`, and has no interval of its own" {
+  plan = read_plan("""
+    ride R
+    zone UTC
+    component every
+    test a covers every
+    test b covers every, every every 2  week "every 9 days"
+    end
+    """)
+  expect plan.problems.is_empty()
+  expect plan.tests.values().map(each => each.interval?.written else "never") == ["never", "2 week"]
+  expect problems_adding("component pad in brakes every 7 days")
+    == ["5: expected the end of the record, but found `every`"]
+}

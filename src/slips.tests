@@ -38,6 +38,7 @@ const ride_lines: List<Text> = [
   "component d in a, b, c",
   "test s covers a",
   "test t covers b, c, d",
+  "test u covers a, b every 2 months",
   "end",
 ]
 
@@ -52,6 +53,7 @@ const history_lines: List<Text> = [
   "2026-12-02..2026-12-03 repair R touches b, c, d fixes E, F",
   "2026-12-04 pass s",
   "2026-12-04 pass t",
+  "2026-12-04 pass u",
   "end",
 ]
 

@@ -41,6 +41,15 @@ spec fn touches(record: [u8], name: [u8]) -> Bool {
   }
 }
 
+// Whether `name` is anywhere after `covers`, and before any `every` that isn't a component's name.
+spec fn covers(record: [u8], name: [u8]) -> Bool {
+  name != "," and any at in 3..words_in(record).size {
+    word(record, at) == name and every before in 4..=at {
+      word(record, before) != "every" or word(record, before - 1) == ","
+    }
+  }
+}
+
 // Whether `name` is anywhere after the word `fixes`, unless that's a component's name.
 spec fn fixes(record: [u8], name: [u8]) -> Bool {
   any at in 5..words_in(record).size {
@@ -98,7 +107,7 @@ pub proof fn no_repair_is_overlooked(
   require records_in(run.history_text).has(repair),
     word(repair, 1) == "repair",
     touches(repair, touched)
-  require records_in(run.ride_text).has(test), word(test, 0) == "test", mentions(test, 3, covered)
+  require records_in(run.ride_text).has(test), word(test, 0) == "test", covers(test, covered)
   require run.is_inside(part, touched, depth), run.is_inside(part, covered, depth)
   claim if run.is_cleared() { run.has_pass_after(repair, word(test, 1)) }
 

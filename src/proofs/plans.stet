@@ -10,7 +10,14 @@ spec fn says_declared_component(record: [u8], name: Str, declared: Declaration) 
 
 spec fn says_declared_test(record: [u8], name: Str, declared: Declaration) -> Bool {
   words = words_in(record)
-  is_test(words) and words[1] == name and are_same_names(declared.components, covered_in(words))
+  is_test(words)
+    and words[1] == name
+    and are_same_names(declared.components, covered_in(words))
+    and gives_interval(words, declared.interval)
+}
+
+spec fn is_looked_up(test: Test, declared: Declaration, components: Components) -> Bool {
+  are_named(components, test.covers, declared.components) and test.interval == declared.interval
 }
 
 spec fn Draft.keeps(self, record: [u8]) -> Bool {
@@ -72,7 +79,7 @@ proof fn lookups_keep_records(
   require every component in components.list { draft.components.has(component.name) }
   require tests.keys() == draft.tests.keys(), every name, test in tests { test.name == name }
   require every name, each in draft.tests {
-    tests.get(name) is some(test) and are_named(components, test.covers, each.components)
+    tests.get(name) is some(test) and is_looked_up(test, each, components)
   }
 
   claim if draft.clocks is some(clocks) {
@@ -89,7 +96,7 @@ proof fn lookups_keep_records(
   }
 
   prove every name, test in tests {
-    draft.tests.get(name) is some(each) and are_named(components, test.covers, each.components)
+    draft.tests.get(name) is some(each) and is_looked_up(test, each, components)
   }
 
   prove every test in tests.values() {

@@ -53,7 +53,7 @@ proof fn word_has_one_time(when: When, clocks: Zone) {
 }
 
 proof fn covered_is_listed(record: [u8], name: [u8]) {
-  require formats.is_test(words_in(record)), mentions(record, 3, name)
+  require formats.is_test(words_in(record)), covers(record, name)
   claim covered_in(words_in(record)).has(name)
 
   list_has_every_word(words_in(record), 3)
