@@ -540,3 +540,48 @@ test "a pass goes by its written day where the clocks skip midnight" with scenar
     expect blocked_run.stdout.contains("that pass is only good through 2027-01-05\n")
   })
 }
+
+fn write_long_intervals() {
+  plan: List<Text> = [
+    "component brake",
+    "component track",
+    "component gate",
+    "test stop covers brake every 900 months",
+    "test survey covers track every 75 years",
+    "test latch covers gate",
+  ]
+  events = ["2026-12-15T09:00 pass stop", "2024-02-29T00:30 pass survey", "2019-06-01 pass latch"]
+  write_records("Pacific/Auckland", plan, events)
+}
+
+test "a clearance holds through the earliest of its last good days" with scenarios {
+  stdout = """
+    CLEARED: X may reopen.
+    This holds through 2099-02-28, unless the records change.
+
+    Tests that count:
+      stop, passed 2026-12-15T09:00, good through 2101-12-14
+      survey, passed 2024-02-29T00:30, good through 2099-02-28
+      latch, passed 2019-06-01
+
+    Defects closed: 0 of 0
+
+    """
+  with_example(() => {
+    write_long_intervals()
+    expect run_command("r h") == CommandResult { exit_code: 0, stdout }
+  })
+}
+
+test "it holds until the ride's clocks end that day, and no longer" with scenarios {
+  with_example(() => {
+    write_long_intervals()
+    first = run_command("r h")
+    move_clock((time.parse("2099-02-28T23:59:00+13:00") else panic("a time")) - Clock.now())
+    expect run_command("r h") == first
+
+    move_clock(1m)
+    late = run_command("r h")
+    expect late.exit_code == 1 and not late.stdout.contains("This holds")
+  })
+}

@@ -2,6 +2,7 @@
 part proofs/reports
 
 import printf
+import time { Date }
 import ./defects { Finding }
 import ./rides { Defect, Problem, Repair, Ride, Test }
 import ./standings { Standing }
@@ -14,6 +15,10 @@ pub data FileNames { ride: Str, history: Str }
 
 pub fn report(ride: Ride, verdict: Verdict, files: FileNames) -> Text {
   claim result.starts_with("CLEARED") == verdict.is_cleared
+  claim if verdict.is_cleared and verdict.holds_through is some(last) {
+    result.contains(term_line(last))
+  }
+
   claim every at in verdict.unfinished_repairs { result.contains(repair_entry(ride.repairs[at])) }
   claim every at in verdict.open_defects {
     if verdict.findings[at].only_waits_for_tests {
@@ -30,11 +35,14 @@ pub fn report(ride: Ride, verdict: Verdict, files: FileNames) -> Text {
   name = ride.name else "the ride"
   details = details_of(ride, verdict, files)
   if verdict.is_cleared {
-    "CLEARED: {name} may reopen.\n{details}"
+    term = verdict.holds_through.map(last => term_line(last)) else ""
+    "CLEARED: {name} may reopen.\n{term}{details}"
   } else {
     "BLOCKED: {name} may not reopen.\n{details}"
   }
 }
+
+fn term_line(last: Date) -> Text { "This holds through {last}, unless the records change.\n" }
 
 pub fn unreadable(reason: Str) -> Text {
   "BLOCKED: the records can't be read.\n\n  {printf.replace_control_chars(reason)}\n"

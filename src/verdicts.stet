@@ -1,12 +1,13 @@
 // The gate itself: may the ride reopen?
 import time { Date }
 import ./defects { Finding, are_standings_of, findings_of, has_closed, only_waits }
-import ./rides { Repair, Ride }
+import ./rides { Repair, Ride, Test }
 import ./standings { Standing, counting_pass, is_satisfied, standing_of }
 import ./times { When }
 
 pub data Verdict {
   is_cleared: Bool,
+  holds_through: Date?,  // none if the ride is blocked, or no test has an interval
   unfinished_repairs: List<Size>,
   needed_tests: List<Size>,
   open_defects: List<Size>,
@@ -30,6 +31,14 @@ pub spec fn may_reopen(ride: Ride, day: Date) -> Bool {
 
 pub fn judge(ride: Ride) -> Verdict {
   claim result.is_cleared == may_reopen(ride, ride.today)
+  claim (result.holds_through is not none)
+    == (result.is_cleared and any test in ride.tests { test.interval is not none })
+  claim if result.is_cleared {
+    every other: Date {
+      may_reopen(ride, other) == if result.holds_through is some(last) { other <= last }
+    }
+  }
+
   claim every at, repair in ride.repairs {
     result.unfinished_repairs.has(at) == not is_finished(ride, repair)
   }
@@ -63,6 +72,7 @@ pub fn judge(ride: Ride) -> Verdict {
     and open_defects.is_empty()
   Verdict {
     is_cleared,
+    holds_through: if is_cleared { earliest_last_day(ride.tests, counting_passes) } else { none },
     unfinished_repairs,
     needed_tests,
     open_defects,
@@ -70,6 +80,14 @@ pub fn judge(ride: Ride) -> Verdict {
     counting_passes,
     findings,
   }
+}
+
+// `passes` has one for each test.
+fn earliest_last_day(tests: [Test], passes: [When?]) -> Date? {
+  List
+    .filled_by(tests.size, at => tests[at].last_good_day(try passes[at]))
+    .filter_map(day => day)
+    .min()
 }
 
 fn positions_where<T>(items: [T], is_wanted: fn(T) -> Bool) -> List<Size> {
