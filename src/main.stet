@@ -1,9 +1,10 @@
-// ride-gate RIDE HISTORY
+// ride-gate [--on DAY] RIDE HISTORY
 //
 // Reads the two files, prints the verdict, and exits with 0 only if the ride is cleared.
 import cli
 import io
 import tasks
+import time { Date }
 import zone { Zone }
 import ./formats { records_in }
 import ./history { read_ride }
@@ -18,9 +19,10 @@ import ./verdicts { judge, may_reopen }
 data Options {
   ride: cli.File,     // the ride's components and required tests
   history: cli.File,  // its dated defects, repairs and test results
+  on: Date?,          // ask what's needed to open on this day (YYYY-MM-DD), today or later
 }
 
-Options is cli.Cli { ride as "RIDE", history as "HISTORY" }
+Options is cli.Cli { ride as "RIDE", history as "HISTORY", on as "--on DAY" }
 
 const cleared: u8 = 0
 const blocked: u8 = 1
@@ -63,17 +65,16 @@ fn ride_from(ride_text: Str, history_text: Str, now: Moment) -> Ride {
   ride
 }
 
-fn announce(ride: Ride, files: FileNames) -> u8 {
-  claim if result == 0 { may_reopen(ride, ride.today) }
-  claim if result == 1 { not may_reopen(ride, ride.today) }
-  claim before io.write_stdout(printed) {
-    printed.starts_with("CLEARED") == may_reopen(ride, ride.today)
-  }
+fn announce(ride: Ride, on: Date?, files: FileNames) -> u8 {
+  spec is_cleared = may_reopen(ride, on else ride.today)
+  claim if result == 0 { is_cleared }
+  claim if result == 1 { not is_cleared }
+  claim before io.write_stdout(printed) { printed.starts_with("CLEARED") == is_cleared }
 
-  claim before io.write_stdout(printed) { printed == reports.report(ride, judge(ride), files) }
+  claim before io.write_stdout(printed) { printed == reports.report(ride, judge(ride, on), files) }
   claim io.write_stdout called
 
-  verdict = judge(ride)
+  verdict = judge(ride, on)
   finish(reports.report(ride, verdict, files), if verdict.is_cleared { cleared } else { blocked })
 }
 
@@ -94,12 +95,14 @@ fn main() -> u8 {
 
   claim if result == 0 {
     (not load called and any Env.args() returned args { args.size <= 1 })
-      or any load(_) returned ride { may_reopen(ride, ride.today) }
+      or any load(named) returned ride {
+        may_reopen(ride, ride.today) and may_reopen(ride, named.on else ride.today)
+      }
   }
 
   claim after cli.read<Options>(_, _, _, _, _) returned _ { load called }
 
-  options = cli.read<Options>("ride-gate", prints_help: false) catch e {
+  options = cli.read<Options>("ride-gate", reject_repeats: true, prints_help: false) catch e {
     // The help exits with 0, which a script that named its files would take for a clearance.
     if e.reason is :help and Env.args().size > 1 {
       return cli.report(
@@ -107,9 +110,26 @@ fn main() -> u8 {
       )
     }
 
+    // If its day is left out, `--on` takes a file's name for it.
+    if e.reason is :too_few | :too_many and Env.args().any(arg => arg == "--on") {
+      return cli.report(cli.invalid("ride-gate", "expected a day after --on, and two files' names"))
+    }
+
     return cli.report(e)
   }
 
   ride = load(options) catch e { return finish(reports.unreadable("{e}"), blocked) }
-  announce(ride, FileNames { ride: options.ride.text(), history: options.history.text() })
+  if options.on is some(day) and day < ride.today {
+    return cli.report(
+      cli.invalid(
+        "ride-gate",
+        "--on can't be before today, which is {ride.today} on the ride's clocks",
+      )
+    )
+  }
+
+  announce(ride, options.on, FileNames {
+    ride: options.ride.text(),
+    history: options.history.text(),
+  })
 }

@@ -585,3 +585,126 @@ test "it holds until the ride's clocks end that day, and no longer" with scenari
     expect late.exit_code == 1 and not late.stdout.contains("This holds")
   })
 }
+
+test "`--on` clears the ride on its last good day" with scenarios {
+  stdout = """
+    CLEARED: X may reopen on 2099-02-28.
+    This holds through 2099-02-28, unless the records change.
+
+    Tests that count:
+      stop, passed 2026-12-15T09:00, good through 2101-12-14
+      survey, passed 2024-02-29T00:30, good through 2099-02-28
+      latch, passed 2019-06-01
+
+    Defects closed: 0 of 0
+
+    """
+  with_example(() => {
+    write_long_intervals()
+    expect run_command("--on 2099-02-28 r h") == CommandResult { exit_code: 0, stdout }
+  })
+}
+
+test "`--on` says what's needed on the day after" with scenarios {
+  stdout = """
+    BLOCKED: X may not reopen on 2099-03-01.
+
+    Tests still needed:
+      survey, whose pass (2024-02-29T00:30) doesn't count
+        - it's due every 75 years, and that pass is only good through 2099-02-28
+
+    Tests that count:
+      stop, passed 2026-12-15T09:00, good through 2101-12-14
+      latch, passed 2019-06-01
+
+    Defects closed: 0 of 0
+
+    """
+  with_example(() => {
+    write_long_intervals()
+    expect run_command("r h --on 2099-03-01") == CommandResult { exit_code: 1, stdout }
+  })
+}
+
+test "`--on` doesn't take planned work for done work" with scenarios {
+  stdout = """
+    BLOCKED: X may not reopen on 2099-01-01.
+
+    Problems in the records (until they're mended, the lists below may be wrong):
+      h:3: 2098-12-01T09:00 is in the future
+
+    Repairs not finished:
+      R1 to gate (2027-01-05..2098-01-01)
+
+    Tests still needed:
+      stop, whose pass (2026-12-01T09:00) doesn't count
+        - it's due every 1 year, and that pass is only good through 2027-11-30
+
+    Defects closed: 0 of 0
+
+    """
+  plan: List<Text> = ["component brake", "component gate", "test stop covers brake every 1 year"]
+  events = [
+    "2026-12-01T09:00 pass stop",
+    "2098-12-01T09:00 pass stop",
+    "2027-01-05..2098-01-01 repair R1 touches gate",
+  ]
+  with_example(() => {
+    write_records("UTC", plan, events)
+    expect run_command("r h --on 2099-01-01") == CommandResult { exit_code: 1, stdout }
+  })
+}
+
+fn expect_on_refused(arguments: Str) {
+  outcome = run_command(arguments)
+  expect outcome.exit_code == 2 and outcome.stdout == "" and outcome.stderr.contains("--on")
+}
+
+test "`--on` may be today on the ride's clocks, but no earlier" with scenarios {
+  with_example(() => {
+    write_records("UTC", daily, ["2026-12-01T09:00 pass stop"])
+    expect_on_refused("r h --on 2026-12-01")
+    expect_on_refused("r h --on 2027-01-05")
+    expect run_command("r h --on 2027-01-06").stdout
+      .starts_with("BLOCKED: X may not reopen on 2027-01-06.\n")
+
+    write_records("Pacific/Auckland", daily, ["2027-01-06 pass stop"])
+    expect_on_refused("r h --on 2027-01-06")
+
+    // It's now the 7th in UTC.
+    move_clock(13h)
+    write_records("America/Los_Angeles", daily, ["2027-01-06 pass stop"])
+    expect run_command("r --on 2027-01-06 h").exit_code == 0
+  })
+}
+
+test "`--on` takes one real day" with scenarios {
+  with_example(() => {
+    for value in [
+      "",
+      "2027-02-29",
+      "2027-1-9",
+      "20270109",
+      "2027-01-09T08:00",
+      "2027-01-09..2027-01-10",
+      "tomorrow",
+      "9 January",
+      "--help",
+      "2027-01-09 --on 2027-01-09",
+    ] {
+      expect_on_refused("ride retested --on {value}".trim())
+      expect_on_refused("--on {value} ride retested")
+    }
+
+    expect run_command("--help").stdout.contains("--on DAY")
+  })
+}
+
+test "`--on` leaves the report on a file that can't be read as it is" with scenarios {
+  day = each("2027-01-09", "2020-01-01")
+  with_example(() => {
+    for files in ["lost history", "ride lost"] {
+      expect run_command("{files} --on {day}") == run_command(files)
+    }
+  })
+}

@@ -29,16 +29,17 @@ pub fn report(ride: Ride, verdict: Verdict, files: FileNames) -> Text {
   }
 
   claim every at in verdict.needed_tests {
-    result.contains(test_entry(ride, ride.tests[at], verdict.standings[at]))
+    result.contains(test_entry(ride, ride.tests[at], verdict.standings[at], verdict.on))
   }
 
   name = ride.name else "the ride"
+  on = verdict.on.map(day => " on {day}") else ""
   details = details_of(ride, verdict, files)
   if verdict.is_cleared {
     term = verdict.holds_through.map(last => term_line(last)) else ""
-    "CLEARED: {name} may reopen.\n{term}{details}"
+    "CLEARED: {name} may reopen{on}.\n{term}{details}"
   } else {
-    "BLOCKED: {name} may not reopen.\n{details}"
+    "BLOCKED: {name} may not reopen{on}.\n{details}"
   }
 }
 
@@ -59,7 +60,7 @@ fn details_of(ride: Ride, verdict: Verdict, files: FileNames) -> Text {
   }
 
   claim every at in verdict.needed_tests {
-    result.contains(test_entry(ride, ride.tests[at], verdict.standings[at]))
+    result.contains(test_entry(ride, ride.tests[at], verdict.standings[at], verdict.on))
   }
 
   problems = ride.problems.map(problem => problem_entry(problem, files))
@@ -72,7 +73,9 @@ fn details_of(ride: Ride, verdict: Verdict, files: FileNames) -> Text {
     .map(at => defect_entry(ride, verdict, ride.defects[at], verdict.findings[at]))
   waiting =
     open.filter(at => verdict.findings[at].only_waits_for_tests).map(at => ride.defects[at].name)
-  needed = verdict.needed_tests.map(at => test_entry(ride, ride.tests[at], verdict.standings[at]))
+  needed = verdict.needed_tests.map(
+    at => test_entry(ride, ride.tests[at], verdict.standings[at], verdict.on)
+  )
 
   var counting = List<Text>()
   for at, test in ride.tests {
@@ -174,7 +177,7 @@ fn defect_entry(ride: Ride, verdict: Verdict, defect: Defect, finding: Finding) 
   entry("{defect.name} on {part}, found {defect.when.written}{quoted(defect.note)}", reasons)
 }
 
-fn test_entry(ride: Ride, test: Test, standing: Standing) -> Text {
+fn test_entry(ride: Ride, test: Test, standing: Standing, on: Date?) -> Text {
   claim result.starts_with("  {test.name}")
   claim if standing.pass is not none {
     every at in standing.undermined_by {
@@ -199,7 +202,7 @@ fn test_entry(ride: Ride, test: Test, standing: Standing) -> Text {
 
   if test.interval is some(interval) {
     last = interval.last_good_day(pass.day)
-    if last < ride.today {
+    if last < (on else ride.today) {
       reasons.push("it's due every {interval.written}, and that pass is only good through {last}")
     }
   }

@@ -6,6 +6,7 @@ import ./standings { Standing, counting_pass, is_satisfied, standing_of }
 import ./times { When }
 
 pub data Verdict {
+  on: Date?,  // the day that was asked about, if any
   is_cleared: Bool,
   holds_through: Date?,  // none if the ride is blocked, or no test has an interval
   unfinished_repairs: List<Size>,
@@ -29,8 +30,10 @@ pub spec fn may_reopen(ride: Ride, day: Date) -> Bool {
     and every at in 0..ride.defects.size { has_closed(ride, at) }
 }
 
-pub fn judge(ride: Ride) -> Verdict {
-  claim result.is_cleared == may_reopen(ride, ride.today)
+// Only the passes' age goes by the day that's asked about.
+pub fn judge(ride: Ride, on: Date? = none) -> Verdict {
+  claim result.on == on
+  claim result.is_cleared == may_reopen(ride, on else ride.today)
   claim (result.holds_through is not none)
     == (result.is_cleared and any test in ride.tests { test.interval is not none })
   claim if result.is_cleared {
@@ -44,7 +47,7 @@ pub fn judge(ride: Ride) -> Verdict {
   }
 
   claim every at, test in ride.tests {
-    result.needed_tests.has(at) == not is_satisfied(ride, test, ride.today)
+    result.needed_tests.has(at) == not is_satisfied(ride, test, on else ride.today)
   }
 
   claim every at in 0..ride.defects.size { result.open_defects.has(at) == not has_closed(ride, at) }
@@ -57,7 +60,7 @@ pub fn judge(ride: Ride) -> Verdict {
 
   standings = ride.tests.map(test => standing_of(ride, test))
   counting_passes = List.filled_by(ride.tests.size, at => {
-    counting_pass(ride, ride.tests[at], standings[at], ride.today)
+    counting_pass(ride, ride.tests[at], standings[at], on else ride.today)
   })
 
   findings = findings_of(ride, standings)
@@ -71,6 +74,7 @@ pub fn judge(ride: Ride) -> Verdict {
     and needed_tests.is_empty()
     and open_defects.is_empty()
   Verdict {
+    on,
     is_cleared,
     holds_through: if is_cleared { earliest_last_day(ride.tests, counting_passes) } else { none },
     unfinished_repairs,
