@@ -75,6 +75,17 @@ fn Calendar.span_at(self, edit rng: Rng, steps: Int) -> Span {
   }
 }
 
+// The day that the clocks show at this second.
+pub fn Calendar.day_at(self, second: Int) -> time.Date {
+  offset = if second < @clocks.changes_at() { @clocks.before } else { @clocks.after }
+  time.date(Moment.from_seconds(second + offset * minute))
+}
+
+// The offsets above only hold for some months, but no later change moves noon to another day.
+pub fn Calendar.noon_of(self, date: time.Date) -> Int {
+  date.start_of_day().seconds() + 12 * hour - @clocks.after * minute
+}
+
 fn Clocks.changes_at(self) -> Int { (time.parse(@change) else panic("a time")).seconds() }
 
 // The earlier and the later second that a local time may mean.

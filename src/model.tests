@@ -2,7 +2,8 @@
 // small random rides. Unlike the proofs, it shows that sound files are accepted and their times
 // are read rightly, and that the report names nothing extra.
 import random { Rng }
-import ./calendars { Span, is_before, random_calendar }
+import time { Date }
+import ./calendars { Calendar, Span, is_before, random_calendar }
 import ./history { read_ride }
 import ./plans { read_plan }
 import ./reports
@@ -14,13 +15,18 @@ data Fault { when: Span, part: Int, needs: List<Int> }
 data Work { when: Span, parts: List<Int>, fixes: List<Int> }
 data Run { when: Span, test: Int, has_passed: Bool }
 
+data Period { count: Int, unit: Text }
+
 data World {
-  zone: Text,
+  calendar: Calendar,
   parents: List<List<Int>>,
   coverage: List<List<Int>>,
   faults: List<Fault>,
   works: List<Work>,
   runs: List<Run>,
+  periods: Map<Int, Period> = Map(),  // for the tests that have an interval
+  read_at: Int? = none,               // if it's later than it has to be
+  days_ahead: Int? = none,            // for `--on`
 }
 
 const part_count = 5
@@ -40,12 +46,42 @@ fn World.undermines(self, work: Work, run: Run) -> Bool {
   not is_before(work.when, run.when) and work.parts.any(part => @reaches(part, run.test))
 }
 
-fn World.counts(self, run: Run) -> Bool {
+fn World.is_intact(self, run: Run) -> Bool {
   run.has_passed
     and not @works.any(work => @undermines(work, run))
     and @runs.all(
       other => other.test != run.test or other.has_passed or is_before(other.when, run.when)
     )
+}
+
+fn days_after(date: Date, days: Int) -> Date { date.plus_days(days) else panic("a day") }
+
+fn World.last_good_day(self, pass: Run) -> Date? {
+  period = try @periods.get(pass.test)
+  from = Date.parse(pass.when.written[..10]) else panic("a time begins with a day")
+  if period.unit.starts_with("day") { return days_after(from, period.count - 1) }
+  if period.unit.starts_with("week") { return days_after(from, 7 * period.count - 1) }
+
+  months = from.month - 1 + period.count * if period.unit.starts_with("year") { 12 } else { 1 }
+  dates = numbers(32).filter_map(day => Date.of(from.year + months / 12, months % 12 + 1, day))
+  same = dates.first_where(date => date.day == from.day) else return dates[dates.size - 1]
+  days_after(same, -1)
+}
+
+// The day that the passes have to be good through.
+fn World.day(self) -> Date { days_after(@calendar.day_at(@now()), @days_ahead else 0) }
+
+fn World.has_run_out(self, pass: Run) -> Bool {
+  @last_good_day(pass) is some(last) and last < @day()
+}
+
+fn World.counts(self, run: Run) -> Bool { @is_intact(run) and not @has_run_out(run) }
+
+fn World.good_through(self, test: Int) -> Date? {
+  @runs
+    .filter(run => run.test == test and @counts(run))
+    .filter_map(run => @last_good_day(run))
+    .max()
 }
 
 fn World.is_closed(self, number: Int, asked_by: [Int]) -> Bool {
@@ -55,7 +91,7 @@ fn World.is_closed(self, number: Int, asked_by: [Int]) -> Bool {
   covering = @runs.filter(run => @is_inside(fault.part, @coverage[run.test]))
   fixes.any(fix => is_before(fault.when, fix.when))
     and covering.any(run => {
-      @counts(run)
+      @is_intact(run)
         and fixes.all(fix => is_before(fix.when, run.when))
         and covering.all(other => other.has_passed or is_before(other.when, run.when))
     })
@@ -104,7 +140,28 @@ fn random_world(edit rng: Rng) -> World {
     Run { when: calendar.random_span(edit rng, 8), test: rng.below(coverage.size), has_passed }
   })
 
-  World { zone: calendar.zone, parents, coverage, faults, works, runs }
+  World { calendar, parents, coverage, faults, works, runs }
+}
+
+// Most of its tests have intervals, and it's often judged close to the end of one.
+fn random_aging_world(edit rng: Rng) -> World {
+  var world = random_world(edit rng)
+  for test in numbers(world.coverage.size) {
+    if rng.below(4) == 0 { continue }
+    unit = "{["day", "week", "month", "year"][rng.below(4)]}{["", "s"][rng.below(2)]}"
+    world.periods[test] = Period { count: [1, 1, 2, 11, 999][rng.below(5)], unit }
+  }
+
+  world.read_at = world.now() + rng.below(2) * rng.below(48) * 3600
+  last = rng.choice(world.runs.filter_map(run => world.last_good_day(run))) else world.day()
+  days = max(time.days_between(world.day(), last) + rng.below(3) - 1, 0)
+  match rng.below(3) {
+    0 => world.days_ahead = days
+    1 if days > 0 => world.read_at = world.calendar.noon_of(days_after(world.day(), days))
+    else => {}
+  }
+
+  world
 }
 
 fn listed(names: [Int]) -> Text { names.map(name => "{name}").join(", ") }
@@ -129,9 +186,13 @@ fn shuffled_file(edit rng: Rng, take records: List<Text>) -> Text {
 }
 
 fn World.ride_records(self) -> List<Text> {
-  var records: List<Text> = ["zone {@zone}"]
+  var records: List<Text> = ["zone {@calendar.zone}"]
   for n, parents in @parents { records.push("component {n}{clause("in", parents)}") }
-  for n, parts in @coverage { records.push("test {n}{clause("covers", parts)}") }
+  for n, parts in @coverage {
+    interval = @periods.get(n).map(period => " every {period.count} {period.unit}") else ""
+    records.push("test {n}{clause("covers", parts)}{interval}")
+  }
+
   records
 }
 
@@ -214,7 +275,14 @@ fn World.expect_tests_reported(self, report: Str, needed: [Int]) {
     expect repairs.sorted() == @repairs_against(shown).sorted()
 
     failures = runs.filter(run => not run.has_passed and not is_before(run.when, shown.when))
-    others = entry.reasons.filter(reason => not repairs.has(reason))
+    var others = entry.reasons.filter(reason => not repairs.has(reason))
+    if @has_run_out(shown) and @last_good_day(shown) is some(last) {
+      period = @periods[shown.test]
+      age = "it's due every {period.count} {period.unit}, and that pass is only good through {last}"
+      expect entry.reasons.last() == age
+      _ = others.pop()
+    }
+
     expect others.size == min(failures.size, 1)
     expect others.all(reason => {
       failures.any(run => reason.starts_with("a failure ({run.when.written})"))
@@ -224,7 +292,13 @@ fn World.expect_tests_reported(self, report: Str, needed: [Int]) {
   counting = entries_under(report, "Tests that count")
   expect (counting.map(entry => entry.number) + needed).sorted() == numbers(@coverage.size)
   expect counting.all(entry => {
-    @runs.any(run => @counts(run) and entry.heading == "{run.test}, passed {run.when.written}")
+    last = @good_through(entry.number)
+    term = last.map(day => ", good through {day}") else ""
+    @runs.any(run => {
+      @counts(run)
+        and @last_good_day(run) == last
+        and entry.heading == "{run.test}, passed {run.when.written}{term}"
+    })
   })
 }
 
@@ -240,7 +314,7 @@ fn World.test_advice(self, number: Int, test_order: [Int]) -> List<Text> {
   }
 
   runs = @runs.filter(run => tests.has(run.test))
-  passes = runs.filter(run => @counts(run))
+  passes = runs.filter(run => @is_intact(run))
   if passes.is_empty() { return ["it needs a pass that counts, from {choices}"] }
   runs
     .filter(run => not run.has_passed and not passes.any(pass => is_before(run.when, pass.when)))
@@ -282,8 +356,10 @@ fn World.spans(self) -> List<Span> {
 
 fn World.passes(self) -> List<Span> { @runs.filter(run => run.has_passed).map(run => run.when) }
 
-// The first second in which no record is in the future, and nor is the end of a pass's range.
+// By default, the first second in which no record is in the future, and nor is the end of a pass's
+// range.
 fn World.now(self) -> Int {
+  if @read_at is some(second) { return second }
   (@spans().map(span => span.first) + @passes().map(span => span.end_first)).max() else 0
 }
 
@@ -314,12 +390,21 @@ fn unfinished_in(report: Str) -> List<Text> {
   entries_under(report, "Repairs not finished").map(entry => entry.heading).sorted()
 }
 
+// All that the report should say before its first blank line.
+fn World.headline(self, is_cleared: Bool) -> Text {
+  on = if @days_ahead is none { "" } else { " on {@day()}" }
+  if not is_cleared { return "BLOCKED: R may not reopen{on}." }
+  last = numbers(@coverage.size).filter_map(test => @good_through(test)).min()
+  term = last.map(day => "\nThis holds through {day}, unless the records change.") else ""
+  "CLEARED: R may reopen{on}.{term}"
+}
+
 // Returns whether the ride was cleared.
 fn compare(world: World, edit rng: Rng) -> Bool {
   plan = read_plan(shuffled_file(edit rng, world.ride_records()))
   events = shuffled_file(edit rng, world.history_records())
   ride = read_ride(plan, events, Moment.from_seconds(world.now()))
-  verdict = judge(ride)
+  verdict = judge(ride, world.days_ahead.map(_ => world.day()))
   misdated = world.misdated_fixes()
   messages = ride.problems.map(problem => problem.message)
   expect messages.filter(each => not each.starts_with("defects depend on each other")).sorted()
@@ -337,6 +422,7 @@ fn compare(world: World, edit rng: Rng) -> Bool {
     == (needed.is_empty() and open.is_empty() and misdated.is_empty() and unfinished.is_empty())
 
   text = reports.report(ride, verdict, file_names)
+  expect text.cut_text("\n\n").0 == world.headline(verdict.is_cleared)
   expect unfinished_in(text) == unfinished
   world.expect_tests_reported(text, needed)
   world.expect_defects_reported(text, open, ride.tests.map(test => as_number(test.name)))
@@ -359,6 +445,26 @@ test "so do 3,000 fixed ones, with enough cleared of defects, and enough defects
 
   expect cleared_of_defects >= 50
   expect waiting >= 100
+}
+
+test "so does a random ride whose tests fall due" (seed: u64) {
+  var rng = random.new(seed)
+  _ = compare(random_aging_world(edit rng), edit rng)
+}
+
+test "so do 3,000 fixed ones, with enough on a last good day, and enough on the day after" {
+  set_time_limit(120s)
+  var rng = random.new(1), cleared_on_last_day = 0, just_run_out = 0
+  for _ in 0..3000 {
+    world = random_aging_world(edit rng)
+    intact = world.runs.filter(run => world.is_intact(run))
+    last_days = intact.filter_map(run => world.last_good_day(run))
+    if compare(world, edit rng) and last_days.has(world.day()) { cleared_on_last_day += 1 }
+    if last_days.has(days_after(world.day(), -1)) { just_run_out += 1 }
+  }
+
+  expect cleared_on_last_day >= 30
+  expect just_run_out >= 100
 }
 
 test "whenever it's read, a ride is refused for just the times that haven't come" (seed: u64) {
