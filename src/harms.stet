@@ -2,6 +2,7 @@
 // definitions, apart from what's inside what, so they don't share a mistake in those.
 part proofs/harms
 
+import time { Date }
 import ./defects { covers, has_closed, only_waits, was_retested, was_fully_tested }
 import ./rides { Defect, Ride }
 import ./standings { is_intact, has_intact_pass }
@@ -17,11 +18,11 @@ spec fn might_be_no_earlier(event: When, pass: When) -> Bool {
 }
 
 // Nobody rides on a part that was worked on, or that failed, after a test of it last passed.
-pub proof fn no_part_is_left_untested(ride: Ride, test_at: Size) {
+pub proof fn no_part_is_left_untested(ride: Ride, test_at: Size, on: Date?) {
   require test_at < ride.tests.size
 
   spec test = ride.tests[test_at]
-  claim if judge(ride).is_cleared {
+  claim if judge(ride, on).is_cleared {
     any pass in test.passes {
       (every failure in test.failures { not might_be_no_earlier(failure, pass) })
         and every repair in ride.repairs {
@@ -37,11 +38,11 @@ pub proof fn no_part_is_left_untested(ride: Ride, test_at: Size) {
 }
 
 // Nobody rides on a defect that wasn't repaired, or whose repair wasn't tested.
-pub proof fn no_defect_is_left(ride: Ride, defect_at: Size) {
+pub proof fn no_defect_is_left(ride: Ride, defect_at: Size, on: Date?) {
   require defect_at < ride.defects.size
 
   spec defect = ride.defects[defect_at]
-  claim if judge(ride).is_cleared {
+  claim if judge(ride, on).is_cleared {
     defect.component is some(part) and any fix in defect.fixes {
       not might_be_no_earlier(defect.when, ride.repairs[fix].when) and any test in ride.tests {
         ride.components.is_within_any(part, test.covers)
@@ -52,14 +53,14 @@ pub proof fn no_defect_is_left(ride: Ride, defect_at: Size) {
 }
 
 // Defects can't vouch for each other in a circle. In `chain`, each depends on the next.
-pub proof fn no_circle_is_cleared(ride: Ride, chain: [Size]) {
+pub proof fn no_circle_is_cleared(ride: Ride, chain: [Size], on: Date?) {
   require chain.size >= 2, every at in chain { at < ride.defects.size }
   require every i in 1..chain.size { ride.defects[chain[i - 1]].depends_on.has(chain[i]) }
-  claim if judge(ride).is_cleared { chain[chain.size - 1] < chain[0] }
-  claim if chain[chain.size - 1] == chain[0] { not judge(ride).is_cleared }
+  claim if judge(ride, on).is_cleared { chain[chain.size - 1] < chain[0] }
+  claim if chain[chain.size - 1] == chain[0] { not judge(ride, on).is_cleared }
   decreases chain.size
 
-  if chain.size > 2 { no_circle_is_cleared(ride, chain[..chain.size - 1]) }
+  if chain.size > 2 { no_circle_is_cleared(ride, chain[..chain.size - 1], on) }
 }
 
 // Whether `retested` is `ride` with nothing new but passes.
@@ -76,11 +77,11 @@ spec fn only_adds_passes(retested: Ride, ride: Ride) -> Bool {
 }
 
 // A defect that gets no entry hides no work: passing the tests still needed is enough to close it.
-pub proof fn no_work_is_hidden(ride: Ride, retested: Ride, defect_at: Size) {
+pub proof fn no_work_is_hidden(ride: Ride, retested: Ride, defect_at: Size, on: Date?) {
   require defect_at < ride.defects.size, only_adds_passes(retested, ride)
-  claim if judge(ride).findings[defect_at].only_waits_for_tests
-      and not judge(ride).needed_tests.any(at => judge(retested).needed_tests.has(at)) {
-    not judge(retested).open_defects.has(defect_at)
+  claim if judge(ride, on).findings[defect_at].only_waits_for_tests
+      and not judge(ride, on).needed_tests.any(at => judge(retested, on).needed_tests.has(at)) {
+    not judge(retested, on).open_defects.has(defect_at)
   }
 
   passes_stay_intact(ride, retested)

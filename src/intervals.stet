@@ -24,6 +24,14 @@ pub spec fn Interval.lasts(self, passed: Date, day: Date) -> Bool {
   }
 }
 
+pub proof fn Interval.later_pass_lasts_too(self, passed: Date, later: Date) {
+  claim every day: Date {
+    if passed <= later and @lasts(passed, day) { @lasts(later, day) }
+  }
+
+  time.epoch_day_is_monotonic(later, passed)
+}
+
 pub fn Interval.last_good_day(self, passed: Date) -> Date {
   claim every day: Date { (day <= result) == @lasts(passed, day) }
 
@@ -34,7 +42,8 @@ pub fn Interval.last_good_day(self, passed: Date) -> Date {
     :year => same_date_after(passed, 12 * @count)
   }
 
-  due?.plus_days(-1) else panic("a pass has begun, so it runs out before the year 10000")
+  // A pass that isn't due before the calendar ends is good on every day that can be written.
+  due?.plus_days(-1) else Date { year: 9999, month: 12, day: 31 }
 }
 
 // If that month has no such date, this is the first day of the next one.

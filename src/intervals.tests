@@ -28,6 +28,10 @@ test "they end with the month if it has no such date" {
   expect last_day("1 year", "2024-02-29") == "2025-02-28"
 }
 
+test "a pass may last until the calendar ends" {
+  expect last_day(each("1 day", "2 weeks", "1 month", "999 years"), "9999-12-31") == "9999-12-31"
+}
+
 test "any unit may have an s, and is kept as it's written" {
   (unit, count, ending) = (each(Unit.all), each(1, 10, 999), each("", "s"))
   expect parse("{count}", "{unit.name}{ending}")

@@ -124,13 +124,34 @@ pub fn counting_pass(ride: Ride, test: Test, standing: Standing, day: Date) -> W
   latest = try standing.intact_pass()
   interval = test.interval else return latest
 
-  // Where the clocks skip midnight, a pass may have a later day than the latest pass has.
-  later_dated = test.passes.filter(pass => {
-    pass.day > latest.day
-      and standing.failure_against(pass) is none
-      and undermining_repairs(ride, test, pass).is_empty()
-  })
+  pass = latest_dated(ride, test, latest)
+  prove every each in test.passes {
+    every other: Date {
+      if counts(ride, test, each, other) { counts(ride, test, pass, other) }
+    }
+  } by {
+    interval.later_pass_lasts_too(each.day, pass.day)
+  }
 
-  pass = later_dated.max_by(each => each.day) else latest
   if day <= interval.last_good_day(pass.day) { pass } else { none }
+}
+
+// Returns the intact pass with the latest day. That's `latest`, unless the clocks skipped midnight:
+// a time just after that may mean one on the day before.
+fn latest_dated(ride: Ride, test: Test, latest: When) -> When {
+  proved require test.passes.has(latest), is_intact(ride, test, latest)
+  claim test.passes.has(result) and is_intact(ride, test, result)
+  claim every pass in test.passes {
+    if is_intact(ride, test, pass) { pass.day <= result.day }
+  }
+
+  later = test.passes.filter(pass => pass.day > latest.day and has_no_setback(ride, test, pass))
+  later.max_by(pass => pass.day) else latest
+}
+
+fn has_no_setback(ride: Ride, test: Test, pass: When) -> Bool {
+  claim result == is_intact(ride, test, pass)
+
+  test.failures.all(failure => failure.is_before(pass))
+    and undermining_repairs(ride, test, pass).is_empty()
 }

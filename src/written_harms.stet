@@ -3,11 +3,13 @@
 // share a mistake in those, or a word that `is_read_from` overlooks.
 part proofs/written_harms
 
+import time { Date }
 import zone { Zone }
 import ./defects { has_closed }
 import ./formats {
   assemblies_in, covered_in, dependencies_in, fixed_in, list_at, records_in, touched_in, words_in,
 }
+import ./intervals { Interval }
 import ./matching {
   are_named, is_read_from, is_read_on, matches_history, matches_ride_file, says_component,
   says_defect, says_repair, says_result, says_test,
@@ -18,10 +20,18 @@ import ./times { When }
 import ./verdicts { may_reopen }
 
 // One run of the gate, with the ride that it read from the two texts.
-pub data Run { ride_text: Text, history_text: Text, clocks: Zone, now: Moment, ride: Ride }
+pub data Run {
+  ride_text: Text,
+  history_text: Text,
+  clocks: Zone,
+  now: Moment,
+  on: Date?,
+  ride: Ride,
+}
 
 pub spec fn Run.is_cleared(self) -> Bool {
-  is_read_from(@ride, @ride_text, @history_text, @clocks, @now) and may_reopen(@ride, @ride.today)
+  is_read_from(@ride, @ride_text, @history_text, @clocks, @now)
+    and may_reopen(@ride, @on else @ride.today)
 }
 
 spec fn word(record: [u8], at: Int) -> [u8] {
@@ -41,13 +51,16 @@ spec fn touches(record: [u8], name: [u8]) -> Bool {
   }
 }
 
-// Whether `name` is anywhere after `covers`, and before any `every` that isn't a component's name.
+// The number, if the record's last three words are `every`, a number and its unit.
+spec fn interval_count(record: [u8]) -> Int? {
+  size = words_in(record).size
+  if word(record, size - 3) == "every" { word(record, size - 2).parse_digits(10) } else { none }
+}
+
+// Whether `name` is anywhere between `covers` and any interval.
 spec fn covers(record: [u8], name: [u8]) -> Bool {
-  name != "," and any at in 3..words_in(record).size {
-    word(record, at) == name and every before in 4..=at {
-      word(record, before) != "every" or word(record, before - 1) == ","
-    }
-  }
+  end = words_in(record).size - if interval_count(record) is none { 0 } else { 3 }
+  name != "," and any at in 3..end { word(record, at) == name }
 }
 
 // Whether `name` is anywhere after the word `fixes`, unless that's a component's name.
@@ -118,7 +131,7 @@ pub proof fn no_repair_is_overlooked(
       and run.ride.tests.first_where(each => says_test(test, run.ride.components, each))
         is some(required) {
     touched_is_listed(repair, touched)
-    covered_is_listed(test, covered)
+    covered_is_listed(test, required.interval, covered)
     (components, worked_on) = (run.ride.components, run.ride.repairs[at].touches)
     if worked_on.first_where(each => components.list[each].name == touched) is some(a)
         and required.covers.first_where(each => components.list[each].name == covered) is some(b) {

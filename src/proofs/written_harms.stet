@@ -52,7 +52,8 @@ proof fn word_has_one_time(when: When, clocks: Zone) {
   }
 }
 
-proof fn covered_is_listed(record: [u8], name: [u8]) {
+proof fn covered_is_listed(record: [u8], interval: Interval?, name: [u8]) {
+  require formats.gives_interval(words_in(record), interval)
   require formats.is_test(words_in(record)), covers(record, name)
   claim covered_in(words_in(record)).has(name)
 
