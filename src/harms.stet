@@ -89,3 +89,52 @@ pub proof fn no_work_is_hidden(ride: Ride, retested: Ride, defect_at: Size, on: 
     closes_when_all_have_passed(ride, retested, defect_at)
   }
 }
+
+// Whether the rides have the same records, whenever they were read and whatever their intervals.
+spec fn differ_only_in_age(one: Ride, other: Ride) -> Bool {
+  one.components == other.components
+    and one.repairs == other.repairs
+    and one.defects == other.defects
+    and one.tests.size == other.tests.size
+    and every at, test in one.tests {
+      other.tests[at].covers == test.covers
+        and other.tests[at].passes == test.passes
+        and other.tests[at].failures == test.failures
+    }
+}
+
+// No morning, interval or `--on` opens a defect, or changes whether it gets an entry.
+pub proof fn age_opens_no_defect(ride: Ride, on: Date?, aged: Ride, aged_on: Date?, at: Size) {
+  require at < ride.defects.size, differ_only_in_age(ride, aged)
+  claim judge(aged, aged_on).open_defects.has(at) == judge(ride, on).open_defects.has(at)
+  claim judge(aged, aged_on).findings[at].only_waits_for_tests
+    == judge(ride, on).findings[at].only_waits_for_tests
+
+  defect_fares_alike(ride, aged, at)
+}
+
+// Asking about a later day is no way around a blocked verdict.
+pub proof fn looking_ahead_clears_nothing(ride: Ride, day: Date) {
+  require ride.today <= day
+  claim if judge(ride, day).is_cleared { judge(ride).is_cleared }
+}
+
+// A clearance on the wall can be trusted through the day that it states, and no longer. `later` is
+// the same ride, read again.
+pub proof fn clearance_holds_as_stated(ride: Ride, on: Date?, later: Ride, later_on: Date?) {
+  require later.read_at >= ride.read_at
+  require later == Ride { ..ride, read_at: later.read_at, today: later.today }
+  claim if judge(ride, on).is_cleared {
+    judge(later, later_on).is_cleared
+      == if judge(ride, on).holds_through is some(last) { (later_on else later.today) <= last }
+  }
+
+  prove every at in 0..ride.defects.size { has_closed(later, at) == has_closed(ride, at) } by {
+    defect_fares_alike(ride, later, at)
+  }
+
+  prove every test in ride.tests {
+    standings.is_satisfied(later, test, later_on else later.today)
+      == standings.is_satisfied(ride, test, later_on else later.today)
+  }
+}

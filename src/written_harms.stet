@@ -197,6 +197,57 @@ pub proof fn no_misdated_fix_is_overlooked(run: Run, repair: [u8], defect: [u8])
   }
 }
 
+// Whether `day` comes before `count` of these units have gone by since `passed`.
+spec fn is_within_interval(passed: Date, day: Date, count: Int, unit: [u8]) -> Bool {
+  if unit == "day" or unit == "days" { return time.days_between(passed, day) < count }
+  if unit == "week" or unit == "weeks" { return time.days_between(passed, day) < 7 * count }
+  due_month = passed.year * 12
+    + passed.month
+    + if unit == "month" or unit == "months" { count } else { 12 * count }
+  month = day.year * 12 + day.month
+  month < due_month or month == due_month and day.day < passed.day
+}
+
+spec fn is_recent_pass(pass: [u8], test: [u8], day: Date) -> Bool {
+  word(pass, 1) == "pass"
+    and word(pass, 2) == word(test, 1)
+    and Date.parse(word(pass, 0).first_items(10)) is some(passed)
+    and interval_count(test) is some(count)
+    and is_within_interval(passed, day, count, word(test, words_in(test).size - 1))
+}
+
+// A `test` line with an interval blocks the ride unless a `pass` line's date is recent enough, for
+// the day asked about or else for the one that the ride's clocks show.
+pub proof fn no_interval_is_overlooked(run: Run, test: [u8]) {
+  require records_in(run.ride_text).has(test),
+    word(test, 0) == "test",
+    interval_count(test) is not none
+
+  spec day = run.on else run.clocks.to_local(run.now).date
+  claim if run.is_cleared() {
+    any pass in records_in(run.history_text) { is_recent_pass(pass, test, day) }
+  }
+
+  if run.is_cleared()
+      and run.ride.tests.first_where(each => says_test(test, run.ride.components, each))
+        is some(required)
+      and required.passes.first_where(each => standings.counts(run.ride, required, each, day))
+        is some(when) {
+    interval_is_given(test, required.interval)
+    prove any pass in records_in(run.history_text) {
+      says_result(pass, true, required, when, run.clocks, run.now)
+    }
+
+    prove every pass in records_in(run.history_text) {
+      if says_result(pass, true, required, when, run.clocks, run.now) {
+        is_recent_pass(pass, test, day)
+      }
+    } by {
+      day_is_written(when, run.clocks)
+    }
+  }
+}
+
 // Nobody rides while a `repair` line says that the work is going on, whatever it touches.
 pub proof fn no_work_is_going_on(run: Run, repair: [u8]) {
   require records_in(run.history_text).has(repair), word(repair, 1) == "repair"

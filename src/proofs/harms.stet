@@ -1,4 +1,4 @@
-// Lemmas about a ride whose tests have been run again.
+// Lemmas about a ride whose tests have been run again, or have grown older.
 part of harms
 
 proof fn passes_stay_intact(ride: Ride, retested: Ride) {
@@ -65,4 +65,31 @@ proof fn closes_when_all_have_passed(ride: Ride, retested: Ride, at: Int) {
   } by {
     closes_when_all_have_passed(ride, retested, other)
   }
+}
+
+proof fn defect_fares_alike(ride: Ride, aged: Ride, at: Int) {
+  require differ_only_in_age(ride, aged), 0 <= at < ride.defects.size
+  claim has_closed(aged, at) == has_closed(ride, at)
+    and only_waits(aged, at) == only_waits(ride, at)
+  decreases at
+
+  defect = ride.defects[at]
+  tests_carry_over(ride, aged, defect)
+  tests_carry_over(aged, ride, defect)
+  prove every other in defect.depends_on {
+    if other < at {
+      has_closed(aged, other) == has_closed(ride, other)
+        and only_waits(aged, other) == only_waits(ride, other)
+    }
+  } by {
+    defect_fares_alike(ride, aged, other)
+  }
+}
+
+proof fn tests_carry_over(ride: Ride, aged: Ride, defect: Defect) {
+  require differ_only_in_age(ride, aged)
+  claim if was_retested(ride, defect) { was_retested(aged, defect) }
+  claim if was_fully_tested(ride, defect) { was_fully_tested(aged, defect) }
+
+  passes_stay_intact(ride, aged)
 }

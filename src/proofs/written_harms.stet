@@ -60,6 +60,19 @@ proof fn covered_is_listed(record: [u8], interval: Interval?, name: [u8]) {
   list_has_every_word(words_in(record), 3)
 }
 
+proof fn interval_is_given(record: [u8], interval: Interval?) {
+  require formats.is_test(words_in(record)), formats.gives_interval(words_in(record), interval)
+  require interval_count(record) is not none
+  claim interval is not none
+
+  list_has_commas(words_in(record), 3)
+}
+
+proof fn day_is_written(when: When, clocks: Zone) {
+  require is_read_on(when, clocks)
+  claim Date.parse(when.written.bytes.first_items(10)) == when.day
+}
+
 proof fn inside_is_within(run: Run, part: [u8], whole: Int, depth: Int) {
   spec components = run.ride.components
 
