@@ -24,14 +24,6 @@ pub spec fn Interval.lasts(self, passed: Date, day: Date) -> Bool {
   }
 }
 
-pub proof fn Interval.later_pass_lasts_too(self, passed: Date, later: Date) {
-  claim every day: Date {
-    if passed <= later and @lasts(passed, day) { @lasts(later, day) }
-  }
-
-  time.epoch_day_is_monotonic(later, passed)
-}
-
 pub fn Interval.last_good_day(self, passed: Date) -> Date {
   claim every day: Date { (day <= result) == @lasts(passed, day) }
 

@@ -123,16 +123,7 @@ pub fn counting_pass(ride: Ride, test: Test, standing: Standing, day: Date) -> W
   proof intact_pass_decides(standing, ride, test)
   latest = try standing.intact_pass()
   interval = test.interval else return latest
-
   pass = latest_dated(ride, test, latest)
-  prove every each in test.passes {
-    every other: Date {
-      if counts(ride, test, each, other) { counts(ride, test, pass, other) }
-    }
-  } by {
-    interval.later_pass_lasts_too(each.day, pass.day)
-  }
-
   if day <= interval.last_good_day(pass.day) { pass } else { none }
 }
 

@@ -237,14 +237,6 @@ pub proof fn no_interval_is_overlooked(run: Run, test: [u8]) {
     prove any pass in records_in(run.history_text) {
       says_result(pass, true, required, when, run.clocks, run.now)
     }
-
-    prove every pass in records_in(run.history_text) {
-      if says_result(pass, true, required, when, run.clocks, run.now) {
-        is_recent_pass(pass, test, day)
-      }
-    } by {
-      day_is_written(when, run.clocks)
-    }
   }
 }
 

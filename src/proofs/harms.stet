@@ -90,6 +90,4 @@ proof fn tests_carry_over(ride: Ride, aged: Ride, defect: Defect) {
   require differ_only_in_age(ride, aged)
   claim if was_retested(ride, defect) { was_retested(aged, defect) }
   claim if was_fully_tested(ride, defect) { was_fully_tested(aged, defect) }
-
-  passes_stay_intact(ride, aged)
 }

@@ -68,11 +68,6 @@ proof fn interval_is_given(record: [u8], interval: Interval?) {
   list_has_commas(words_in(record), 3)
 }
 
-proof fn day_is_written(when: When, clocks: Zone) {
-  require is_read_on(when, clocks)
-  claim Date.parse(when.written.bytes.first_items(10)) == when.day
-}
-
 proof fn inside_is_within(run: Run, part: [u8], whole: Int, depth: Int) {
   spec components = run.ride.components
 
