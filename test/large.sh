@@ -47,3 +47,16 @@ code=0
 [ "$(grep -c ' on c' out)" = 0 ]
 [ "$(grep -cE '^  (D[0-9]+, ){9}D[0-9]+$' out)" = 2000 ]
 [ "$(grep -oE 'D[0-9]+' out | sort -u | wc -l)" -eq 20000 ]
+
+# With an interval on every test, the clearance holds until their latest passes run out.
+sed 's/^test .*/& every 999 years/' ride > due
+{ cat records; echo end; } > history
+"$PROGRAM" due history --on 3020-12-27 > out
+grep -qx 'This holds through 3020-12-27, unless the records change.' out
+
+# On the day after, every test is needed again, and no defect opens.
+code=0
+"$PROGRAM" due history --on 3020-12-28 > out || code=$?
+[ "$code" = 1 ]
+[ "$(grep -c 'only good through 3020-12-27$' out)" = 500 ]
+grep -qx 'Defects closed: 20000 of 20000' out

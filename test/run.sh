@@ -32,6 +32,14 @@ printf 'ride R\n9020-01-01 pass roll\nend\n' > history
 expect_exit 1 "$PROGRAM" ride history
 expect_text out 'history:2: 9020-01-01 is in the future'
 
+# So are a pass's age and the day of --on.
+printf 'ride R\nzone UTC\ncomponent car\ntest roll covers car every 1 year\nend\n' > yearly
+printf 'ride R\n2020-01-01 pass roll\nend\n' > history
+expect_exit 1 "$PROGRAM" yearly history
+expect_text out 'only good through 2020-12-31'
+expect_exit 2 "$PROGRAM" yearly history --on 2020-12-31
+expect_text err --on
+
 expect_exit 1 "$PROGRAM" ride missing
 expect_text out 'no such file or folder'
 
