@@ -33,9 +33,9 @@ To clear it, add these above the history's `end`:
     2026-12-03T10:00 pass brake-stop
     2026-12-03T10:30 pass emergency-stop
 
-A closed defect opens again when its pass stops counting, so one repair can reopen years of them.
-Those that just need the tests still needed have no entry. They're named after those tests, under
-`Open defects that only wait for those tests:`.
+A closed defect opens again when a repair or a failure discounts its pass, so one repair can reopen
+years of them. Those that just need the tests still needed have no entry. They're named after those
+tests, under `Open defects that only wait for those tests:`.
 
 It exits with 0 if the ride is cleared, 1 if it's blocked, 2 for a wrong command line, and 3 if the
 report couldn't be written. `--help` or `-h` alone also exits with 0. Beside any other argument,
@@ -54,7 +54,7 @@ what's in brackets may be left out.
 |-|-|
 | `zone America/New_York` | The time zone of the ride's clocks. Name a place, since `EST` has no summer time. |
 | `component NAME [in ASSEMBLY…]` | An assembly is a component too. A part may be in several. |
-| `test NAME covers COMPONENT…` | A required test. It covers all that's inside those components. |
+| `test NAME covers COMPONENT… [every NUMBER UNIT]` | A required test. It covers all that's inside those components. |
 
 | In the history file | |
 |-|-|
@@ -73,6 +73,50 @@ a time in the future, a pass whose range ends in the future, and a fix that's da
 defect was found each block the ride, and are reported with their line. Nothing can notice a repair
 or a failure that was never written down. NOTES.md has the finer rules.
 
+## Tests that fall due
+
+A test may have an interval, as in `test walk covers track every 7 days`. The number is 1 to 999,
+with no leading zero, and the unit is `day`, `week`, `month` or `year`, with or without an `s`. A
+test with no interval never expires.
+
+A pass's last good day is counted in calendar days on the ride's clocks, from the day written on it,
+or the first day of its range. After that day, its test is needed again. Age never opens a defect.
+
+- N days end N − 1 days later, so a daily pass is only good on its own day. A week is 7 days.
+- N months end the day before the same date N months later, or on that month's last day if it has no
+  such date. A year is 12 months.
+
+If any test has an interval, a clearance says how long it holds. With the test above and
+`2027-01-05T09:00 pass walk`, the report on 6 January is:
+
+```text
+CLEARED: Comet may reopen.
+This holds through 2027-01-11, unless the records change.
+
+Tests that count:
+  walk, passed 2027-01-05T09:00, good through 2027-01-11
+
+Defects closed: 0 of 0
+```
+
+To plan ahead, `--on DAY` asks what's needed to open on that day:
+
+    tmp/main comet.ride comet.history --on 2027-01-12
+
+```text
+BLOCKED: Comet may not reopen on 2027-01-12.
+
+Tests still needed:
+  walk, whose pass (2027-01-05T09:00) doesn't count
+    - it's due every 7 days, and that pass is only good through 2027-01-11
+
+Defects closed: 0 of 0
+```
+
+Only the passes' age looks ahead. What's in the future, and which repairs are unfinished, still go
+by the machine's clock. A day before today on the ride's clocks is a wrong command line, and so is a
+second `--on`.
+
 ## What's proved, and what's only tested
 
 **Reading the files.** These are proved for any two texts. src/formats.stet defines the files'
@@ -80,26 +124,29 @@ grammar for the claims, and src/matching.stet says what "whole" means.
 
 - Every record of either file is kept whole, or else there's a problem, which blocks the ride. With
   no problem, each line between `ride NAME` and `end` is blank, a comment or a record with no word
-  left over. The ride has that record's time and every name in it. Each time has begun, and so has
-  the day, minute or second that ends a pass's range. No fix is certainly before its defect was
-  found.
+  left over. The ride has that record's time, its interval and every name in it. Each time has
+  begun, and so has the day, minute or second that ends a pass's range. No fix is certainly before
+  its defect was found.
 - With no problem, nothing is made up either: the zone, and each component, test, defect, repair,
   fix and result, comes from a line. No two components, tests, defects or repairs share a name, and
   both files name the same ride.
 - With more than one argument, exit code 0 means that such a ride, read from the two files that the
-  command line names, is cleared.
+  command line names, is cleared both for today and for any day that `--on` gives.
 
 **The rules.** These are proved for any ride that was read:
 
 - The ride is cleared exactly when no problem was found in the records, it has a required test, each
   repair is finished, each test has a pass that counts, and each defect has closed. The report
   begins with CLEARED just then.
-- A pass counts exactly when it's certainly after every failure of its test, and after every repair
-  that shares a part with what it covers, at any depth of assembly.
+- A pass is intact exactly when it's certainly after every failure of its test, and after every
+  repair that shares a part with what it covers, at any depth of assembly. It counts exactly when
+  it's intact, and its test's interval, if any, hasn't run out by the day asked about, or else
+  today.
+- A clearance states a day exactly when some test has an interval, and the report has that line.
 - A defect is closed exactly when it was certainly repaired after it was found, a covering test has
-  a pass that counts and that's certainly after all its repairs and all failures of covering tests,
-  and the defects that it depends on are on record and have closed before it in the program's order.
-  With no problem in the records, they all come before it in that order.
+  an intact pass that's certainly after all its repairs and all failures of covering tests, and the
+  defects that it depends on are on record and have closed before it in the program's order. With no
+  problem in the records, they all come before it in that order.
 - An open defect only waits for tests exactly when it was certainly repaired after it was found,
   some test covers it, every such test has a pass that's certainly after all its repairs, and the
   defects that it depends on are on record, come before it, and are closed or only wait for tests
@@ -116,10 +163,14 @@ grammar for the claims, and src/matching.stet says what "whole" means.
   passed, no test can have failed since, no defect lacks a repair or a later covering pass, and no
   defects depend on each other in a circle. If nothing is added to a ride but passes, and they leave
   none of its needed tests still needed, then each defect that only waited for tests has closed.
+- Also there: with the same records, a clearance holds on every day through the one that it states,
+  and on none after. Asking about a later day never clears a ride that's blocked today. No day or
+  interval changes which defects are open, or which only wait for tests.
 - In src/written_harms.stet, of the words in a cleared ride's files: each `fail` line has a later
   `pass` line for its test. So does each `repair` line, for every test that shares a part with it.
   Each `defect` line has a later `repair` line that names it, and some test passes after that.
   No `repair` line is dated before a defect that it fixes, or has a range that ends in the future.
+  Each `test` line with an interval has a `pass` line whose written date is within it.
 
 **Checked on every run,** and not proved: that sorting the assemblies and the defects loses none,
 and puts each after those that it needs unless it reports a circle, and that references are in
@@ -129,21 +180,24 @@ about runs that finish, and don't rule out such a stop.
 **Only tested:**
 
 - Which instants a written time stands for, in the ride's zone. The proofs take that as given.
+- That `--on` takes one real day, that a wrong one exits with 2, and that today is never refused.
+- That the same files give the same records when they're read again later.
 - That sound files have no problems, so that a ride can be cleared at all, and that a circle is only
   reported where there is one.
 - That a fix has to touch its defect's component, and that a file which can't be read is reported.
 - That a name's second record is refused even if it says just what the first does.
 - That `--help` beside another argument exits with 2, and prints nothing but an error.
 - Each problem's wording and line, and which records are kept once there's a problem.
-- The rest of the report: its sections, notes, times, reasons and order, that it lists no defect
-  twice, and that it names nothing extra.
+- The rest of the report: its sections, notes, times, reasons and order, the days in its first line
+  and beside each test, that it lists no defect twice, and that it names nothing extra.
 
 Random rides are compared with a slow model, from the files' text to the report's entries. Their
-times are days, minutes, seconds and ranges, in seven zones and around changes of the clocks. Other
-tests drop, add or mistype each word of every form of record, and cut the files short at every byte.
-Written times are also checked against every zone's clocks, around each change from 2005 to 2030.
+times are days, minutes, seconds and ranges, in seven zones and around changes of the clocks. Those
+with intervals are often judged on a last good day, or the day after. Other tests drop, add or
+mistype each word of every form of record, and cut the files short at every byte. Written times are
+also checked against every zone's clocks, around each change from 2005 to 2030.
 
-A ride with 20,000 components, 500 tests and 240,000 records takes about half a second and 90 MB.
+A ride with 20,000 components, 500 tests and 240,000 records takes about half a second and 95 MB.
 The work grows as the tests times the components and records, and as the fixes times their depth of
 assembly. With a test and a defect for each component, 5,000 take under a second and 50 MB, but
 20,000 take about 10 seconds and 660 MB.
