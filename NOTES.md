@@ -2,7 +2,16 @@
 
 ## Open questions about the spec
 
-None.
+Should a line be a repeat if it has an earlier record's name and components, but another time, or
+other defects after `fixes` or `depends-on`? The ticket on repeats only compares the name and the
+components. But skipping such a line would lose what it says, against rule 7, and could clear a ride
+against rules 2, 4, 5 and 8. Here the brake was worked on again after its test:
+
+    2026-12-01T09:00 repair R1 touches brake
+    2026-12-01T10:00 pass stop
+    2026-12-02T09:00 repair R1 touches brake
+
+So such a line isn't a repeat, and still gets ``there's already a repair called `R1` ``.
 
 ## Rules that must always hold
 
@@ -27,6 +36,9 @@ None.
     the day after.
 13. `--on` never clears a ride that's blocked without it.
 14. Age never opens a defect, and plays no part in whether one only waits for tests.
+15. Pasting in an exact copy of a record that's already in the history never changes the verdict or
+    the exit code.
+16. Skipping repeats changes nothing in the report of a history that has none.
 
 ## Other rules that a user would notice
 
@@ -72,6 +84,11 @@ None.
 - A repair that has begun is unfinished if its range ends with such a time. That isn't a problem in
   the records, and it still undermines tests. Unfinished repairs are listed after any problems, in
   the history's order, each with every name that it touches, even one that has no record.
+- A repeat's time has to be written just as the earlier line's is. The defects after its `fixes` or
+  `depends-on` may be in any order. A name that's twice in one list counts where it first appears.
+- A record that's refused for using a name again can have repeats too. Its problem is reported once,
+  and its repeats are skipped and counted.
+- A record that's above `ride` or below `end` blocks the ride, even if it's a repeat.
 - After `--`, `--help` and `-h` are files' names.
 - A line with a control character other than a tab is refused, even in a comment.
 - Open defects are listed oldest first, and tests in the ride file's order. The notes of defects and
