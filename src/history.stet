@@ -23,6 +23,19 @@ data DefectLine { line: Int, when: When, component: Text, depends_on: List<Text>
 data RepairLine { line: Int, when: When, touches: List<Text>, fixes: List<Text>, note: Text }
 data ResultLine { line: Int, when: When, test: Text, has_passed: Bool }
 
+// What a defect or a repair says, apart from its name and its note. A repeat has to match in all of
+// this. Skipping a line with another time or other defects could hide a later repair, or a link to
+// an open defect.
+data Gist { time: Text, components: List<Text>, defects: List<Text> }
+
+fn DefectLine.gist(self) -> Gist {
+  Gist { time: @when.written, components: [@component], defects: @depends_on.sorted() }
+}
+
+fn RepairLine.gist(self) -> Gist {
+  Gist { time: @when.written, components: @touches, defects: @fixes.sorted() }
+}
+
 data History {
   defects: Map<Text, DefectLine> = Map(),
   repairs: Map<Text, RepairLine> = Map(),
@@ -125,6 +138,7 @@ fn History.add(edit self, record: Record, clocks: Zone, now: Moment) {
     depends_on = line.list_after("depends-on", "a defect")
     line.finish()
     defect = DefectLine { line: line.number, when, component, depends_on, note: line.note }
+    if @defects.get(name) is some(first) and first.gist() == defect.gist() { return }
     add_new(edit @defects, "defect", name, defect)
   } else if line.accept("repair") {
     name = line.word("the repair's name")
@@ -133,6 +147,7 @@ fn History.add(edit self, record: Record, clocks: Zone, now: Moment) {
     fixes = line.list_after("fixes", "a defect")
     line.finish()
     repair = RepairLine { line: line.number, when, touches, fixes, note: line.note }
+    if @repairs.get(name) is some(first) and first.gist() == repair.gist() { return }
     add_new(edit @repairs, "repair", name, repair)
   } else {
     has_passed = line.accept("pass")

@@ -63,6 +63,85 @@ test "a name can't be used twice" {
     == ["3: there's already a repair called `R`"]
 }
 
+// These are on lines 2 to 5.
+const originals: List<Text> = [
+  "2027-01-01 defect A on pad",
+  "2027-01-01 defect B on pad",
+  `2027-01-01 defect C on pad depends-on A, B "worn"`,
+  "2027-01-02 repair R touches pad, seat fixes A, B",
+]
+
+fn ride_adding(records: [Str]) -> Ride { ride_of([originals.join("\n"), records.join("\n")]) }
+
+fn problems_adding(records: [Str]) -> List<Text> {
+  problems_in([originals.join("\n"), records.join("\n")])
+}
+
+test "a repeat is skipped, and the first line keeps its note or lack of one" {
+  ride = ride_adding([
+    each(
+      "2027-01-01 defect A on pad",
+      `2027-01-01 defect A on pad "cracked"`,
+      "2027-01-01 defect C on pad depends-on A, B",
+      `2027-01-01  defect C on pad depends-on B,A "worn out"`,
+      "2027-01-02 repair R touches pad, seat fixes A, B",
+      "2027-01-02\trepair R touches pad ,seat fixes B, A",
+      `2027-01-02 repair R touches pad, seat, pad fixes A, B, A "new pad"`,
+    ),
+  ])
+  expect ride == ride_adding([])
+}
+
+test "a defect with another time, component or dependency is no repeat" {
+  record = each(
+    "2027-01-03 defect C on pad depends-on A, B",
+    "2026-12-31 defect C on pad depends-on A, B",
+    "2027-01-01T08:00 defect C on pad depends-on A, B",
+    "2027-01-01 defect C on seat depends-on A, B",
+    "2027-01-01 defect C on pad depends-on A, B, C",
+    "2027-01-01 defect C on pad depends-on A, Z",
+    "2027-01-01 defect C on pad",
+  )
+  expect problems_adding([record]) == ["6: there's already a defect called `C`"]
+}
+
+test "nor is a repair with another time, other fixes, or other components or order of them" {
+  record = each(
+    "2027-01-04 repair R touches pad, seat fixes A, B",
+    "2026-12-31 repair R touches pad, seat fixes A, B",
+    "2027-01-02..2099-01-01 repair R touches pad, seat fixes A, B",
+    "2027-01-02 repair R touches seat, pad fixes A, B",
+    "2027-01-02 repair R touches pad fixes A, B",
+    "2027-01-02 repair R touches pad, seat, train fixes A, B",
+    "2027-01-02 repair R touches pad, seat fixes A, B, C",
+    "2027-01-02 repair R touches pad, seat fixes A",
+  )
+  expect problems_adding([record]) == ["6: there's already a repair called `R`"]
+}
+
+test "a repeated record's problem is reported once, on its first line" {
+  record = each(
+    "2027-01-03 defect D on pda",
+    "2027-01-03 defect D on pad depends-on D",
+    "2027-01-03 repair S touches pad fixes Z",
+    "2027-01-03 repair S touches seat fixes C",
+    "2026-12-31 repair S touches pad fixes C",
+  )
+  expect problems_adding([record]).size == 1
+  expect problems_adding([record, record]) == problems_adding([record])
+}
+
+test "a line that can't be read or is in the future is a problem each time" {
+  record = each(
+    "2027-01-01 defect A on pad seat",
+    `2027-01-01 defect A on pad "cracked`,
+    "2027-01-07 defect D on pad",
+    "2027-01-07 repair S touches pad",
+  )
+  ride = ride_adding([record, record])
+  expect ride.problems.map(each => each.line else 0) == [6, 7]
+}
+
 test "a record needs a time that has come, and a kind" {
   expect problems_in(["2027-01-06T21:00 pass stop", "2027-01-06 pass stop"]).is_empty()
   expect problems_in(["2027-01-06T21:01 pass stop"]) == ["2: 2027-01-06T21:01 is in the future"]
