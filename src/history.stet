@@ -40,6 +40,7 @@ data History {
   defects: Map<Text, DefectLine> = Map(),
   repairs: Map<Text, RepairLine> = Map(),
   results: List<ResultLine> = [],
+  repeats_skipped: Int = 0,
 }
 
 spec fn are_in_dependency_order(defects: [Defect]) -> Bool {
@@ -87,6 +88,7 @@ pub fn read_ride(plan: Plan, text: Str, now: Moment) -> Ride {
     repairs,
     defects,
     problems,
+    repeats_skipped: history.repeats_skipped,
   }
 
   proof if ride.problems.size == 0 {
@@ -138,8 +140,11 @@ fn History.add(edit self, record: Record, clocks: Zone, now: Moment) {
     depends_on = line.list_after("depends-on", "a defect")
     line.finish()
     defect = DefectLine { line: line.number, when, component, depends_on, note: line.note }
-    if @defects.get(name) is some(first) and first.gist() == defect.gist() { return }
-    add_new(edit @defects, "defect", name, defect)
+    if @defects.get(name) is some(first) and first.gist() == defect.gist() {
+      @repeats_skipped += 1
+    } else {
+      add_new(edit @defects, "defect", name, defect)
+    }
   } else if line.accept("repair") {
     name = line.word("the repair's name")
     line.keyword("touches")
@@ -147,8 +152,11 @@ fn History.add(edit self, record: Record, clocks: Zone, now: Moment) {
     fixes = line.list_after("fixes", "a defect")
     line.finish()
     repair = RepairLine { line: line.number, when, touches, fixes, note: line.note }
-    if @repairs.get(name) is some(first) and first.gist() == repair.gist() { return }
-    add_new(edit @repairs, "repair", name, repair)
+    if @repairs.get(name) is some(first) and first.gist() == repair.gist() {
+      @repeats_skipped += 1
+    } else {
+      add_new(edit @repairs, "repair", name, repair)
+    }
   } else {
     has_passed = line.accept("pass")
     if not has_passed and not line.accept("fail") {

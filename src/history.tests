@@ -89,7 +89,7 @@ test "a repeat is skipped, and the first line keeps its note or lack of one" {
       `2027-01-02 repair R touches pad, seat, pad fixes A, B, A "new pad"`,
     ),
   ])
-  expect ride == ride_adding([])
+  expect ride == Ride { ..ride_adding([]), repeats_skipped: 1 }
 }
 
 test "a defect with another time, component or dependency is no repeat" {
@@ -140,6 +140,7 @@ test "a line that can't be read or is in the future is a problem each time" {
   )
   ride = ride_adding([record, record])
   expect ride.problems.map(each => each.line else 0) == [6, 7]
+  expect ride.repeats_skipped == 0
 }
 
 test "a record needs a time that has come, and a kind" {

@@ -91,6 +91,11 @@ fn details_of(ride: Ride, verdict: Verdict, files: FileNames) -> Text {
     + section("Open defects that only wait for those tests", rows_of(waiting))
     + section("Tests that count", counting)
     + "\nDefects closed: {ride.defects.size - open.size} of {ride.defects.size}\n"
+    + repeats_line(ride.repeats_skipped)
+}
+
+fn repeats_line(count: Int) -> Text {
+  if count == 0 { "" } else { "Repeated lines skipped: {count}\n" }
 }
 
 fn section(title: Str, entries: [Text]) -> Text {

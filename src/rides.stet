@@ -48,6 +48,7 @@ pub data Ride {
   // close.
   defects: List<Defect>,
   problems: List<Problem> = [],
+  repeats_skipped: Int = 0,  // lines that only repeated an earlier defect or repair
 }
   where every repair in repairs {
     every part in repair.touches { part < components.list.size }
