@@ -41,6 +41,9 @@ data History {
   repairs: Map<Text, RepairLine> = Map(),
   results: List<ResultLine> = [],
   repeats_skipped: Int = 0,
+  // The records that used a name again, which are only kept to know their repeats.
+  refused_defects: Set<(Text, Gist)> = Set(),
+  refused_repairs: Set<(Text, Gist)> = Set(),
 }
 
 spec fn are_in_dependency_order(defects: [Defect]) -> Bool {
@@ -140,7 +143,8 @@ fn History.add(edit self, record: Record, clocks: Zone, now: Moment) {
     depends_on = line.list_after("depends-on", "a defect")
     line.finish()
     defect = DefectLine { line: line.number, when, component, depends_on, note: line.note }
-    if @defects.get(name) is some(first) and first.gist() == defect.gist() {
+    if @defects.get(name) is some(first)
+        and check_repeat(name, defect.gist(), first.gist(), edit @refused_defects) {
       @repeats_skipped += 1
     } else {
       add_new(edit @defects, "defect", name, defect)
@@ -152,7 +156,8 @@ fn History.add(edit self, record: Record, clocks: Zone, now: Moment) {
     fixes = line.list_after("fixes", "a defect")
     line.finish()
     repair = RepairLine { line: line.number, when, touches, fixes, note: line.note }
-    if @repairs.get(name) is some(first) and first.gist() == repair.gist() {
+    if @repairs.get(name) is some(first)
+        and check_repeat(name, repair.gist(), first.gist(), edit @refused_repairs) {
       @repeats_skipped += 1
     } else {
       add_new(edit @repairs, "repair", name, repair)
@@ -173,6 +178,12 @@ fn History.add(edit self, record: Record, clocks: Zone, now: Moment) {
 
     @results.push(ResultLine { line: line.number, when, test, has_passed })
   }
+}
+
+// Whether a record whose name is taken repeats the first of that name, or one that was refused. If
+// it does neither, it's added to `refused`.
+fn check_repeat(name: Text, gist: Gist, first: Gist, edit refused: Set<(Text, Gist)>) -> Bool {
+  gist == first or not refused.add((name, gist))
 }
 
 fn tests_of(plan: Plan, history: History, edit problems: List<Problem>) -> List<Test> {

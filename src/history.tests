@@ -131,6 +131,25 @@ test "a repeated record's problem is reported once, on its first line" {
   expect problems_adding([record, record]) == problems_adding([record])
 }
 
+test "a record that's refused for its name is reported once too, and its repeats are counted" {
+  (defect, repair) = ("2027-01-03 defect A on seat", "2027-01-03 repair R touches seat")
+  records = [defect, repair, defect, repair, "2027-01-03 defect B on seat", repair]
+  expect problems_adding(records) == [
+    "6: there's already a defect called `A`",
+    "7: there's already a repair called `R`",
+    "10: there's already a defect called `B`",
+  ]
+  expect ride_adding(records).repeats_skipped == 3
+}
+
+test "a repair is no repeat of a defect" {
+  repair = "2027-01-01 repair A touches pad"
+  ride = ride_adding([repair, "2027-01-01 defect A on seat", "2027-01-01 repair A touches seat"])
+  expect ride.repairs.map(each => each.name) == ["R", "A"]
+  expect ride.problems.map(each => each.line else 0) == [7, 8]
+  expect ride.repeats_skipped == 0
+}
+
 test "a line that can't be read or is in the future is a problem each time" {
   record = each(
     "2027-01-01 defect A on pad seat",
