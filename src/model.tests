@@ -7,6 +7,7 @@ import ./calendars { Calendar, Span, is_before, random_calendar }
 import ./history { read_ride }
 import ./plans { read_plan }
 import ./reports
+import ./rides { Ride }
 import ./slips { slips_of }
 import ./verdicts { judge }
 
@@ -27,6 +28,7 @@ data World {
   periods: Map<Int, Period> = Map(),  // for the tests that have an interval
   read_at: Int? = none,               // if it's later than it has to be
   days_ahead: Int? = none,            // for `--on`
+  pasted: List<Text> = [],            // copies of the history's records
 }
 
 const part_count = 5
@@ -211,7 +213,7 @@ fn World.history_records(self) -> List<Text> {
     records.push("{work.when.written} repair {n}{clauses}")
   }
 
-  records
+  records + @pasted
 }
 
 fn as_number(name: Str) -> Int { name.to_int() else panic("records are named by numbers") }
@@ -347,7 +349,11 @@ fn World.expect_defects_reported(self, report: Str, open: [Int], test_order: [In
     for line in advice { expect allowed.has(line) }
   }
 
-  expect report.ends_with("\nDefects closed: {@faults.size - open.size} of {@faults.size}\n")
+  repeats = @pasted.count(record => record.contains(" defect ") or record.contains(" repair "))
+  skipped = if repeats == 0 { "" } else { "Repeated lines skipped: {repeats}\n" }
+  expect report.ends_with(
+    "\nDefects closed: {@faults.size - open.size} of {@faults.size}\n{skipped}"
+  )
 }
 
 fn World.spans(self) -> List<Span> {
@@ -541,4 +547,85 @@ test "a slip in a random ride blocks it, and is reported with its line" (seed: u
       and problem.line == at + 2
       and not problem.message.contains("circle")
   })
+}
+
+test "a random ride gets the model's verdict with records pasted in again" (seed: u64) {
+  var rng = random.new(seed)
+  var world = random_aging_world(edit rng)
+  records = world.history_records()
+  world.pasted = (records + records).filter(_ => rng.below(3) == 0)
+  _ = compare(world, edit rng)
+}
+
+fn World.read_with(self, records: [Text]) -> Ride {
+  plan = read_plan("ride R\n{@ride_records().join("\n")}\nend\n")
+  read_ride(plan, "ride R\n{records.join("\n")}\nend\n", Moment.from_seconds(@now()))
+}
+
+test "a copy of any record, on any line, keeps the verdict, even if there's a slip" (seed: u64) {
+  var rng = random.new(seed)
+  world = random_world(edit rng)
+  var records = world.history_records()
+  if records.is_empty() { return }
+  if rng.below(3) == 0 {
+    at = rng.below(records.size)
+    slips = slips_of(records[at], "0")
+    records[at] = slips[rng.below(slips.size)]
+  }
+
+  is_cleared = judge(world.read_with(records)).is_cleared
+  for record in records {
+    at = rng.below(records.size + 1)
+    expect judge(world.read_with(records[..at] + [record] + records[at..])).is_cleared == is_cleared
+  }
+}
+
+// A defect or a repair, drawn from so few that many are the same, or nearly so.
+data Event { kind: Text, name: Int, day: Text, parts: List<Int>, defects: List<Int> }
+
+fn random_event(edit rng: Rng) -> Event {
+  lists: List<List<Int>> = [[0, 1], [1, 0], [0], []]
+  is_defect = rng.below(2) == 0
+  Event {
+    kind: if is_defect { "defect" } else { "repair" },
+    name: rng.below(2),
+    day: ["1969-01-01", "1969-01-02"][rng.below(2)],
+    parts: if is_defect { [rng.below(2)] } else { lists[rng.below(3)] },
+    defects: lists[rng.below(4)],
+  }
+}
+
+fn Event.line(self, note: Int) -> Text {
+  (parts, defects) = if @kind == "defect" { ("on", "depends-on") } else { ("touches", "fixes") }
+  "{@day} {@kind} {@name}{clause(parts, @parts)}{clause(defects, @defects)} \"{note}\""
+}
+
+fn Event.shares_name(self, other: Event) -> Bool { @kind == other.kind and @name == other.name }
+
+fn Event.repeats(self, other: Event) -> Bool {
+  @shares_name(other)
+    and @parts == other.parts
+    and @day == other.day
+    and Set.of(@defects) == Set.of(other.defects)
+}
+
+test "just the repeats are skipped, and each other line with a taken name is refused" (seed: u64) {
+  var rng = random.new(seed)
+  world = random_world(edit rng)
+  events = List.filled_by(rng.below(40), _ => random_event(edit rng))
+  var repeats = 0, refused = List<Int>()
+  for at, event in events {
+    if events[..at].any(above => event.repeats(above)) {
+      repeats += 1
+    } else if events[..at].any(above => event.shares_name(above)) {
+      refused.push(at + 2)
+    }
+  }
+
+  ride = world.read_with(events.map(event => event.line(rng.below(3))))
+  expect ride.repeats_skipped == repeats
+  expect ride.problems
+      .filter(each => each.message.contains("already"))
+      .filter_map(each => each.line)
+    == refused
 }
