@@ -26,14 +26,18 @@ data ResultLine { line: Int, when: When, test: Text, has_passed: Bool }
 // What a defect or a repair says, apart from its name and its note. A repeat has to match in all of
 // this. Skipping a line with another time or other defects could hide a later repair, or a link to
 // an open defect.
-data Gist { time: Text, components: List<Text>, defects: List<Text> }
+data Gist { when: When, components: List<Text>, defects: List<Text> }
 
 fn DefectLine.gist(self) -> Gist {
-  Gist { time: @when.written, components: [@component], defects: @depends_on.sorted() }
+  claim are_same_names(result.defects, @depends_on)
+
+  Gist { when: @when, components: [@component], defects: @depends_on.sorted() }
 }
 
 fn RepairLine.gist(self) -> Gist {
-  Gist { time: @when.written, components: @touches, defects: @fixes.sorted() }
+  claim are_same_names(result.defects, @fixes)
+
+  Gist { when: @when, components: @touches, defects: @fixes.sorted() }
 }
 
 data History {
@@ -113,6 +117,7 @@ fn history_of(
 
   var history = History {}
   for at, record in records {
+    invariant if problems.size == 0 { history.has_refused_none() }
     invariant if problems.size == 0 { history.matches(contents[..at], clocks, now) }
 
     history.add(record, clocks, now) catch mistake {
@@ -124,7 +129,11 @@ fn history_of(
 }
 
 fn History.add(edit self, record: Record, clocks: Zone, now: Moment) {
-  claim if succeeds { @extends(old self, record.content, clocks, now) }
+  claim if succeeds and (old self).has_refused_none() {
+    @has_refused_none()
+      and (@extends(old self, record.content, clocks, now)
+        or @skips(old self, record.content, clocks, now))
+  }
 
   var line = Line.parse(record)
   written = line.word("a time")
@@ -145,6 +154,7 @@ fn History.add(edit self, record: Record, clocks: Zone, now: Moment) {
     defect = DefectLine { line: line.number, when, component, depends_on, note: line.note }
     if @defects.get(name) is some(first)
         and check_repeat(name, defect.gist(), first.gist(), edit @refused_defects) {
+      prove if @has_refused_none() { says_defect_line(record.content, name, first, clocks, now) }
       @repeats_skipped += 1
     } else {
       add_new(edit @defects, "defect", name, defect)
@@ -158,6 +168,7 @@ fn History.add(edit self, record: Record, clocks: Zone, now: Moment) {
     repair = RepairLine { line: line.number, when, touches, fixes, note: line.note }
     if @repairs.get(name) is some(first)
         and check_repeat(name, repair.gist(), first.gist(), edit @refused_repairs) {
+      prove if @has_refused_none() { says_repair_line(record.content, name, first, clocks, now) }
       @repeats_skipped += 1
     } else {
       add_new(edit @repairs, "repair", name, repair)

@@ -81,6 +81,16 @@ spec fn History.extends(self, before: History, record: [u8], clocks: Zone, now: 
     }
 }
 
+// Whether `before` already had all that this record says, so that it was only counted.
+spec fn History.skips(self, before: History, record: [u8], clocks: Zone, now: Moment) -> Bool {
+  before.keeps(record, clocks, now)
+    and identical(self, History { ..before, repeats_skipped: @repeats_skipped })
+}
+
+spec fn History.has_refused_none(self) -> Bool {
+  @refused_defects.size == 0 and @refused_repairs.size == 0
+}
+
 spec fn has_result(results: [ResultLine], test: Test, has_passed: Bool, when: When) -> Bool {
   any run in results {
     run.test == test.name and run.has_passed == has_passed and run.when == when
