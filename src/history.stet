@@ -70,6 +70,12 @@ pub fn read_ride(plan: Plan, text: Str, now: Moment) -> Ride {
       and are_fixes_in_time(result.defects, result.repairs)
   }
 
+  // Each defect or repair line is counted once, either as a record or as a repeat.
+  claim if result.problems.size == 0 {
+    result.defects.size + result.repairs.size + result.repeats_skipped
+      == records_in(text).count(record => is_defect_or_repair(record))
+  }
+
   // So only a circle, which is a problem, can keep a defect open by its place in the list.
   claim if result.problems.size == 0 { are_in_dependency_order(result.defects) }
 
@@ -114,11 +120,17 @@ fn history_of(
   spec contents = records.map(record => record.content)
   claim problems.size >= old problems.size
   claim if problems.size == 0 { result.matches(contents, clocks, now) }
+  claim if problems.size == 0 {
+    result.named_lines() == contents.count(record => is_defect_or_repair(record))
+  }
 
   var history = History {}
   for at, record in records {
     invariant if problems.size == 0 { history.has_refused_none() }
     invariant if problems.size == 0 { history.matches(contents[..at], clocks, now) }
+    invariant if problems.size == 0 {
+      history.named_lines() == contents[..at].count(each => is_defect_or_repair(each))
+    }
 
     history.add(record, clocks, now) catch mistake {
       problems.push(problem(record.number, mistake.message))
@@ -133,6 +145,10 @@ fn History.add(edit self, record: Record, clocks: Zone, now: Moment) {
     @has_refused_none()
       and (@extends(old self, record.content, clocks, now)
         or @skips(old self, record.content, clocks, now))
+  }
+
+  claim if succeeds {
+    @named_lines() == (old self).named_lines() + Int(is_defect_or_repair(record.content))
   }
 
   var line = Line.parse(record)
@@ -347,6 +363,7 @@ fn in_dependency_order(
   edit problems: List<Problem>,
 ) -> List<Defect> {
   claim problems.size >= old problems.size
+  claim result.size == defects.size
   claim every components: Components {
     if history.has_defects(defects, components) { history.has_defects(result, components) }
   }

@@ -91,6 +91,13 @@ spec fn History.has_refused_none(self) -> Bool {
   @refused_defects.size == 0 and @refused_repairs.size == 0
 }
 
+spec fn is_defect_or_repair(record: [u8]) -> Bool {
+  is_defect(words_in(record)) or is_repair(words_in(record))
+}
+
+// How many defect and repair lines have been kept or skipped.
+spec fn History.named_lines(self) -> Int { @defects.size + @repairs.size + @repeats_skipped }
+
 spec fn has_result(results: [ResultLine], test: Test, has_passed: Bool, when: When) -> Bool {
   any run in results {
     run.test == test.name and run.has_passed == has_passed and run.when == when
