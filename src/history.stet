@@ -29,15 +29,32 @@ data ResultLine { line: Int, when: When, test: Text, has_passed: Bool }
 data Gist { when: When, components: List<Text>, defects: List<Text> }
 
 fn DefectLine.gist(self) -> Gist {
-  claim are_same_names(result.defects, @depends_on)
-
   Gist { when: @when, components: [@component], defects: @depends_on.sorted() }
 }
 
 fn RepairLine.gist(self) -> Gist {
-  claim are_same_names(result.defects, @fixes)
-
   Gist { when: @when, components: @touches, defects: @fixes.sorted() }
+}
+
+// These two compare sizes first, so that many short lines don't each pay for one long one.
+fn DefectLine.repeats(self, first: DefectLine) -> Bool {
+  claim if result {
+    @when == first.when
+      and @component == first.component
+      and are_same_names(@depends_on, first.depends_on)
+  }
+
+  @depends_on.size == first.depends_on.size and @gist() == first.gist()
+}
+
+fn RepairLine.repeats(self, first: RepairLine) -> Bool {
+  claim if result {
+    @when == first.when and @touches == first.touches and are_same_names(@fixes, first.fixes)
+  }
+
+  @touches.size == first.touches.size
+    and @fixes.size == first.fixes.size
+    and @gist() == first.gist()
 }
 
 data History {
@@ -168,8 +185,10 @@ fn History.add(edit self, record: Record, clocks: Zone, now: Moment) {
     depends_on = line.list_after("depends-on", "a defect")
     line.finish()
     defect = DefectLine { line: line.number, when, component, depends_on, note: line.note }
+
+    // A line may repeat the first of its name, or one that was refused, for which `add` is false.
     if @defects.get(name) is some(first)
-        and check_repeat(name, defect.gist(), first.gist(), edit @refused_defects) {
+        and (defect.repeats(first) or not @refused_defects.add((name, defect.gist()))) {
       prove if @has_refused_none() { says_defect_line(record.content, name, first, clocks, now) }
       @repeats_skipped += 1
     } else {
@@ -183,7 +202,7 @@ fn History.add(edit self, record: Record, clocks: Zone, now: Moment) {
     line.finish()
     repair = RepairLine { line: line.number, when, touches, fixes, note: line.note }
     if @repairs.get(name) is some(first)
-        and check_repeat(name, repair.gist(), first.gist(), edit @refused_repairs) {
+        and (repair.repeats(first) or not @refused_repairs.add((name, repair.gist()))) {
       prove if @has_refused_none() { says_repair_line(record.content, name, first, clocks, now) }
       @repeats_skipped += 1
     } else {
@@ -205,12 +224,6 @@ fn History.add(edit self, record: Record, clocks: Zone, now: Moment) {
 
     @results.push(ResultLine { line: line.number, when, test, has_passed })
   }
-}
-
-// Whether a record whose name is taken repeats the first of that name, or one that was refused. If
-// it does neither, it's added to `refused`.
-fn check_repeat(name: Text, gist: Gist, first: Gist, edit refused: Set<(Text, Gist)>) -> Bool {
-  gist == first or not refused.add((name, gist))
 }
 
 fn tests_of(plan: Plan, history: History, edit problems: List<Problem>) -> List<Test> {

@@ -60,3 +60,9 @@ code=0
 [ "$code" = 1 ]
 [ "$(grep -c 'only good through 3020-12-27$' out)" = 500 ]
 grep -qx 'Defects closed: 20000 of 20000' out
+
+# With all of its history pasted in again, the ride is still cleared.
+{ cat records; sed 1d records; echo end; } > history
+"$PROGRAM" ride history > out
+grep -qx 'Defects closed: 20000 of 20000' out
+[ "$(tail -n 1 out)" = 'Repeated lines skipped: 40000' ]

@@ -23,3 +23,16 @@ awk 'BEGIN {
 
 timeout 20 "$PROGRAM" ride history > out
 grep -qx 'Defects closed: 80000 of 80000' out
+
+# Nor does it grow that way if the repair is repeated, and many short lines use its name again.
+{
+  sed '$d' history
+  grep overhaul history
+  awk 'BEGIN { for (i = 0; i < 40000; i++) printf "2020-01-02 repair overhaul touches c%d\n", i }'
+  echo end
+} > reused
+code=0
+timeout 20 "$PROGRAM" ride reused > out || code=$?
+[ "$code" = 1 ]
+[ "$(grep -c "there's already a repair" out)" = 40000 ]
+grep -qx 'Repeated lines skipped: 1' out
