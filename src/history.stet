@@ -106,7 +106,14 @@ pub fn read_ride(plan: Plan, text: Str, now: Moment) -> Ride {
   tests = tests_of(plan, history, edit problems)
   repairs = repairs_of(plan, history, edit problems)
   var as_written = defects_of(plan, history, edit problems)
+  spec unfixed = as_written
   add_fixes(edit as_written, plan, history, repairs, edit problems)
+
+  // With their fixes, the defects still say what their lines do.
+  proof if problems.size == 0 {
+    fixes_keep_defects(history, unfixed, as_written, plan.components)
+  }
+
   defects = in_dependency_order(as_written, history, edit problems)
   problems.sort_by(each => (Int(each.source), each.line else 0))
   ride = Ride {

@@ -189,6 +189,16 @@ spec fn differ_only_in_fixes(these: [Defect], those: [Defect]) -> Bool {
     and every at, defect in these { defect == Defect { ..those[at], fixes: defect.fixes } }
 }
 
+proof fn fixes_keep_defects(
+  history: History,
+  unfixed: [Defect],
+  fixed: [Defect],
+  components: Components,
+) {
+  require history.has_defects(unfixed, components), differ_only_in_fixes(fixed, unfixed)
+  claim history.has_defects(fixed, components)
+}
+
 proof fn lookups_keep_records(
   records: [[u8]],
   history: History,
