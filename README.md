@@ -68,10 +68,31 @@ known. **Two records are only in order if their times can't overlap,** so a pass
 doesn't count after a repair on that day. A repair whose range ends in the future isn't finished,
 and blocks the ride whatever it touches.
 
-A line that can't be read, a name with no record or with two, a circle of defects or of assemblies,
-a time in the future, a pass whose range ends in the future, and a fix that's dated before its
-defect was found each block the ride, and are reported with their line. Nothing can notice a repair
-or a failure that was never written down. NOTES.md has the finer rules.
+A line that can't be read, a name with no record or with two (repeats apart), a circle of defects or
+of assemblies, a time in the future, a pass whose range ends in the future, and a fix that's dated
+before its defect was found each block the ride, and are reported with their line. Nothing can
+notice a repair or a failure that was never written down. NOTES.md has the finer rules.
+
+## Records that are pasted in twice
+
+A `defect` or `repair` line is a repeat if a record of the same kind, higher up in the history, has
+the same name, the same components in the same order, the same time, and the same defects after
+`fixes` or `depends-on`, in any order. Spacing and notes don't matter.
+
+A repeat is skipped. The first line is kept, with its note or lack of one, and any problem with the
+record is reported once, on that line. If any lines were skipped, the report ends with their number:
+
+```text
+Defects closed: 1 of 1
+Repeated lines skipped: 2
+```
+
+Repeated `pass` and `fail` lines do no harm, and aren't in that number. These still block the ride:
+
+- A name that's used again with other components, another time or other defects. That line may be
+  new work, or a correction, so rename it or delete the one that's wrong.
+- A line that can't be read, or whose time is in the future, each time that it appears.
+- A second record of a name in the ride file, even if it says just what the first does.
 
 ## Tests that fall due
 
@@ -130,6 +151,9 @@ grammar for the claims, and src/matching.stet says what "whole" means.
 - With no problem, nothing is made up either: the zone, and each component, test, defect, repair,
   fix and result, comes from a line. No two components, tests, defects or repairs share a name, and
   both files name the same ride.
+- With no problem, skipping a repeat loses nothing but its note: the record that's kept has its
+  time, and just its components and defects. The number skipped is the number of `defect` and
+  `repair` lines, less the ride's defects and repairs.
 - With more than one argument, exit code 0 means that such a ride, read from the two files that the
   command line names, is cleared both for today and for any day that `--on` gives.
 
@@ -185,7 +209,11 @@ about runs that finish, and don't rule out such a stop.
 - That sound files have no problems, so that a ride can be cleared at all, and that a circle is only
   reported where there is one.
 - That a fix has to touch its defect's component, and that a file which can't be read is reported.
-- That a name's second record is refused even if it says just what the first does.
+- That a name's second record in the ride file is refused even if it says just what the first does.
+- That a repeat is never a problem, that pasting in a copy of a record never changes the verdict,
+  and that a line with its components in another order is no repeat.
+- The number of repeats once there's a problem, and that the report has their line just if there are
+  any.
 - That `--help` beside another argument exits with 2, and prints nothing but an error.
 - Each problem's wording and line, and which records are kept once there's a problem.
 - The rest of the report: its sections, notes, times, reasons and order, the days in its first line
