@@ -140,84 +140,108 @@ second `--on`.
 
 ## What's proved, and what's only tested
 
-**Reading the files.** These are proved for any two texts. src/formats.stet defines the files'
-grammar for the claims, and src/matching.stet says what "whole" means.
+Two gaps apply to all that's proved below:
 
-- Every record of either file is kept whole, or else there's a problem, which blocks the ride. With
-  no problem, each line between `ride NAME` and `end` is blank, a comment or a record with no word
-  left over. The ride has that record's time, its interval and every name in it. Each time has
-  begun, and so has the day, minute or second that ends a pass's range. No fix is certainly before
-  its defect was found.
-- With no problem, nothing is made up either: the zone, and each component, test, defect, repair,
-  fix and result, comes from a line. No two components, tests, defects or repairs share a name, and
-  both files name the same ride.
-- With no problem, skipping a repeat loses nothing but its note: the record that's kept has its
-  time, and just its components and defects. The number skipped is the number of `defect` and
-  `repair` lines, less the ride's defects and repairs.
-- With more than one argument, exit code 0 means that such a ride, read from the two files that the
-  command line names, is cleared both for today and for any day that `--on` gives.
+- **Times.** Which instants a written time stands for, in the ride's zone, is only tested. The
+  proofs start from those instants. Below, "after" and "later" mean that the two times can't
+  overlap.
+- **The report's words.** The proofs are about what the program decides. Of what it prints, only the
+  things under "The report" are proved. Every date, number, reason and note in it is only tested.
+
+**Reading the files.** A *problem* is a mistake in the records, and any problem blocks the ride.
+These are proved for any two files in which the program finds none:
+
+- No record is lost. Each line between `ride NAME` and `end` is blank, a comment or a record with no
+  word left over. The program keeps that record's time, its interval and every name in it.
+- Nothing is made up. The zone, and each component, test, defect, repair, fix and result, comes from
+  a line. No two components, tests, defects or repairs share a name, and both files name the same
+  ride.
+- Each record's time has begun, and no pass's range ends in the future. No fix is dated wholly
+  before its defect was found.
+- Skipping a repeat loses nothing but its note: the record that's kept has the same time, components
+  and defects. Each `defect` or `repair` line is counted once, as a record or as a repeat.
+
+src/formats.stet and src/matching.stet have the definitions that those claims use.
 
 **The rules.** These are proved for any ride that was read:
 
-- The ride is cleared exactly when no problem was found in the records, it has a required test, each
-  repair is finished, each test has a pass that counts, and each defect has closed. The report
-  begins with CLEARED just then.
-- A pass is intact exactly when it's certainly after every failure of its test, and after every
-  repair that shares a part with what it covers, at any depth of assembly. It counts exactly when
-  it's intact, and its test's interval, if any, hasn't run out by the day asked about, or else
-  today.
-- A clearance states a day exactly when some test has an interval, and the report has that line.
-- A defect is closed exactly when it was certainly repaired after it was found, a covering test has
-  an intact pass that's certainly after all its repairs and all failures of covering tests, and the
-  defects that it depends on are on record and have closed before it in the program's order. With no
-  problem in the records, they all come before it in that order.
-- An open defect only waits for tests exactly when it was certainly repaired after it was found,
-  some test covers it, every such test has a pass that's certainly after all its repairs, and the
-  defects that it depends on are on record, come before it, and are closed or only wait for tests
-  too.
-- The verdict holds every unfinished repair, every test that's still needed and every open defect,
-  and no others. For each test it holds exactly the repairs that undermine its latest pass.
-- The report has an entry for each of those repairs, defects and tests, and a test's own entry names
-  each repair that undermines it. For a defect that only waits for tests, what's proved is that the
-  report has its name.
+- The ride is cleared exactly when no problem was found, it has a required test, each repair is
+  finished, each test has a pass that counts, and each defect has closed.
+- Given both files, exit code 0 means that the ride in those files is cleared, both for today and
+  for any day that `--on` gives.
+- A pass is *intact* exactly when it's after every failure of its test, and after every repair that
+  shares a part with what it covers, at any depth of assembly. It *counts* exactly when it's intact,
+  and its test's interval, if any, hasn't run out by the day asked about, or else today.
+- A clearance has a last day exactly when some test has an interval.
+- The program finds every unfinished repair, every test that's still needed and every open defect,
+  and no others. For each test, it finds exactly the repairs that undermine its latest pass.
 
-**The harms.** These are proved too, and are stated apart from the rules:
+With no problem in the records, these are proved too:
 
-- In src/harms.stet: on a cleared ride, no covered part can have been worked on since its test
-  passed, no test can have failed since, no defect lacks a repair or a later covering pass, and no
-  defects depend on each other in a circle. If nothing is added to a ride but passes, and they leave
-  none of its needed tests still needed, then each defect that only waited for tests has closed.
-- Also there: with the same records, a clearance holds on every day through the one that it states,
-  and on none after. Asking about a later day never clears a ride that's blocked today. No day or
-  interval changes which defects are open, or which only wait for tests.
-- In src/written_harms.stet, of the words in a cleared ride's files: each `fail` line has a later
-  `pass` line for its test. So does each `repair` line, for every test that shares a part with it.
-  Each `defect` line has a later `repair` line that names it, and some test passes after that.
-  No `repair` line is dated before a defect that it fixes, or has a range that ends in the future.
-  Each `test` line with an interval has a `pass` line whose written date is within it.
+- A defect is closed exactly when all of these are true:
+  - It was repaired after it was found.
+  - A covering test has an intact pass that's after all of the defect's repairs, and after every
+    failure of any test that covers it.
+  - The defects that it depends on have closed.
+- An open defect only waits for tests exactly when all of these are true:
+  - It was repaired after it was found.
+  - Some test covers it, and every such test has passed after all of the defect's repairs.
+  - The defects that it depends on are closed, or only wait for tests too.
+
+**The report.** These are proved:
+
+- It begins with CLEARED exactly when the ride is cleared.
+- A clearance that has a last day has a line for it. That the line shows the right day is only
+  tested.
+- Each unfinished repair, needed test and open defect has an entry that begins with its name, apart
+  from a defect that only waits for tests. That one's name is somewhere in the text, but that it's
+  in the list of such defects is only tested.
+- A needed test's entry names each repair that undermines its latest pass.
+
+**The harms.** These are proved too. They're stated apart from the rules, so that they don't share a
+mistake with them. In src/harms.stet:
+
+- On a cleared ride, no covered part has been worked on since its test passed, and no test has
+  failed since. No defect lacks a repair or a later covering pass, and no defects depend on each
+  other in a circle.
+- If you only add passes, until none of the needed tests is still needed, then each defect that only
+  waited for tests has closed.
+- With the same records, a clearance holds on every day through its last day, and on none after.
+- Asking about a later day never clears a ride that's blocked today.
+- No day or interval changes which defects are open, or which only wait for tests.
+
+In src/written_harms.stet, of the lines in a cleared ride's files:
+
+- Each `fail` line has a later `pass` line for its test. So does each `repair` line, for every test
+  that shares a part with it.
+- Each `defect` line has a later `repair` line that names it, and some test passes after that.
+- No `repair` line is dated wholly before a defect that it fixes, or has a range that ends in the
+  future.
+- Each `test` line with an interval has a `pass` line whose written date is recent enough.
 
 **Checked on every run,** and not proved: that sorting the assemblies and the defects loses none,
-and puts each after those that it needs unless it reports a circle, and that references are in
-range. If a check failed, the program would stop with exit code 101 and no verdict. The proofs are
-about runs that finish, and don't rule out such a stop.
+and puts each after those that it needs unless it reports a circle, and that each link between
+records leads to one. If a check failed, the program would stop with exit code 101 and no verdict.
+The proofs are about runs that finish, and don't rule out such a stop.
 
-**Only tested:**
+**Only tested,** besides the two gaps above:
 
-- Which instants a written time stands for, in the ride's zone. The proofs take that as given.
-- That `--on` takes one real day, that a wrong one exits with 2, and that today is never refused.
-- That the same files give the same records when they're read again later.
 - That sound files have no problems, so that a ride can be cleared at all, and that a circle is only
   reported where there is one.
+- That `--on` takes one real day, that a wrong one exits with 2, and that today is never refused.
+- That a cleared ride's files give the same records when they're read again later.
 - That a fix has to touch its defect's component, and that a file which can't be read is reported.
 - That a name's second record in the ride file is refused even if it says just what the first does.
-- That a repeat is never a problem, that pasting in a copy of a record never changes the verdict,
-  and that a line with its components in another order is no repeat.
+- That a defect or a repair keeps its note, which is the first line's if it has repeats.
+- That between `ride NAME` and `end`, a repeat is never a problem, and pasting in a copy of a
+  history's record never changes the verdict.
+- That a line with its components in another order is no repeat.
 - The number of repeats once there's a problem, and that the report has their line just if there are
   any.
 - That `--help` beside another argument exits with 2, and prints nothing but an error.
-- Each problem's wording and line, and which records are kept once there's a problem.
-- The rest of the report: its sections, notes, times, reasons and order, the days in its first line
-  and beside each test, that it lists no defect twice, and that it names nothing extra.
+- That the report lists each problem, with its line, and which records are kept once there's one.
+- The report's sections and their order, that it lists no defect twice, and that it names nothing
+  extra.
 
 Random rides are compared with a slow model, from the files' text to the report's entries. Their
 times are days, minutes, seconds and ranges, in seven zones and around changes of the clocks. Those
