@@ -51,3 +51,60 @@ These give BLOCKED:
    says that it ``doesn't touch its component `brakes` ``.
 9. **An invisible direction mark in a note gets "the line has a control character".** Text that's
    pasted from Hebrew or Arabic may have one, such as U+200F, and the message doesn't say where.
+
+## 2027-01-06, at a2c54b9
+
+**No bug found.** This review looked where the one above didn't, on the built program:
+
+- The report's exact words. On 6,000 random rides in UTC, of which 1,131 were cleared, every byte
+  agreed with a Python model: the reasons, notes, dates, counts, sections and their order.
+- The tickets' promises that other reports stay as they were. 3,117 histories with no repeats, most
+  with mistyped words, got the same report from the build before repeats (3128497). So did the 1,081
+  of them with no interval or `--on`, from the build before intervals (62e5e3c).
+- The real clock in 598 zones, with the machine set to another: a pass now, 20 seconds ahead and
+  yesterday, a repair that's about to end, and `--on` for three days. All agreed with Python but the
+  13 in question 13.
+- Control, space and formatting characters in a comment, with a failure after them. No kind of line
+  break hides a record. Also times with offsets, odd file names and unknown options.
+- A history that's saved over and over during 6,000 runs, in place and by renaming, which never gave
+  a false clearance. A long report to a slow, non-blocking pipe arrived whole.
+- 300,000 uses of one name, fixes of one defect, dependencies of one defect and levels of assembly,
+  and a million problems. Each took at most about 1 s and 250 MB.
+
+### For the owner to decide
+
+The nine questions above still stand. The ride is the same here, with `component pad in brakes`.
+
+These can give CLEARED:
+
+10. **Moving a part rewrites its past.** `2026-12-05 repair R1 touches pad` undermines `stop`. If
+    the pad is then taken out of `brakes` in the ride file, as when it becomes a spare, the ride is
+    cleared with no new pass. Should README.md say to keep the old `in` until after the retest?
+11. **Joining exports can hide a record in a comment.** If one ends with a comment and no line
+    break, `cat` makes `# end of export2026-12-02 fail stop`, and the failure is lost with no
+    warning.
+12. **No date is too old.** `0027-01-05 fail stop` is taken to be before the pass. That's like
+    question 1, but here the mistake is certain.
+13. **The zones' rules are built in, and README.md doesn't say to rebuild when they change.** The
+    program's copy (2026f) and Python's older one (2025b) already disagree about the time now in 13
+    zones, such as Vancouver, Winnipeg, Havana and Casablanca. The newer is presumably right, but
+    that couldn't be checked offline. A stale copy could accept a pass that's still in the future,
+    or refuse one that was just made.
+
+These give BLOCKED:
+
+14. **Retiring or renaming a test blocks the ride once for each of its old results,** with
+    ``there's no record of test `old` ``, until the history is edited. That makes question 3's
+    advice costly. One mistyped interval does the same, until it's mended.
+15. **Ordinary pasted text gets puzzling problems.** A no-break or zero-width space after a name
+    gives what looks like ``there's no record of test `stop` ``. A second export's byte-order mark
+    gives what looks like `` `2026-12-01T10:00` isn't a time ``. A note can't have an inch mark, as
+    in `"new 3/4" bolt"`. A note on the `ride` line becomes part of the ride's name, and `end "ok"`
+    gets `` `end` isn't a time ``.
+16. **A vague failure hides a certain one from the report.** With `2026-11-30..2026-12-05 fail stop`
+    and `2026-12-03T09:00 fail stop`, the only reason is that the first `can't be put in order with
+    that pass`. That reads like a matter of paperwork, though the test certainly failed since.
+17. **The report grows as the needed tests times the repairs that undermine them.** With every test
+    covering the whole ride and last passed before every repair, 30 tests and 2,000 repairs print
+    60,000 lines. 500 and 20,000 print 644 MB, in 4.5 s and 2 GB of memory, where README.md's ride
+    with as many takes 95 MB.
