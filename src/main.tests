@@ -911,3 +911,51 @@ test "a line that uses a name again can't hide work or a defect from the gate" w
     expect not outcome.stdout.contains("Repeated")
   })
 }
+
+test "an impossible year can't hide a failure" with scenarios {
+  stdout = """
+    BLOCKED: X may not reopen.
+
+    Problems in the records (until they're mended, the lists below may be wrong):
+      h:3: 0027-01-05 is before 1900
+
+    Tests that count:
+      stop, passed 2026-12-01T10:00
+
+    Defects closed: 0 of 0
+
+    """
+  events = ["2026-12-01T10:00 pass stop", "0027-01-05 fail stop"]
+  with_example(() => {
+    expect run_on(brake_and_gate, events) == CommandResult { exit_code: 1, stdout }
+  })
+}
+
+test "a record from before 1900 is left out, and reported each time" with scenarios {
+  stdout = """
+    BLOCKED: X may not reopen.
+
+    Problems in the records (until they're mended, the lists below may be wrong):
+      h:3: 1899-12-31T23:59:59 is before 1900
+      h:4: 1899-12-31..2026-12-05 is before 1900
+      h:5: 1026-12-02 is before 1900
+      h:6: 1026-12-02 is before 1900
+
+    Tests that count:
+      stop, passed 2026-12-01T10:00
+
+    Defects closed: 0 of 0
+
+    """
+  events = [
+    "1900-01-01T00:00 fail stop",
+    "1899-12-31T23:59:59 pass stop",
+    "1899-12-31..2026-12-05 repair R1 touches brake",
+    "1026-12-02 defect D1 on brake",
+    "1026-12-02 defect D1 on brake",
+    "2026-12-01T10:00 pass stop",
+  ]
+  with_example(() => {
+    expect run_on(brake_and_gate, events, "Asia/Tokyo") == CommandResult { exit_code: 1, stdout }
+  })
+}
