@@ -1,4 +1,6 @@
+import random
 import time
+import tzdata
 import ./plans { read_plan }
 
 const plan_text = """
@@ -244,4 +246,25 @@ test "a time that's in the future or can't be read is a problem, in every kind o
 
   expect problems_refusing("2027-13-01 {event}")
     == ["3: `2027-13-01` isn't a time, such as 2027-01-05 or 2027-01-05T14:30"]
+}
+
+test "so is a time that begins before 1900, whenever it ends" {
+  event = each(events)
+  for early in ["0000-01-01", "0202-12-01T10:00", "1899-12-31T23:59:59", "1899-12-31..2099-01-01"] {
+    expect problems_refusing("{early} {event}") == ["3: {early} is before 1900"]
+  }
+}
+
+test "in any zone, a record is too old just if its first written year is before 1900" (seed: u64) {
+  var rng = random.new(seed)
+  zones = tzdata.names()
+  plan = read_plan(plan_text.replace("Asia/Tokyo", zones[rng.below(zones.size)]))
+  now = time.parse("2027-01-06T12:00:00Z") else panic("a time")
+  for year in [rng.below(1900), 1899, 1900, 1900 + rng.below(127)] {
+    start = ["01-01", "01-01T00:00", "12-31", "12-31T23:59:59"][rng.below(4)]
+    written = "{year.zero_pad(4)}-{start}{["", "..2027-01-02"][rng.below(2)]}"
+    text = "ride R\n1900-01-01 defect D on pad\n{written} {events[rng.below(events.size)]}\nend"
+    messages = read_ride(plan, text, now).problems.map(each => each.message)
+    expect messages == if year < 1900 { ["{written} is before 1900"] } else { [] }
+  }
 }

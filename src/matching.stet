@@ -70,9 +70,12 @@ pub spec fn matches_ride_file(
     and tests.all_distinct(test => test.name)
 }
 
-// Whether `when` is what `word` means on the ride's clocks, and has begun by `now`.
+// Whether `when` is what `word` means on the ride's clocks, and began between 1900 and `now`.
 pub spec fn is_dated(when: When, word: [u8], clocks: Zone, now: Moment) -> Bool {
-  when.written == word and is_read_on(when, clocks) and when.earliest <= now
+  when.written == word
+    and is_read_on(when, clocks)
+    and when.day.year >= 1900
+    and when.earliest <= now
 }
 
 pub spec fn is_read_on(when: When, clocks: Zone) -> Bool {

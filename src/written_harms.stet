@@ -197,6 +197,15 @@ pub proof fn no_misdated_fix_is_overlooked(run: Run, repair: [u8], defect: [u8])
   }
 }
 
+// A line of any kind that's dated before 1900 has a wrong year, and may really be later than any
+// pass. So it blocks the ride too.
+pub proof fn no_impossible_year_is_overlooked(run: Run, record: [u8]) {
+  require records_in(run.history_text).has(record)
+  claim if run.is_cleared() {
+    Date.parse(word(record, 0).first_items(10)) is some(day) and day.year >= 1900
+  }
+}
+
 // Whether `day` comes before `count` of these units have gone by since `passed`.
 spec fn is_within_interval(passed: Date, day: Date, count: Int, unit: [u8]) -> Bool {
   if unit == "day" or unit == "days" { return time.days_between(passed, day) < count }
