@@ -39,6 +39,7 @@ So such a line isn't a repeat, and still gets ``there's already a repair called 
 15. Pasting in an exact copy of a record that's already in the history never changes the verdict or
     the exit code.
 16. Skipping repeats changes nothing in the report of a history that has none.
+17. No ride is cleared with a record dated before 1900.
 
 ## Other rules that a user would notice
 
@@ -81,6 +82,8 @@ So such a line isn't a repeat, and still gets ``there's already a repair called 
 - A time is in the future if all of it is, by the machine's clock, so today's date isn't. Such a
   record is reported as a problem and otherwise left out. So is a pass whose range ends with such a
   time, and a line that can't be read or that uses a name again.
+- A time is before 1900 if the day that's written first is, in any zone and whenever its range ends.
+  Its line is treated like one that's in the future.
 - A repair that has begun is unfinished if its range ends with such a time. That isn't a problem in
   the records, and it still undermines tests. Unfinished repairs are listed after any problems, in
   the history's order, each with every name that it touches, even one that has no record.

@@ -69,9 +69,9 @@ doesn't count after a repair on that day. A repair whose range ends in the futur
 and blocks the ride whatever it touches.
 
 A line that can't be read, a name with no record or with two (repeats apart), a circle of defects or
-of assemblies, a time in the future, a pass whose range ends in the future, and a fix that's dated
-before its defect was found each block the ride, and are reported with their line. Nothing can
-notice a repair or a failure that was never written down. NOTES.md has the finer rules.
+of assemblies, a time in the future or before 1900, a pass whose range ends in the future, and a fix
+that's dated before its defect was found each block the ride, and are reported with their line.
+Nothing can notice a repair or a failure that was never written down. NOTES.md has the finer rules.
 
 ## Records that are pasted in twice
 
@@ -91,7 +91,7 @@ Repeated `pass` and `fail` lines do no harm, and aren't in that number. These st
 
 - A name that's used again with other components, another time or other defects. That line may be
   new work, or a correction, so rename it or delete the one that's wrong.
-- A line that can't be read, or whose time is in the future, each time that it appears.
+- A line that can't be read, or whose time is in the future or before 1900, each time that it appears.
 - A second record of a name in the ride file, even if it says just what the first does.
 
 ## Tests that fall due
@@ -156,8 +156,8 @@ These are proved for any two files in which the program finds none:
 - Nothing is made up. The zone, and each component, test, defect, repair, fix and result, comes from
   a line. No two components, tests, defects or repairs share a name, and both files name the same
   ride.
-- Each record's time has begun, and no pass's range ends in the future. No fix is dated wholly
-  before its defect was found.
+- Each record's time has begun, and its first written day is in 1900 or later. No pass's range ends
+  in the future. No fix is dated wholly before its defect was found.
 - Skipping a repeat loses nothing but its note: the record that's kept has the same time, components
   and defects. Each `defect` or `repair` line is counted once, as a record or as a repeat.
 
@@ -217,6 +217,7 @@ In src/written_harms.stet, of the lines in a cleared ride's files:
 - Each `defect` line has a later `repair` line that names it, and some test passes after that.
 - No `repair` line is dated wholly before a defect that it fixes, or has a range that ends in the
   future.
+- No record in the history begins with a day before 1900.
 - Each `test` line with an interval has a `pass` line whose written date is recent enough.
 
 **Checked on every run,** and not proved: that sorting the assemblies and the defects loses none,

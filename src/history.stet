@@ -18,6 +18,8 @@ import ./plans { Plan, add_new }
 import ./rides { Defect, Problem, Repair, Ride, Test }
 import ./times { When }
 
+const first_year = 1900
+
 // These three are records as they were written, with their names not yet looked up.
 data DefectLine { line: Int, when: When, component: Text, depends_on: List<Text>, note: Text }
 data RepairLine { line: Int, when: When, touches: List<Text>, fixes: List<Text>, note: Text }
@@ -183,6 +185,9 @@ fn History.add(edit self, record: Record, clocks: Zone, now: Moment) {
 
   // A mistyped year on a pass would otherwise put it after every repair to come.
   if when.earliest > now { fail Mistake { message: "{written} is in the future" } }
+
+  // And one on a failure or a repair would put it before every pass.
+  if when.day.year < first_year { fail Mistake { message: "{written} is before {first_year}" } }
   prove is_read_on(when, clocks)
 
   if line.accept("defect") {

@@ -204,6 +204,11 @@ pub proof fn no_impossible_year_is_overlooked(run: Run, record: [u8]) {
   claim if run.is_cleared() {
     Date.parse(word(record, 0).first_items(10)) is some(day) and day.year >= 1900
   }
+
+  if run.is_cleared() { kept_record_is_dated(run, record) }
+  prove every when: When {
+    if is_read_on(when, run.clocks) { Date.parse(when.written.bytes.first_items(10)) == when.day }
+  }
 }
 
 // Whether `day` comes before `count` of these units have gone by since `passed`.

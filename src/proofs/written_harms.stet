@@ -52,6 +52,11 @@ proof fn word_has_one_time(when: When, clocks: Zone) {
   }
 }
 
+proof fn kept_record_is_dated(run: Run, record: [u8]) {
+  require matching.keeps_event(run.ride, record, run.clocks, run.now)
+  claim any when: When { matching.is_dated(when, word(record, 0), run.clocks, run.now) }
+}
+
 proof fn covered_is_listed(record: [u8], interval: Interval?, name: [u8]) {
   require formats.gives_interval(words_in(record), interval)
   require formats.is_test(words_in(record)), covers(record, name)
