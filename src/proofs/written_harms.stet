@@ -54,7 +54,9 @@ proof fn word_has_one_time(when: When, clocks: Zone) {
 
 proof fn kept_record_is_dated(run: Run, record: [u8]) {
   require matching.keeps_event(run.ride, record, run.clocks, run.now)
-  claim any when: When { matching.is_dated(when, word(record, 0), run.clocks, run.now) }
+  claim any when: When {
+    matching.is_dated(when, word(record, 0), run.clocks, run.now)
+  }
 }
 
 proof fn covered_is_listed(record: [u8], interval: Interval?, name: [u8]) {
