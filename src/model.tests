@@ -257,6 +257,25 @@ fn World.repairs_against(self, pass: Run) -> List<Text> {
   reasons
 }
 
+// Any of these would be right as the line that says which failure outweighs `pass`. There are only
+// several on a tie, which goes by the order of the shuffled file.
+fn World.failures_against(self, pass: Run) -> List<Text> {
+  failures = @runs
+    .filter(run => run.test == pass.test and not run.has_passed)
+    .map(run => run.when)
+    .filter(when => not is_before(when, pass.when))
+  certain = failures.filter(when => is_before(pass.when, when))
+  (candidates, order) = if certain.is_empty() {
+    (failures, "can't be put in order with")
+  } else {
+    (certain, "came after")
+  }
+
+  candidates
+    .filter(when => candidates.all(other => other.last <= when.last))
+    .map(when => "a failure ({when.written}) {order} that pass")
+}
+
 fn World.expect_tests_reported(self, report: Str, needed: [Int]) {
   entries = entries_under(report, "Tests still needed")
   expect entries.map(entry => entry.number).sorted() == needed
@@ -276,7 +295,6 @@ fn World.expect_tests_reported(self, report: Str, needed: [Int]) {
     expect passes.all(pass => pass.when.first <= shown.when.first)
     expect repairs.sorted() == @repairs_against(shown).sorted()
 
-    failures = runs.filter(run => not run.has_passed and not is_before(run.when, shown.when))
     var others = entry.reasons.filter(reason => not repairs.has(reason))
     if @has_run_out(shown) and @last_good_day(shown) is some(last) {
       period = @periods[shown.test]
@@ -285,10 +303,9 @@ fn World.expect_tests_reported(self, report: Str, needed: [Int]) {
       _ = others.pop()
     }
 
+    failures = @failures_against(shown)
     expect others.size == min(failures.size, 1)
-    expect others.all(reason => {
-      failures.any(run => reason.starts_with("a failure ({run.when.written})"))
-    })
+    for reason in others { expect failures.has(reason) }
   }
 
   counting = entries_under(report, "Tests that count")
@@ -471,6 +488,18 @@ test "so do 3,000 fixed ones, with enough on a last good day, and enough on the 
 
   expect cleared_on_last_day >= 30
   expect just_run_out >= 100
+}
+
+test "so does a random ride with many failures around a pass" (seed: u64) {
+  var rng = random.new(seed)
+  var world = random_world(edit rng)
+  world.runs = List.filled_by(2 + rng.below(12), at => Run {
+    when: world.calendar.random_span(edit rng, 8),
+    test: 0,
+    has_passed: at == 0,
+  })
+
+  _ = compare(world, edit rng)
 }
 
 test "whenever it's read, a ride is refused for just the times that haven't come" (seed: u64) {

@@ -190,6 +190,21 @@ fn test_entry(ride: Ride, test: Test, standing: Standing, on: Date?) -> Text {
     }
   }
 
+  // If the test has certainly failed since the pass that's shown, the entry says so.
+  claim if standing.pass is some(shown) {
+    result.starts_with("  {test.name}, whose pass ({shown.written})")
+  }
+
+  claim every failure in test.failures {
+    if standing.pass is some(shown) and shown.latest < failure.earliest {
+      any named in test.failures {
+        shown.latest < named.earliest
+          and failure.latest <= named.latest
+          and result.contains("    - a failure ({named.written}) came after that pass\n")
+      }
+    }
+  }
+
   pass = standing.pass else {
     failure = standing.last_failure else return entry(test.name, ["it has no recorded result"])
     return entry(test.name, ["it failed ({failure.written}), and has never passed"])
