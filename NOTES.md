@@ -40,6 +40,8 @@ So such a line isn't a repeat, and still gets ``there's already a repair called 
     the exit code.
 16. Skipping repeats changes nothing in the report of a history that has none.
 17. No ride is cleared with a record dated before 1900.
+18. If a needed test has certainly failed since the pass that its entry shows, the entry says that a
+    failure came after that pass.
 
 ## Other rules that a user would notice
 
@@ -54,6 +56,9 @@ So such a line isn't a repeat, and still gets ``there's already a repair called 
 - A pass's age goes by the day that's written first, even in an hour that the clocks repeat or skip.
   If a test with an interval has several passes that count, the report gives the one that's good for
   longest. A test that's still needed shows its latest pass.
+- Against its pass, a needed test's entry names one failure: one that's certainly after it, or if
+  there's none, one that may be. Of several, it's the one that may be latest, or on a tie the first
+  in the history. A defect's entry names the failure that may be its test's latest, certain or not.
 - A word that's left over after an interval gets the interval's problem too. `every` is still a
   component's name straight after `covers` or a comma.
 - The day of `--on` is compared with today once both files have been read, so a file that can't be

@@ -146,7 +146,7 @@ Two gaps apply to all that's proved below:
   proofs start from those instants. Below, "after" and "later" mean that the two times can't
   overlap.
 - **The report's words.** The proofs are about what the program decides. Of what it prints, only the
-  things under "The report" are proved. Every date, number, reason and note in it is only tested.
+  things under "The report" are proved. Every other date, number, reason and note is only tested.
 
 **Reading the files.** A *problem* is a mistake in the records, and any problem blocks the ride.
 These are proved for any two files in which the program finds none:
@@ -196,7 +196,9 @@ With no problem in the records, these are proved too:
 - Each unfinished repair, needed test and open defect has an entry that begins with its name, apart
   from a defect that only waits for tests. That one's name is somewhere in the text, but that it's
   in the list of such defects is only tested.
-- A needed test's entry names each repair that undermines its latest pass.
+- A needed test's entry shows its latest pass, and names each repair that undermines it.
+- If any failure is after that pass, the entry says so, and names the one of those that may be
+  latest. Which is named on a tie, or if no failure is certainly later, is only tested.
 
 **The harms.** These are proved too. They're stated apart from the rules, so that they don't share a
 mistake with them. In src/harms.stet:

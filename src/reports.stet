@@ -211,7 +211,7 @@ fn test_entry(ride: Ride, test: Test, standing: Standing, on: Date?) -> Text {
   }
 
   var reasons = List<Text>()
-  if standing.failure_against(pass) is some(failure) {
+  if failure_to_name(test, standing, pass) is some(failure) {
     reasons.push("a failure ({failure.written}) {order_against(failure, pass)}")
   }
 
@@ -240,6 +240,13 @@ fn test_entry(ride: Ride, test: Test, standing: Standing, on: Date?) -> Text {
   }
 
   text
+}
+
+// A failure that's certainly after the pass is named ahead of a vague one, even if that may be
+// later.
+fn failure_to_name(test: Test, standing: Standing, pass: When) -> When? {
+  certain = test.failures.filter(failure => pass.is_before(failure))
+  certain.max_by(failure => failure.latest) else standing.failure_against(pass)
 }
 
 // `is_exposed` flags the components whose repair disturbs the test.
