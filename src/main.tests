@@ -1011,3 +1011,65 @@ test "of the failures that may be latest, the first certain one is named, or els
     expect run_on(plan, events) == CommandResult { exit_code: 1, stdout }
   })
 }
+
+test "one mistyped test doesn't bury the report in its results" with scenarios {
+  stdout = """
+    BLOCKED: X may not reopen.
+
+    Problems in the records (until they're mended, the lists below may be wrong):
+      r:6: expected an interval, such as `every 7 days`
+      h:3: there's no record of test `walk` (3 results)
+
+    Tests that count:
+      stop, passed 2026-12-01T10:00
+
+    Defects closed: 0 of 0
+
+    """
+  plan: List<Text> = [
+    "component brake",
+    "component gate",
+    "test stop covers brake",
+    "test walk covers gate every 7 dys",
+  ]
+  events = [
+    "2026-12-01T10:00 pass stop",
+    "2026-12-03 pass walk",
+    "2026-12-01 fail walk",
+    "2026-12-02 pass walk",
+  ]
+  with_example(() => {
+    expect run_on(plan, events) == CommandResult { exit_code: 1, stdout }
+  })
+}
+
+test "a test with no record is reported once, but a component each time" with scenarios {
+  stdout = """
+    BLOCKED: X may not reopen.
+
+    Problems in the records (until they're mended, the lists below may be wrong):
+      h:2: 2098-12-01 is in the future
+      h:3: there's no record of test `old` (2 results)
+      h:4: there's no record of component `gaet`
+      h:5: there's no record of test `stpo`
+      h:7: there's no record of component `gaet`
+
+    Tests that count:
+      stop, passed 2026-12-01T10:00
+
+    Defects closed: 0 of 0
+
+    """
+  events = [
+    "2098-12-01 pass old",
+    "2026-11-01 pass old",
+    "2026-11-02 repair R1 touches gaet",
+    "2026-11-03 fail stpo",
+    "2026-11-01 pass old",
+    "2026-11-04 repair R2 touches gaet",
+    "2026-12-01T10:00 pass stop",
+  ]
+  with_example(() => {
+    expect run_on(brake_and_gate, events) == CommandResult { exit_code: 1, stdout }
+  })
+}
