@@ -244,6 +244,10 @@ fn tests_of(plan: Plan, history: History, edit problems: List<Problem>) -> List<
   claim are_same_tests(result, plan.tests.values()) and have_only_results(result, history.results)
   claim if problems.size == 0 { keep_results(result, history.results) }
 
+  // Each test with no record adds one problem, on the line of its first result.
+  claim problems.map(each => each.line)
+    == (old problems).map(each => each.line) + first_lines_of_unknown_tests(plan, history.results)
+
   var tests = plan.tests.values()
   for run in history.results {
     at = plan.tests.position(run.test) else {

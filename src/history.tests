@@ -268,3 +268,44 @@ test "in any zone, a record is too old just if its first written year is before 
     expect messages == if year < 1900 { ["{written} is before 1900"] } else { [] }
   }
 }
+
+test "each test with no record is reported once, with the number of its results" (seed: u64) {
+  var rng = random.new(seed)
+  results = ["2027-01-02 pass NAME", "2027-01-01 fail NAME", "2027-01-01..2099-01-01 fail NAME"]
+  refused = [
+    "2099-01-01 fail NAME",
+    "1899-01-01 fail NAME",
+    "2027-01-01..2099-01-01 pass NAME",
+    "2027-01-01 pass NAME twice",
+  ]
+  names = ["stop", "Stop", "walk", "pad"]
+  var records = List<Text>(), unknown = List<(Int, Str)>()
+  for line in 2..2 + rng.below(30) {
+    name = names[rng.below(names.size)]
+    is_refused = rng.below(3) == 0
+    form = if is_refused {
+      refused[rng.below(refused.size)]
+    } else {
+      results[rng.below(results.size)]
+    }
+
+    records.push(form.replace("NAME", name))
+    if not is_refused and name != "stop" { unknown.push((line, name)) }
+  }
+
+  var expected = List<Text>()
+  for at, (line, name) in unknown {
+    if unknown[..at].any(above => above.1 == name) { continue }
+    count = unknown.count(other => other.1 == name)
+    number = if count >= 2 { " ({count} results)" } else { "" }
+    expected.push("{line}: there's no record of test `{name}`{number}")
+  }
+
+  expect problems_in([records.join("\n")]).filter(each => each.contains("no record")) == expected
+}
+
+test "a result that's below `end` is still one of its test's results" {
+  ride = ride_from("ride R\n2027-01-01 pass walk\nend\n2027-01-02 pass walk")
+  expect ride.problems.map(each => each.message)
+    == ["there's no record of test `walk` (2 results)", "this is after `end`"]
+}

@@ -120,6 +120,13 @@ spec fn have_only_results(tests: [Test], results: [ResultLine]) -> Bool {
   }
 }
 
+spec fn first_lines_of_unknown_tests(plan: Plan, results: [ResultLine]) -> [Int?] {
+  last = results.last() else return []
+  above = results[..results.size - 1]
+  is_new = not plan.tests.has(last.test) and every run in above { run.test != last.test }
+  first_lines_of_unknown_tests(plan, above) + if is_new { [some(last.line)] } else { [] }
+}
+
 spec fn History.has_repairs(self, repairs: [Repair], components: Components) -> Bool {
   repairs.size == @repairs.size and every at, repair in repairs {
     repair.name == @repairs.key_at(at)
