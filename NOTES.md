@@ -42,6 +42,7 @@ So such a line isn't a repeat, and still gets ``there's already a repair called 
 17. No ride is cleared with a record dated before 1900.
 18. If a needed test has certainly failed since the pass that its entry shows, the entry says that a
     failure came after that pass.
+19. Each test that has results but no record is reported exactly once, and blocks the ride.
 
 ## Other rules that a user would notice
 
@@ -96,7 +97,8 @@ So such a line isn't a repeat, and still gets ``there's already a repair called 
   `depends-on` may be in any order. A name that's twice in one list counts where it first appears.
 - A record that's refused for using a name again can have repeats too. Its problem is reported once,
   and its repeats are skipped and counted.
-- A record that's above `ride` or below `end` blocks the ride, even if it's a repeat.
+- A record that's above `ride` or below `end` blocks the ride, even if it's a repeat. It's still
+  read, so a result there is in the number that's given for a test with no record.
 - After `--`, `--help` and `-h` are files' names.
 - A line with a control character other than a tab is refused, even in a comment.
 - Open defects are listed oldest first, and tests in the ride file's order. The notes of defects and

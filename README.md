@@ -73,6 +73,10 @@ of assemblies, a time in the future or before 1900, a pass whose range ends in t
 that's dated before its defect was found each block the ride, and are reported with their line.
 Nothing can notice a repair or a failure that was never written down. NOTES.md has the finer rules.
 
+A test with no record is reported once, on the line of its first result. If it has several, their
+number follows, as in ``there's no record of test `walk` (3 results)``. That includes copies, but
+not lines that were refused for another reason.
+
 ## Records that are pasted in twice
 
 A `defect` or `repair` line is a repeat if a record of the same kind, higher up in the history, has
@@ -162,6 +166,10 @@ These are proved for any two files in which the program finds none:
   and defects. Each `defect` or `repair` line is counted once, as a record or as a repeat.
 
 src/formats.stet and src/matching.stet have the definitions that those claims use.
+
+Whatever other problems there are, looking up the results that were read is proved to add just one
+for each test with no record, on the line of its first result. That problem's words and its number
+of results are only tested, and so is its being printed once.
 
 **The rules.** These are proved for any ride that was read:
 

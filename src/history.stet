@@ -248,17 +248,37 @@ fn tests_of(plan: Plan, history: History, edit problems: List<Problem>) -> List<
   claim problems.map(each => each.line)
     == (old problems).map(each => each.line) + first_lines_of_unknown_tests(plan, history.results)
 
-  var tests = plan.tests.values()
-  for run in history.results {
+  var tests = plan.tests.values(), unknown = Map<Text, UnknownTest>()
+  for done, run in history.results {
+    invariant unknown.values().map(each => some(each.first_line))
+      == first_lines_of_unknown_tests(plan, history.results[..done])
+    invariant every name: Text {
+      unknown.has(name)
+        == (not plan.tests.has(name)
+          and any above in history.results[..done] { above.test == name })
+    }
+
+    invariant if unknown.size == 0 { keep_results(tests, history.results[..done]) }
+
     at = plan.tests.position(run.test) else {
-      problems.push(no_record(run.line, "test", run.test))
+      unknown.get_or_insert(run.test, UnknownTest { first_line: run.line }).results += 1
       continue
     }
 
     if run.has_passed { tests[at].passes.push(run.when) } else { tests[at].failures.push(run.when) }
   }
 
+  problems += unknown.map((name, test) => unknown_test_problem(name, test))
   tests
+}
+
+// A test that has results, but no record.
+data UnknownTest { first_line: Int, results: Int = 0 }
+
+fn unknown_test_problem(name: Str, test: UnknownTest) -> Problem {
+  var found = no_record(test.first_line, "test", name)
+  if test.results > 1 { found.message += " ({test.results} results)" }
+  found
 }
 
 fn repairs_of(plan: Plan, history: History, edit problems: List<Problem>) -> List<Repair> {

@@ -66,3 +66,13 @@ grep -qx 'Defects closed: 20000 of 20000' out
 "$PROGRAM" ride history > out
 grep -qx 'Defects closed: 20000 of 20000' out
 [ "$(tail -n 1 out)" = 'Repeated lines skipped: 40000' ]
+
+# With every interval mistyped, each test gets one problem for its line, and one for its results.
+sed 's/^test .*/& every 7 dys/' ride > mistyped
+{ cat records; echo end; } > history
+code=0
+"$PROGRAM" mistyped history > out || code=$?
+[ "$code" = 1 ]
+[ "$(grep -c 'expected an interval' out)" = 500 ]
+[ "$(grep -c 'no record of test' out)" = 500 ]
+[ "$(grep -c ' (400 results)$' out)" = 500 ]
