@@ -37,7 +37,14 @@ test "nothing on a line is silently dropped" {
   expect record("had a") == "2: expected `has`, but found `had`"
   expect record(each(`has a "note", b`, `has a "note`, `has a "x" has b "y"`))
     == "2: a note goes last, inside one pair of quotes"
-  expect record("# comment\rhas a") == "2: the line has a control character"
+  expect record("# comment\rhas a") == "2: the line has a control character, <U+000D>"
+}
+
+test "a line's first control character is named, and a tab isn't one" {
+  (first, code) =
+    each(("\u{0}", "0000"), ("\u{1b}", "001B"), ("\u{85}", "0085"), ("\u{202e}", "202E"))
+  expect record("has\ta\u{a0}{first}b{each("", "\u{7}", "\u{2028}")}")
+    == "2: the line has a control character, <U+{code}>"
 }
 
 test "a file has to begin with its ride and finish with end" {

@@ -146,3 +146,24 @@ test "a file's name can't add a line to the report" {
   expect problem_entry(problem, FileNames { ride: "a\nCLEARED", history: "b" })
     == "  a\u{fffd}CLEARED:2: a slip\n"
 }
+
+test "of all that a line may hold, a problem shows just the invisible characters by their codes" {
+  var changed = List<Text>()
+  for code in u32(0)..0x20000 {
+    c = Char.of(code) else continue
+    if c != '\t' and c.is_unsafe_to_print() { continue }
+    problem = Problem { source: :ride_file, line: none, message: "{c}" }
+    text = problem_entry(problem, FileNames { ride: "a", history: "b" })
+    if text != "  a: {c}\n" { changed.push(text) }
+  }
+
+  codes = "00A0 00AD 2000 2001 2002 2003 2004 2005 2006 2007 2008 2009 200A 200B 200C 200D "
+    + "202F 2060 3000 FEFF"
+  expect changed == codes.words().map(code => "  a: <U+{code}>\n")
+}
+
+test "a file's name keeps its invisible characters" {
+  problem = Problem { source: :ride_file, line: 2, message: "a\u{a0}slip" }
+  expect problem_entry(problem, FileNames { ride: "my\u{a0}ride", history: "b" })
+    == "  my\u{a0}ride:2: a<U+00A0>slip\n"
+}

@@ -2,6 +2,7 @@
 import time
 import ./history { read_ride }
 import ./plans { read_plan }
+import ./reports { FileNames, report }
 import ./rides { Ride, Source }
 import ./verdicts { judge }
 
@@ -102,4 +103,18 @@ test "a record that's before `ride` or after `end` blocks the ride" {
   others = lines[..at] + lines[at + 1..]
   expect is_refused_at(source, [lines[at]] + others, 2)
   expect is_refused_at(source, others + [lines[at]], lines.size)
+}
+
+test "wherever an invisible character is pasted, each problem that quotes it shows its code" {
+  (invisible, code) = each(("\u{a0}", "<U+00A0>"), ("\u{200b}", "<U+200B>"))
+  source = each(Source.all)
+  text = lines_of(source).join("\n")
+  for at in 0..=text.size {
+    ride = ride_with(source, ["{text[..at]}{invisible}{text[at..]}"])
+    printed = report(ride, judge(ride), FileNames { ride: "ride", history: "history" })
+    expect ride.problems.size > 0
+    for problem in ride.problems {
+      expect printed.contains(": {problem.message.replace(invisible, code)}\n")
+    }
+  }
 }
