@@ -77,6 +77,12 @@ A test with no record is reported once, on the line of its first result. If it h
 number follows, as in ``there's no record of test `walk` (3 results)``. That includes copies, but
 not lines that were refused for another reason.
 
+Pasted text may have characters that can't be seen, but that are read as part of a word. A problem's
+message shows these by their codes, as in `stop<U+00A0>`: U+00A0, U+00AD, U+2000 to U+200D, U+202F,
+U+2060, U+3000 and U+FEFF. Delete the character, or type a plain space in its place. Files' names
+and the report's other sections keep them as they are. A line that's refused for control characters
+has its first one named in the same way.
+
 ## Records that are pasted in twice
 
 A `defect` or `repair` line is a repeat if a record of the same kind, higher up in the history, has
@@ -251,6 +257,7 @@ The proofs are about runs that finish, and don't rule out such a stop.
   any.
 - That `--help` beside another argument exits with 2, and prints nothing but an error.
 - That the report lists each problem, with its line, and which records are kept once there's one.
+- That a problem shows invisible characters, and a line's first control character, by their codes.
 - The report's sections and their order, that it lists no defect twice, and that it names nothing
   extra.
 

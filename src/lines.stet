@@ -1,4 +1,5 @@
 // The layout that both files share: `ride NAME`, then a record on each line, and then `end`.
+import ./characters { code_of }
 import ./formats {
   are_same_names, clause, contents_of, is_printable, is_whole_file, names_ride, records_in,
   has_nothing_after_note, list_at, words_in, words_of_pieces,
@@ -93,8 +94,12 @@ fn content_of(raw: Str) -> Str? {
   }
 
   // An editor may show a stray CR as a line break, and what follows as a record of its own.
-  if raw.chars.any(c => c != '\t' and c.is_unsafe_to_print()) {
-    fail Mistake { message: "the line has a control character" }
+  for c in raw.chars {
+    invariant is_printable(raw) == is_printable(_rest)
+
+    if c != '\t' and c.is_unsafe_to_print() {
+      fail Mistake { message: "the line has a control character, {code_of(c)}" }
+    }
   }
 
   content = raw.trim()

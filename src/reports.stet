@@ -3,6 +3,7 @@ part proofs/reports
 
 import printf
 import time { Date }
+import ./characters { show_invisible }
 import ./defects { Finding }
 import ./rides { Defect, Problem, Repair, Ride, Test }
 import ./standings { Standing }
@@ -136,7 +137,7 @@ fn problem_entry(problem: Problem, files: FileNames) -> Text {
   })
 
   place = if problem.line is some(line) { "{file}:{line}" } else { file }
-  entry("{place}: {problem.message}", [])
+  entry("{place}: {show_invisible(problem.message)}", [])
 }
 
 fn repair_entry(repair: Repair) -> Text {

@@ -112,7 +112,10 @@ test "wherever an invisible character is pasted, each problem that quotes it sho
   for at in 0..=text.size {
     ride = ride_with(source, ["{text[..at]}{invisible}{text[at..]}"])
     printed = report(ride, judge(ride), FileNames { ride: "ride", history: "history" })
-    expect ride.problems.size > 0
+
+    // In a repair's own name, which no other record uses, it only renames the repair.
+    is_renaming = text[..at].cut_last(' ').0.ends_with(" repair")
+    expect ride.problems.is_empty() == is_renaming
     for problem in ride.problems {
       expect printed.contains(": {problem.message.replace(invisible, code)}\n")
     }
