@@ -3,7 +3,7 @@
 Decides from an amusement ride's inspection, defect and repair records whether it may reopen. The
 verdict is CLEARED or BLOCKED. A blocked one lists each unfinished repair, each open defect and each
 test still needed, and names the repairs that undermined a pass. It only reads the two files that
-it's given.
+it's given, so before you rely on a clearance, read [What it can't notice](#what-it-cant-notice).
 
     stet build
     tmp/main example/thunder-run.ride example/thunder-run.history
@@ -71,7 +71,7 @@ and blocks the ride whatever it touches.
 A line that can't be read, a name with no record or with two (repeats apart), a circle of defects or
 of assemblies, a time in the future or before 1900, a pass whose range ends in the future, and a fix
 that's dated before its defect was found each block the ride, and are reported with their line.
-Nothing can notice a repair or a failure that was never written down. NOTES.md has the finer rules.
+NOTES.md has the finer rules.
 
 A test with no record is reported once, on the line of its first result. If it has several, their
 number follows, as in ``there's no record of test `walk` (3 results)``. That includes copies, but
@@ -82,6 +82,33 @@ message shows these by their codes, as in `stop<U+00A0>`: U+00A0, U+00AD, U+2000
 U+2060, U+3000 and U+FEFF. Delete the character, or type a plain space in its place. Files' names
 and the report's other sections keep them as they are. A line that's refused for control characters
 has its first one named in the same way.
+
+## What it can't notice
+
+**Each of these can wrongly clear a ride, with no warning.**
+
+- **A repair or a failure that was never written down.** Check the history against the workshop's
+  own records before reopening.
+- **A failure or a repair that's typed with last year's date** comes before the pass, which still
+  counts. Check the year on each new record, above all in January. Run the gate before the retest
+  too, and see that it asks for that test.
+- **Records that are written ahead count once their time has come,** whether or not the work was
+  done. Only write down what has happened, and keep plans elsewhere or in `#` comments. A repair is
+  likewise finished once the day or minute that ends its range begins, so move that end if the work
+  is still going on.
+- **Old passes vouch for parts that are added to a test later,** by its `covers` or by a new `in`.
+  Run the test again before reopening. To have the gate insist on that, give the wider test a line
+  of its own with a new name, and keep the old test's line for its results.
+- **Taking a repaired part out of its assembly, or forgetting its `in`, restores the pass that the
+  repair undermined.** Keep the part's `in` until the assembly's tests have passed again. After a
+  repair, check that the report asks for each test that you expect.
+- **Joining an export onto a comment with no line break hides its first record,** which becomes part
+  of the comment. Put a line break between exports, as `awk 1 first second` does and `cat` doesn't,
+  and check that each one's first record begins a line.
+- **The zones' rules are built in, and can go stale.** If the ride's country changes its clocks'
+  rules, the gate may count a pass that's still in the future, or one that has just run out. Build
+  it again with a release of Stet that has the new rules. Until then, check the latest records and
+  the last good days against the ride's own clocks.
 
 ## Records that are pasted in twice
 
