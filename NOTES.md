@@ -2,16 +2,7 @@
 
 ## Open questions about the spec
 
-Should a line be a repeat if it has an earlier record's name and components, but another time, or
-other defects after `fixes` or `depends-on`? The ticket on repeats only compares the name and the
-components. But skipping such a line would lose what it says, against rule 7, and could clear a ride
-against rules 2, 4, 5 and 8. Here the brake was worked on again after its test:
-
-    2026-12-01T09:00 repair R1 touches brake
-    2026-12-01T10:00 pass stop
-    2026-12-02T09:00 repair R1 touches brake
-
-So such a line isn't a repeat, and still gets ``there's already a repair called `R1` ``.
+None. The owner has settled those in REVIEWS.md, as README.md and the rules below describe.
 
 ## Rules that must always hold
 
@@ -36,8 +27,8 @@ So such a line isn't a repeat, and still gets ``there's already a repair called 
     the day after.
 13. `--on` never clears a ride that's blocked without it.
 14. Age never opens a defect, and plays no part in whether one only waits for tests.
-15. Pasting in an exact copy of a record that's already in the history never changes the verdict or
-    the exit code.
+15. Between `ride` and `end`, pasting in an exact copy of a record that's already in the history
+    never changes the verdict or the exit code.
 16. Skipping repeats changes nothing in the report of a history that has none.
 17. No ride is cleared with a record dated before 1900.
 18. If a needed test has certainly failed since the pass that its entry shows, the entry says that a
@@ -78,8 +69,9 @@ So such a line isn't a repeat, and still gets ``there's already a repair called 
 - A fix that's certainly before its defect was found is a problem on the repair's line, unless it's
   already one for not touching that defect. One that's too close to tell is no problem. Neither
   repairs the defect.
-- A repair that fixes a defect has to touch its component, or something inside or around that.
-  Otherwise it's a problem in the records, since one of the names is probably mistyped.
+- A repair that fixes a defect has to name its component, or something inside or around that, after
+  its own `touches`. Otherwise it's a problem in the records, since one of the names is probably
+  mistyped. Naming an assembly that only shares a part isn't enough, though it undermines tests.
 - A defect on an assembly needs a test that covers the assembly. Tests of its parts don't add up to
   one.
 - A ride with no required tests is blocked, and so is one whose file is missing or isn't UTF-8.
@@ -93,12 +85,14 @@ So such a line isn't a repeat, and still gets ``there's already a repair called 
 - A repair that has begun is unfinished if its range ends with such a time. That isn't a problem in
   the records, and it still undermines tests. Unfinished repairs are listed after any problems, in
   the history's order, each with every name that it touches, even one that has no record.
-- A repeat's time has to be written just as the earlier line's is. The defects after its `fixes` or
-  `depends-on` may be in any order. A name that's twice in one list counts where it first appears.
+- A line with another written time, or other defects after `fixes` or `depends-on`, is no repeat.
+  Those defects may be in any order. A name that's twice in one list counts where it first appears.
 - A record that's refused for using a name again can have repeats too. Its problem is reported once,
   and its repeats are skipped and counted.
 - A record that's above `ride` or below `end` blocks the ride, even if it's a repeat. It's still
   read, so a result there is in the number that's given for a test with no record.
+- The `ride` and `end` lines take no note. One after `ride NAME` becomes part of the name, and with
+  one, `end` is a line that can't be read.
 - After `--`, `--help` and `-h` are files' names.
 - A line with a control character other than a tab is refused, even in a comment.
 - Open defects are listed oldest first, and tests in the ride file's order. The notes of defects and

@@ -45,7 +45,8 @@ it's a wrong command line.
 
 Both are UTF-8 text. Each begins with `ride NAME` and finishes with `end`, so that another ride's
 history, or a file that was cut short, is noticed. The records between may be in any order, one on
-each line. A line that begins with `#` is a comment, and a record may finish with a `"note"`.
+each line. A line that begins with `#` is a comment. A record may finish with a `"note"`, but the
+`ride` and `end` lines take none.
 
 A name has no spaces, commas or quotes, and its case matters. Below, `…` is a list with commas, and
 what's in brackets may be left out.
@@ -61,6 +62,9 @@ what's in brackets may be left out.
 | `TIME defect NAME on COMPONENT [depends-on DEFECT…]` | A defect was found. |
 | `TIME repair NAME touches COMPONENT… [fixes DEFECT…]` | Any work, whether or not it was for a defect. |
 | `TIME pass TEST`, `TIME fail TEST` | A test's result. |
+
+A repair that `fixes` a defect must itself name that defect's component, or something inside or
+around it. Naming an assembly that only shares a part with it isn't enough.
 
 A TIME is a day (`2026-12-03`), a minute (`2026-12-03T08:00`), a second (`2026-12-03T08:00:15`) or a
 range (`2026-12-03T08:00..2026-12-04`). Use a range for work that took a while, or whose time isn't
@@ -113,8 +117,8 @@ has its first one named in the same way.
 ## Records that are pasted in twice
 
 A `defect` or `repair` line is a repeat if a record of the same kind, higher up in the history, has
-the same name, the same components in the same order, the same time, and the same defects after
-`fixes` or `depends-on`, in any order. Spacing and notes don't matter.
+the same name, the same components in the same order, the same written time, and the same defects
+after `fixes` or `depends-on`, in any order. Spacing and notes don't matter.
 
 A repeat is skipped. The first line is kept, with its note or lack of one, and any problem with the
 record is reported once, on that line. If any lines were skipped, the report ends with their number:
@@ -126,8 +130,11 @@ Repeated lines skipped: 2
 
 Repeated `pass` and `fail` lines do no harm, and aren't in that number. These still block the ride:
 
-- A name that's used again with other components, another time or other defects. That line may be
-  new work, or a correction, so rename it or delete the one that's wrong.
+- A name that's used again with other components, other defects or another written time, even
+  `09:00:00` for `09:00`. That line may be new work, or a correction, so rename it or delete the one
+  that's wrong.
+- A copy that's above `ride` or below `end`, which is where `>>` puts it, or a copy of either of
+  those lines. An exact copy is only harmless between them.
 - A line that can't be read, or whose time is in the future or before 1900, each time that it appears.
 - A second record of a name in the ride file, even if it says just what the first does.
 
@@ -274,7 +281,8 @@ The proofs are about runs that finish, and don't rule out such a stop.
   reported where there is one.
 - That `--on` takes one real day, that a wrong one exits with 2, and that today is never refused.
 - That a cleared ride's files give the same records when they're read again later.
-- That a fix has to touch its defect's component, and that a file which can't be read is reported.
+- That a fix has to name its defect's component, or something inside or around it.
+- That a file which can't be read is reported.
 - That a name's second record in the ride file is refused even if it says just what the first does.
 - That a defect or a repair keeps its note, which is the first line's if it has repeats.
 - That between `ride NAME` and `end`, a repeat is never a problem, and pasting in a copy of a

@@ -1,5 +1,7 @@
 # Reviews
 
+The owner has settled questions 1 to 17 below. README.md and NOTES.md say what holds today.
+
 ## 2027-01-06, at 20e67ec
 
 **No bug found.** These were tried on the built program:
