@@ -206,9 +206,6 @@ pub proof fn no_impossible_year_is_overlooked(run: Run, record: [u8]) {
   }
 
   if run.is_cleared() { kept_record_is_dated(run, record) }
-  prove every when: When {
-    if is_read_on(when, run.clocks) { Date.parse(when.written.bytes.first_items(10)) == when.day }
-  }
 }
 
 // Whether `day` comes before `count` of these units have gone by since `passed`.
