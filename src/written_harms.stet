@@ -183,6 +183,11 @@ pub proof fn no_misdated_fix_is_overlooked(run: Run, repair: [u8], defect: [u8])
   require fixes(repair, word(defect, 2))
   claim if run.is_cleared() { not run.is_certainly_before(repair, defect) }
 
+  if run.is_cleared() {
+    record_is_kept_as_its_kind(run, repair)
+    record_is_kept_as_its_kind(run, defect)
+  }
+
   ride = run.ride
   if run.is_cleared()
       and range_list(0, ride.repairs.size)

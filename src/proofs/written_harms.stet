@@ -52,6 +52,17 @@ proof fn word_has_one_time(when: When, clocks: Zone) {
   }
 }
 
+proof fn record_is_kept_as_its_kind(run: Run, record: [u8]) {
+  require matching.keeps_event(run.ride, record, run.clocks, run.now)
+  claim if word(record, 1) == "repair" {
+    any at in 0..run.ride.repairs.size { says_repair(record, run.ride, at, run.clocks, run.now) }
+  }
+
+  claim if word(record, 1) == "defect" {
+    any defect in run.ride.defects { says_defect(record, run.ride, defect, run.clocks, run.now) }
+  }
+}
+
 proof fn kept_record_is_dated(run: Run, record: [u8]) {
   require matching.keeps_event(run.ride, record, run.clocks, run.now)
   claim any when: When {
