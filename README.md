@@ -135,7 +135,7 @@ Repeated `pass` and `fail` lines do no harm, and aren't in that number. These st
   that's wrong.
 - A copy that's above `ride` or below `end`, which is where `>>` puts it, or a copy of either of
   those lines. An exact copy is only harmless between them.
-- A line that can't be read, or whose time is in the future or before 1900, each time that it appears.
+- A line that can't be read, or whose time is in the future or before 1900, each time it appears.
 - A second record of a name in the ride file, even if it says just what the first does.
 
 ## Tests that fall due
