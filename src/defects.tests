@@ -1,4 +1,4 @@
-import ./samples {
+import ./tests/helpers/samples {
   between, brakes, defect_on, hour, pad, repair_of, ride_with, seat, test_of, train,
 }
 import ./standings { standing_of }

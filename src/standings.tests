@@ -1,4 +1,4 @@
-import ./samples {
+import ./tests/helpers/samples {
   between, brakes, every_days, hour, pad, repair_of, ride_with, seat, test_of, train,
 }
 

@@ -1,6 +1,6 @@
 import random
 import tzdata
-import ./calendars { random_calendar }
+import ./tests/helpers/calendars { random_calendar }
 
 fn in_new_york(written: Str) -> When? {
   parse(written, tzdata.load("America/New_York") else panic("the zone is built in"))

@@ -1,5 +1,7 @@
 import ./rides { Problem }
-import ./samples { brakes, defect_on, every_days, hour, pad, repair_of, ride_with, seat, test_of }
+import ./tests/helpers/samples {
+  brakes, defect_on, every_days, hour, pad, repair_of, ride_with, seat, test_of,
+}
 
 fn sound_ride() -> Ride {
   ride_with([test_of(brakes, [hour(3)])], [repair_of(pad, hour(2))], [defect_on(pad, hour(1), [0])])

@@ -3,13 +3,13 @@
 // are read rightly, and that the report names nothing extra.
 import random { Rng }
 import time { Date }
-import ./calendars { Calendar, Span, is_before, random_calendar }
-import ./history { read_ride }
-import ./plans { read_plan }
-import ./reports
-import ./rides { Ride }
+import ./helpers/calendars { Calendar, Span, is_before, random_calendar }
+import ../history { read_ride }
+import ../plans { read_plan }
+import ../reports
+import ../rides { Ride }
 import ./slips { slips_of }
-import ./verdicts { judge }
+import ../verdicts { judge }
 
 // Records are named by their numbers.
 data Fault { when: Span, part: Int, needs: List<Int> }

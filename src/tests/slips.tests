@@ -1,10 +1,10 @@
 // A slip of the pen in any record has to block the ride, and be reported with its line.
 import time
-import ./history { read_ride }
-import ./plans { read_plan }
-import ./reports { FileNames, report }
-import ./rides { Ride, Source }
-import ./verdicts { judge }
+import ../history { read_ride }
+import ../plans { read_plan }
+import ../reports { FileNames, report }
+import ../rides { Ride, Source }
+import ../verdicts { judge }
 
 // Every way to drop a word or a comma from a record, to add one or to mistype one. `name` has to be
 // a name that's on record, which is the likeliest word to be accepted by mistake.

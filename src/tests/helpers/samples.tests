@@ -1,10 +1,10 @@
 // A small ride for the tests of the rules, whose times are hours from the start of 1970. It's
 // read at hour 24.
 import time
-import ./components { Component, Components }
-import ./intervals { Count, Interval }
-import ./rides { Defect, Repair, Ride, Test }
-import ./times { When }
+import ../../components { Component, Components }
+import ../../intervals { Count, Interval }
+import ../../rides { Defect, Repair, Ride, Test }
+import ../../times { When }
 
 pub const train = 0
 pub const brakes = 1
