@@ -1,7 +1,6 @@
 import random
-import time
 import tzdata
-import ./plans { read_plan }
+import ./tests/helpers/records { file_of, numbered, read_texts }
 
 const plan_text = """
   ride R
@@ -14,17 +13,10 @@ const plan_text = """
   end
   """
 
-// It's 21:00 on 6 January in Tokyo.
-fn ride_from(text: Str) -> Ride {
-  read_ride(read_plan(plan_text), text, time.parse("2027-01-06T12:00:00Z") else panic("a time"))
-}
+// The records begin on line 2, and are read at 21:00 on 6 January in Tokyo.
+fn ride_of(records: [Text]) -> Ride { read_texts(plan_text, file_of("R", records)) }
 
-// The records begin on line 2.
-fn ride_of(records: [Str]) -> Ride { ride_from("ride R\n{records.join("\n")}\nend") }
-
-fn problems_in(records: [Str]) -> List<Text> {
-  ride_of(records).problems.map(each => "{each.line else 0}: {each.message}")
-}
+fn problems_in(records: [Text]) -> List<Text> { numbered(ride_of(records).problems) }
 
 test "records are joined by name, in whatever order they're written" {
   ride = ride_of([
@@ -73,11 +65,9 @@ const originals: List<Text> = [
   "2027-01-02 repair R touches pad, seat fixes A, B",
 ]
 
-fn ride_adding(records: [Str]) -> Ride { ride_of([originals.join("\n"), records.join("\n")]) }
+fn ride_adding(records: [Text]) -> Ride { ride_of(originals + records) }
 
-fn problems_adding(records: [Str]) -> List<Text> {
-  problems_in([originals.join("\n"), records.join("\n")])
-}
+fn problems_adding(records: [Text]) -> List<Text> { problems_in(originals + records) }
 
 test "a repeat is skipped, and the first line keeps its note or lack of one" {
   ride = ride_adding([
@@ -135,7 +125,7 @@ test "a repeated record's problem is reported once, on its first line" {
 
 test "a record that's refused for its name is reported once too, and its repeats are counted" {
   (defect, repair) = ("2027-01-03 defect A on seat", "2027-01-03 repair R touches seat")
-  records = [defect, repair, defect, repair, "2027-01-03 defect B on seat", repair]
+  records: List<Text> = [defect, repair, defect, repair, "2027-01-03 defect B on seat", repair]
   expect problems_adding(records) == [
     "6: there's already a defect called `A`",
     "7: there's already a repair called `R`",
@@ -208,7 +198,8 @@ test "a circle of defects is named" {
 }
 
 test "another ride's history is a problem" {
-  expect ride_from("ride S\n2027-01-01 pass stop\nend").problems.map(each => each.message)
+  expect read_texts(plan_text, "ride S\n2027-01-01 pass stop\nend").problems
+      .map(each => each.message)
     == ["it's the history of `S`, and not of `R`"]
 }
 
@@ -228,7 +219,7 @@ fn problems_refusing(record: Str) -> List<Text> {
   ride = ride_of(["2027-01-01 defect D on pad", record])
   expect ride.defects.size == 1 and ride.repairs.is_empty()
   expect ride.tests[0].passes.is_empty() and ride.tests[0].failures.is_empty()
-  ride.problems.map(each => "{each.line else 0}: {each.message}")
+  numbered(ride.problems)
 }
 
 test "a word that's left over is a problem, in every kind of record" {
@@ -258,13 +249,12 @@ test "so is a time that begins before 1900, whenever it ends" {
 test "in any zone, a record is too old just if its first written year is before 1900" (seed: u64) {
   var rng = random.new(seed)
   zones = tzdata.names()
-  plan = read_plan(plan_text.replace("Asia/Tokyo", zones[rng.below(zones.size)]))
-  now = time.parse("2027-01-06T12:00:00Z") else panic("a time")
+  ride_text = plan_text.replace("Asia/Tokyo", zones[rng.below(zones.size)])
   for year in [rng.below(1900), 1899, 1900, 1900 + rng.below(127)] {
     start = ["01-01", "01-01T00:00", "12-31", "12-31T23:59:59"][rng.below(4)]
     written = "{year.zero_pad(4)}-{start}{["", "..2027-01-02"][rng.below(2)]}"
     text = "ride R\n1900-01-01 defect D on pad\n{written} {events[rng.below(events.size)]}\nend"
-    messages = read_ride(plan, text, now).problems.map(each => each.message)
+    messages = read_texts(ride_text, text).problems.map(each => each.message)
     expect messages == if year < 1900 { ["{written} is before 1900"] } else { [] }
   }
 }
@@ -301,11 +291,11 @@ test "each test with no record is reported once, with the number of its results"
     expected.push("{line}: there's no record of test `{name}`{number}")
   }
 
-  expect problems_in([records.join("\n")]).filter(each => each.contains("no record")) == expected
+  expect problems_in(records).filter(each => each.contains("no record")) == expected
 }
 
 test "a result that's below `end` is still one of its test's results" {
-  ride = ride_from("ride R\n2027-01-01 pass walk\nend\n2027-01-02 pass walk")
+  ride = read_texts(plan_text, "ride R\n2027-01-01 pass walk\nend\n2027-01-02 pass walk")
   expect ride.problems.map(each => each.message)
     == ["there's no record of test `walk` (2 results)", "this is after `end`"]
 }

@@ -1,3 +1,5 @@
+import ./tests/helpers/records { numbered }
+
 // Reads a file whose records are `has A, B "note"`, and returns those and then any problems.
 fn outcome(text: Str) -> Text {
   var problems = List<Problem>(), records = List<Text>()
@@ -14,8 +16,7 @@ fn outcome(text: Str) -> Text {
     }
   }
 
-  messages = problems.map(problem => "{problem.line else 0}: {problem.message}")
-  "{file.ride_name else "?"}: {(records + messages).join("; ")}"
+  "{file.ride_name else "?"}: {(records + numbered(problems)).join("; ")}"
 }
 
 fn record(line: Str) -> Text { outcome("ride R\n{line}\nend\n").trim_prefix("R: ") }

@@ -1,6 +1,6 @@
 // These tests run the real main on a simulated machine.
-import time
 import server/scenarios { CommandResult, move_clock, run_command, start_command, write_file }
+import ./tests/helpers/records { moment, read_texts, test_time }
 
 const ride_file: [u8] = embed "../example/thunder-run.ride"
 const history_file: [u8] = embed "../example/thunder-run.history"
@@ -14,7 +14,7 @@ fn retested() -> Text {
 fn with_example(scene: fn()) {
   files: List<(Str, [u8])> = [("ride", ride_file), ("history", history_file)]
   scenarios.run(main, autostart: false, files: files, () => {
-    move_clock((time.parse("2027-01-06T12:00:00Z") else panic("a time")) - Clock.now())
+    move_clock(test_time - Clock.now())
     write_file("retested", retested())
     scene()
   })
@@ -76,14 +76,13 @@ test "files that are empty, binary or mixed up block the ride" with scenarios {
 test "a file that's cut short anywhere blocks the ride" {
   ride = ride_file.utf8_lossy().trim_end()
   events = retested().trim_end()
-  now = time.parse("2027-01-06T12:00:00Z") else panic("a time")
-  expect judge(read_ride(read_plan(ride), events, now)).is_cleared
+  expect judge(read_texts(ride, events)).is_cleared
   for size in 0..ride.size {
-    expect not judge(read_ride(read_plan(ride[..size]), events, now)).is_cleared
+    expect not judge(read_texts(ride[..size], events)).is_cleared
   }
 
   for size in 0..events.size {
-    expect not judge(read_ride(read_plan(ride), events[..size], now)).is_cleared
+    expect not judge(read_texts(ride, events[..size])).is_cleared
   }
 }
 
@@ -577,7 +576,7 @@ test "it holds until the ride's clocks end that day, and no longer" with scenari
   with_example(() => {
     write_long_intervals()
     first = run_command("r h")
-    move_clock((time.parse("2099-02-28T23:59:00+13:00") else panic("a time")) - Clock.now())
+    move_clock(moment("2099-02-28T23:59:00+13:00") - Clock.now())
     expect run_command("r h") == first
 
     move_clock(1m)

@@ -1,6 +1,7 @@
-fn problems_in(records: [Str]) -> List<Text> {
-  plan = read_plan("ride R\n{records.join("\n")}\nend")
-  plan.problems.map(each => "{each.line else 0}: {each.message}")
+import ./tests/helpers/records { file_of, numbered }
+
+fn problems_in(records: [Text]) -> List<Text> {
+  numbered(read_plan(file_of("R", records)).problems)
 }
 
 // The added records begin on line 5.

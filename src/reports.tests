@@ -1,6 +1,4 @@
-import time
-import ./history { read_ride }
-import ./plans { read_plan }
+import ./tests/helpers/records { file_of, moment, read_texts }
 import ./verdicts { judge }
 
 const plan_text = """
@@ -14,9 +12,8 @@ const plan_text = """
   end
   """
 
-fn report_on(records: [Str]) -> Text {
-  now = time.parse("2027-02-01T00:00:00Z") else panic("a time")
-  ride = read_ride(read_plan(plan_text), "ride Comet\n{records.join("\n")}\nend", now)
+fn report_on(records: [Text]) -> Text {
+  ride = read_texts(plan_text, file_of("Comet", records), moment("2027-02-01T00:00:00Z"))
   report(ride, judge(ride), FileNames { ride: "comet.ride", history: "comet.history" })
 }
 

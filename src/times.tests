@@ -1,6 +1,7 @@
 import random
 import tzdata
 import ./tests/helpers/calendars { random_calendar }
+import ./tests/helpers/records { moment }
 
 fn in_new_york(written: Str) -> When? {
   parse(written, tzdata.load("America/New_York") else panic("the zone is built in"))
@@ -99,8 +100,8 @@ test "a day whose last hour is skipped ends when the next one begins" {
 
 // Calls `check` with each change of the clocks from 2005 to 2030, in every zone.
 fn for_each_change(check: fn(Zone, Moment)) {
-  from = time.parse("2005-01-01T00:00:00Z") else panic("a time")
-  until = time.parse("2031-01-01T00:00:00Z") else panic("a time")
+  from = moment("2005-01-01T00:00:00Z")
+  until = moment("2031-01-01T00:00:00Z")
   for name in tzdata.names() {
     clocks = tzdata.load(name) else panic("the zone is built in")
     var after = from
@@ -141,7 +142,7 @@ fn shows_in_order(clocks: Zone, change: Moment, from: LocalTime, to: LocalTime) 
 test "a range may run backward only if the clocks did" {
   name = each("America/New_York", "America/Santiago", "America/Nuuk", "Australia/Lord_Howe")
   clocks = tzdata.load(name) else panic("the zone is built in")
-  after = time.parse("2026-{each("01", "07")}-01T00:00:00Z") else panic("a time")
+  after = moment("2026-{each("01", "07")}-01T00:00:00Z")
   change = clocks.next_change(after) else panic("the zone has summer time")
   walls = List.filled_by(20, n => clocks.to_local(change - 2h).plus(15m * n) else panic("a time"))
   for at, later in walls {

@@ -4,8 +4,7 @@
 import random { Rng }
 import time { Date }
 import ./helpers/calendars { Calendar, Span, is_before, random_calendar }
-import ../history { read_ride }
-import ../plans { read_plan }
+import ./helpers/records { file_of, read_texts }
 import ../reports
 import ../rides { Ride }
 import ./slips { slips_of }
@@ -216,6 +215,22 @@ fn World.history_records(self) -> List<Text> {
   records + @pasted
 }
 
+data Files { ride: Text, history: Text }
+
+fn Files.read_at(self, second: Int) -> Ride {
+  read_texts(@ride, @history, Moment.from_seconds(second))
+}
+
+// Each record is on the line of its position plus 2.
+fn plain_files(ride_records: [Text], history_records: [Text]) -> Files {
+  Files { ride: file_of("R", ride_records), history: file_of("R", history_records) }
+}
+
+fn World.shuffled_files(self, edit rng: Rng) -> Files {
+  ride = shuffled_file(edit rng, @ride_records())
+  Files { ride, history: shuffled_file(edit rng, @history_records()) }
+}
+
 fn as_number(name: Str) -> Int { name.to_int() else panic("records are named by numbers") }
 
 fn as_numbers(names: [Text]) -> List<Int> { names.map(name => as_number(name)).sorted() }
@@ -424,9 +439,7 @@ fn World.headline(self, is_cleared: Bool) -> Text {
 
 // Returns whether the ride was cleared.
 fn compare(world: World, edit rng: Rng) -> Bool {
-  plan = read_plan(shuffled_file(edit rng, world.ride_records()))
-  events = shuffled_file(edit rng, world.history_records())
-  ride = read_ride(plan, events, Moment.from_seconds(world.now()))
+  ride = world.shuffled_files(edit rng).read_at(world.now())
   verdict = judge(ride, world.days_ahead.map(_ => world.day()))
   misdated = world.misdated_fixes()
   messages = ride.problems.map(problem => problem.message)
@@ -505,8 +518,7 @@ test "so does a random ride with many failures around a pass" (seed: u64) {
 test "whenever it's read, a ride is refused for just the times that haven't come" (seed: u64) {
   var rng = random.new(seed)
   world = random_world(edit rng)
-  plan = read_plan(shuffled_file(edit rng, world.ride_records()))
-  events = shuffled_file(edit rng, world.history_records())
+  files = world.shuffled_files(edit rng)
   for edge in world.spans() {
     for now in [edge.first - 1, edge.first, edge.end_first - 1, edge.end_first] {
       not_begun = world.spans().filter(span => now < span.first)
@@ -514,7 +526,7 @@ test "whenever it's read, a ride is refused for just the times that haven't come
       expected = not_begun.map(span => "{span.written} is in the future")
         + not_ended.map(span => "{span.written} ends in the future")
 
-      ride = read_ride(plan, events, Moment.from_seconds(now))
+      ride = files.read_at(now)
       messages = ride.problems.map(each => each.message)
       expect messages.filter(each => each.ends_with("future")).sorted() == expected.sorted()
     }
@@ -524,11 +536,10 @@ test "whenever it's read, a ride is refused for just the times that haven't come
 test "a repair is unfinished from when it begins until the end of its range does" (seed: u64) {
   var rng = random.new(seed)
   world = random_world(edit rng)
-  plan = read_plan(shuffled_file(edit rng, world.ride_records()))
-  events = shuffled_file(edit rng, world.history_records())
+  files = world.shuffled_files(edit rng)
   for edge in world.works.map(work => work.when) {
     for now in [edge.first - 1, edge.first, edge.end_first - 1, edge.end_first] {
-      ride = read_ride(plan, events, Moment.from_seconds(now))
+      ride = files.read_at(now)
       text = reports.report(ride, judge(ride), file_names)
       expect unfinished_in(text) == world.unfinished(now)
       expect world.unfinished(now).is_empty() or text.starts_with("BLOCKED")
@@ -553,9 +564,7 @@ test "a fix is refused just if it touches nothing inside or around its defect" (
     }
   }
 
-  plan = read_plan(shuffled_file(edit rng, world.ride_records()))
-  events = shuffled_file(edit rng, world.history_records())
-  ride = read_ride(plan, events, Moment.from_seconds(world.now()))
+  ride = world.shuffled_files(edit rng).read_at(world.now())
   expect ride.problems.map(each => each.message).sorted() == expected
 }
 
@@ -568,8 +577,7 @@ test "a slip in a random ride blocks it, and is reported with its line" (seed: u
   slips = slips_of(files[file][at], "0")
   files[file][at] = slips[rng.below(slips.size)]
 
-  texts = files.map(records => "ride R\n{records.join("\n")}\nend\n")
-  ride = read_ride(read_plan(texts[0]), texts[1], Moment.from_seconds(world.now()))
+  ride = plain_files(files[0], files[1]).read_at(world.now())
   expect not judge(ride).is_cleared
   expect ride.problems.any(problem => {
     Int(problem.source) == file
@@ -587,8 +595,7 @@ test "a random ride gets the model's verdict with records pasted in again" (seed
 }
 
 fn World.read_with(self, records: [Text]) -> Ride {
-  plan = read_plan("ride R\n{@ride_records().join("\n")}\nend\n")
-  read_ride(plan, "ride R\n{records.join("\n")}\nend\n", Moment.from_seconds(@now()))
+  plain_files(@ride_records(), records).read_at(@now())
 }
 
 test "a copy of any record, on any line, keeps the verdict, even if there's a slip" (seed: u64) {

@@ -1,7 +1,5 @@
 // A slip of the pen in any record has to block the ride, and be reported with its line.
-import time
-import ../history { read_ride }
-import ../plans { read_plan }
+import ./helpers/records { read_texts }
 import ../reports { FileNames, report }
 import ../rides { Ride, Source }
 import ../verdicts { judge }
@@ -64,9 +62,10 @@ fn lines_of(source: Source) -> List<Text> {
 
 // The ride, with these lines in place of one of its files.
 fn ride_with(source: Source, lines: [Text]) -> Ride {
-  plan = read_plan((if source is :ride_file { lines } else { ride_lines }).join("\n"))
-  events = (if source is :history_file { lines } else { history_lines }).join("\n")
-  read_ride(plan, events, time.parse("2027-01-06T12:00:00Z") else panic("a time"))
+  match source {
+    :ride_file => read_texts(lines.join("\n"), history_lines.join("\n"))
+    :history_file => read_texts(ride_lines.join("\n"), lines.join("\n"))
+  }
 }
 
 fn is_refused_at(source: Source, lines: [Text], number: Int) -> Bool {
