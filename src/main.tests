@@ -1,6 +1,7 @@
 // These tests run the real main on a simulated machine.
 import server/scenarios { CommandResult, move_clock, run_command, start_command, write_file }
-import ./tests/helpers/records { moment, read_texts, test_time }
+import ./tests/helpers/command { at_test_time, brake_and_gate, run_on, write_records }
+import ./tests/helpers/records { moment, read_texts }
 
 const ride_file: [u8] = embed "../example/thunder-run.ride"
 const history_file: [u8] = embed "../example/thunder-run.history"
@@ -11,10 +12,9 @@ fn retested() -> Text {
   history_file.utf8_lossy().replace("\nend\n", "\n{passes}end\n")
 }
 
+// The example's files are called `ride` and `history`, and the history above is `retested`.
 fn with_example(scene: fn()) {
-  files: List<(Str, [u8])> = [("ride", ride_file), ("history", history_file)]
-  scenarios.run(main, autostart: false, files: files, () => {
-    move_clock(test_time - Clock.now())
+  at_test_time(files: [("ride", ride_file), ("history", history_file)], () => {
     write_file("retested", retested())
     scene()
   })
@@ -135,7 +135,7 @@ fn expect_problem(components: Str, event: Str, problem: Str) {
 }
 
 test "a forgotten comma or a mistyped year can't hide a repair or a failure" with scenarios {
-  with_example(() => {
+  at_test_time(() => {
     parts = "component gate\ncomponent bar"
     expect_problem(
       parts,
@@ -152,31 +152,13 @@ test "a forgotten comma or a mistyped year can't hide a repair or a failure" wit
 }
 
 test "a pass can't clear the ride if its range ends in the future" with scenarios {
-  with_example(() => {
+  at_test_time(() => {
     expect_problem(
       "component bar",
       "2027-01-02 repair R touches bar\n2027-01-05..2027-02-20 pass t",
       "b:4: 2027-01-05..2027-02-20 ends in the future",
     )
   })
-}
-
-// No test covers the gate or the fence.
-const brake_and_gate: List<Text> = [
-  "component brake",
-  "component gate",
-  "component fence",
-  "test stop covers brake",
-]
-
-fn write_records(zone_name: Str, plan: [Text], events: [Str]) {
-  write_file("r", "ride X\nzone {zone_name}\n{plan.join("\n")}\nend\n")
-  write_file("h", "ride X\n{events.join("\n")}\nend\n")
-}
-
-fn run_on(plan: [Text], events: [Str], zone_name: Str = "UTC") -> CommandResult {
-  write_records(zone_name, plan, events)
-  run_command("r h")
 }
 
 test "a fix that's dated before its defect was found blocks the ride" with scenarios {
@@ -198,7 +180,7 @@ test "a fix that's dated before its defect was found blocks the ride" with scena
     "2026-12-01T10:00 pass stop",
     "2026-01-04T09:00 repair R2 touches brake fixes D1",
   ]
-  with_example(() => {
+  at_test_time(() => {
     expect run_on(brake_and_gate, events) == CommandResult { exit_code: 1, stdout }
   })
 }
@@ -220,7 +202,7 @@ test "a fix that's too close to tell doesn't, and nor does finished work on a ga
     "2026-12-02T10:00 pass stop",
     "2026-12-03..2026-12-04 repair R3 touches gate",
   ]
-  with_example(() => {
+  at_test_time(() => {
     expect run_on(brake_and_gate, events) == CommandResult { exit_code: 0, stdout }
   })
 }
@@ -239,7 +221,7 @@ test "a repair that isn't finished blocks the ride, though no test covers it" wi
 
     """
   events = ["2027-01-05T10:00 pass stop", "2027-01-05..2099-02-01 repair R1 touches gate"]
-  with_example(() => {
+  at_test_time(() => {
     expect run_on(brake_and_gate, events) == CommandResult { exit_code: 1, stdout }
   })
 }
@@ -269,7 +251,7 @@ test "unfinished repairs are listed as they were written, and undermine tests" w
     `2027-01-05..2099-02-01 repair R2 touches fence, gate "new latch"`,
     "2027-01-04..2099-01-01 repair R1 touches gate, brake fixes D1",
   ]
-  with_example(() => {
+  at_test_time(() => {
     expect run_on(brake_and_gate, events) == CommandResult { exit_code: 1, stdout }
   })
 }
@@ -315,7 +297,7 @@ test "old defects that only wait for tests are named, ten to a line" with scenar
     `2026-12-01T06:00 defect D13 on bar "loose"`,
     "2026-12-01T07:00 repair R13 touches bar fixes D13",
   ]
-  with_example(() => {
+  at_test_time(() => {
     expect run_on(coaster, events) == CommandResult { exit_code: 1, stdout }
   })
 }
@@ -356,7 +338,7 @@ test "a defect whose retest failed keeps its entry, as does one that needs it" w
     "2026-12-01T09:00 pass loaded",
     "2026-12-01T09:30 fail restraints",
   ]
-  with_example(() => {
+  at_test_time(() => {
     expect run_on(coaster, events) == CommandResult { exit_code: 1, stdout }
   })
 }
@@ -398,7 +380,7 @@ test "defects in a circle keep their entries" with scenarios {
     "2026-11-01T09:30 pass restraints",
     "2026-11-02T09:00 fail loaded",
   ]
-  with_example(() => {
+  at_test_time(() => {
     expect run_on(coaster, events) == CommandResult { exit_code: 1, stdout }
   })
 }
@@ -429,7 +411,7 @@ test "a pass that has run out blocks the ride, and opens no defect" with scenari
     "2019-06-01T23:30 pass stop",
     "2019-06-01T10:00 pass survey",
   ]
-  with_example(() => {
+  at_test_time(() => {
     expect run_on(plan, events, "America/Los_Angeles") == CommandResult { exit_code: 1, stdout }
   })
 }
@@ -477,7 +459,7 @@ test "a pass's age is the last of its reasons" with scenarios {
     "2026-01-30T09:00 pass walk",
     "2026-03-01T09:00 pass latch",
   ]
-  with_example(() => {
+  at_test_time(() => {
     expect run_on(plan, events, "America/New_York") == CommandResult { exit_code: 1, stdout }
   })
 }
@@ -509,7 +491,7 @@ test "an interval that can't be read blocks the ride" with scenarios {
     "test e covers brake every",
   ]
   events = ["2026-12-01T09:00 pass stop"]
-  with_example(() => {
+  at_test_time(() => {
     expect run_on(plan, events) == CommandResult { exit_code: 1, stdout }
   })
 }
@@ -517,7 +499,7 @@ test "an interval that can't be read blocks the ride" with scenarios {
 const daily: List<Text> = ["component brake", "test stop covers brake every 1 day"]
 
 test "a day is one on the ride's clocks" with scenarios {
-  with_example(() => {
+  at_test_time(() => {
     // It's 01:00 on the 7th in Auckland.
     expect run_on(daily, ["2027-01-06T23:59 pass stop"], "Pacific/Auckland").exit_code == 1
     expect run_on(daily, ["2027-01-07T00:00 pass stop"], "Pacific/Auckland").exit_code == 0
@@ -529,7 +511,7 @@ test "a pass goes by its written day where the clocks skip midnight" with scenar
   plan: List<Text> = ["component brake", "test stop covers brake every 305 days"]
   passes: List<Text> = ["2026-03-07T23:45 pass stop", "2026-03-08T00:10 pass stop"]
   setback = "2026-03-07T23:30 {each("fail stop", "repair R1 touches brake")}"
-  with_example(() => {
+  at_test_time(() => {
     cleared_run = run_on(plan, passes, "America/Havana")
     expect cleared_run.exit_code == 0
     expect cleared_run.stdout.contains("stop, passed 2026-03-08T00:10, good through 2027-01-06\n")
@@ -550,7 +532,7 @@ fn write_long_intervals() {
     "test latch covers gate",
   ]
   events = ["2026-12-15T09:00 pass stop", "2024-02-29T00:30 pass survey", "2019-06-01 pass latch"]
-  write_records("Pacific/Auckland", plan, events)
+  write_records(plan, events, "Pacific/Auckland")
 }
 
 test "a clearance holds through the earliest of its last good days" with scenarios {
@@ -566,14 +548,14 @@ test "a clearance holds through the earliest of its last good days" with scenari
     Defects closed: 0 of 0
 
     """
-  with_example(() => {
+  at_test_time(() => {
     write_long_intervals()
     expect run_command("r h") == CommandResult { exit_code: 0, stdout }
   })
 }
 
 test "it holds until the ride's clocks end that day, and no longer" with scenarios {
-  with_example(() => {
+  at_test_time(() => {
     write_long_intervals()
     first = run_command("r h")
     move_clock(moment("2099-02-28T23:59:00+13:00") - Clock.now())
@@ -598,7 +580,7 @@ test "`--on` clears the ride on its last good day" with scenarios {
     Defects closed: 0 of 0
 
     """
-  with_example(() => {
+  at_test_time(() => {
     write_long_intervals()
     expect run_command("--on 2099-02-28 r h") == CommandResult { exit_code: 0, stdout }
   })
@@ -619,7 +601,7 @@ test "`--on` says what's needed on the day after" with scenarios {
     Defects closed: 0 of 0
 
     """
-  with_example(() => {
+  at_test_time(() => {
     write_long_intervals()
     expect run_command("r h --on 2099-03-01") == CommandResult { exit_code: 1, stdout }
   })
@@ -648,8 +630,8 @@ test "`--on` doesn't take planned work for done work" with scenarios {
     "2098-12-01T09:00 pass stop",
     "2027-01-05..2098-01-01 repair R1 touches gate",
   ]
-  with_example(() => {
-    write_records("UTC", plan, events)
+  at_test_time(() => {
+    write_records(plan, events)
     expect run_command("r h --on 2099-01-01") == CommandResult { exit_code: 1, stdout }
   })
 }
@@ -660,19 +642,19 @@ fn expect_on_refused(arguments: Str) {
 }
 
 test "`--on` may be today on the ride's clocks, but no earlier" with scenarios {
-  with_example(() => {
-    write_records("UTC", daily, ["2026-12-01T09:00 pass stop"])
+  at_test_time(() => {
+    write_records(daily, ["2026-12-01T09:00 pass stop"])
     expect_on_refused("r h --on 2026-12-01")
     expect_on_refused("r h --on 2027-01-05")
     expect run_command("r h --on 2027-01-06").stdout
       .starts_with("BLOCKED: X may not reopen on 2027-01-06.\n")
 
-    write_records("Pacific/Auckland", daily, ["2027-01-06 pass stop"])
+    write_records(daily, ["2027-01-06 pass stop"], "Pacific/Auckland")
     expect_on_refused("r h --on 2027-01-06")
 
     // It's now the 7th in UTC.
     move_clock(13h)
-    write_records("America/Los_Angeles", daily, ["2027-01-06 pass stop"])
+    write_records(daily, ["2027-01-06 pass stop"], "America/Los_Angeles")
     expect run_command("r --on 2027-01-06 h").exit_code == 0
   })
 }
@@ -727,7 +709,7 @@ test "a history that's pasted in twice still clears the ride" with scenarios {
     "2026-12-01T09:00 repair R1 touches brake fixes D1",
     "2026-12-01T10:00 pass stop",
   ]
-  with_example(() => {
+  at_test_time(() => {
     expect run_on(brake_and_gate, events) == CommandResult { exit_code: 0, stdout }
   })
 }
@@ -757,7 +739,7 @@ test "a repeated record is listed once, with its first note, and each repeat is 
     `2026-12-02T09:00  repair R1  touches brake,gate fixes D1 "new pads"`,
     "2026-12-02T08:00 defect D1 on brake",
   ]
-  with_example(() => {
+  at_test_time(() => {
     expect run_on(brake_and_gate, events) == CommandResult { exit_code: 1, stdout }
   })
 }
@@ -784,7 +766,7 @@ test "a name that's used again with other components still blocks the ride" with
     "2026-12-01T09:00 repair W1 touches brake, gate fixes W1",
     "2026-12-01T10:00 pass stop",
   ]
-  with_example(() => {
+  at_test_time(() => {
     expect run_on(brake_and_gate, events) == CommandResult { exit_code: 1, stdout }
   })
 }
@@ -812,7 +794,7 @@ test "a repeat's problem is reported once, but a time in the future each time" w
     "2026-12-01T09:00 repair R1 touches gaet",
     "2098-12-01T09:00 repair R2 touches gate",
   ]
-  with_example(() => {
+  at_test_time(() => {
     expect run_on(brake_and_gate, events) == CommandResult { exit_code: 1, stdout }
   })
 }
@@ -836,7 +818,7 @@ test "an unfinished repair that's repeated is listed once" with scenarios {
     `2027-01-05..2099-02-01 repair R1 touches gate "new latch"`,
     `2027-01-05..2099-02-01 repair R1 touches gate "latch on order"`,
   ]
-  with_example(() => {
+  at_test_time(() => {
     expect run_on(brake_and_gate, events) == CommandResult { exit_code: 1, stdout }
   })
 }
@@ -861,7 +843,7 @@ test "a record that's repeated in the ride file blocks the ride" with scenarios 
     "test stop covers brake",
   ]
   events = ["2026-12-01T10:00 pass stop"]
-  with_example(() => {
+  at_test_time(() => {
     expect run_on(plan, events) == CommandResult { exit_code: 1, stdout }
   })
 }
@@ -884,8 +866,8 @@ test "repeats are counted with `--on` too" with scenarios {
     "2026-12-01T10:00 pass stop",
     "2026-12-01T09:00 repair R1 touches brake",
   ]
-  with_example(() => {
-    write_records("UTC", plan, events)
+  at_test_time(() => {
+    write_records(plan, events)
     expect run_command("r h --on 2099-01-01") == CommandResult { exit_code: 0, stdout }
   })
 }
@@ -903,7 +885,7 @@ test "a line that uses a name again can't hide work or a defect from the gate" w
     "2026-12-02T08:00 defect D1 on brake",
     "2026-12-01T08:00 defect D1 on brake depends-on D2",
   )
-  with_example(() => {
+  at_test_time(() => {
     expect run_on(brake_and_gate, [sound]).exit_code == 0
     outcome = run_on(brake_and_gate, [sound, again])
     expect outcome.exit_code == 1 and outcome.stdout.contains("h:5: there's already a ")
@@ -925,7 +907,7 @@ test "an impossible year can't hide a failure" with scenarios {
 
     """
   events = ["2026-12-01T10:00 pass stop", "0027-01-05 fail stop"]
-  with_example(() => {
+  at_test_time(() => {
     expect run_on(brake_and_gate, events) == CommandResult { exit_code: 1, stdout }
   })
 }
@@ -954,7 +936,7 @@ test "a record from before 1900 is left out, and reported each time" with scenar
     "1026-12-02 defect D1 on brake",
     "2026-12-01T10:00 pass stop",
   ]
-  with_example(() => {
+  at_test_time(() => {
     expect run_on(brake_and_gate, events, "Asia/Tokyo") == CommandResult { exit_code: 1, stdout }
   })
 }
@@ -971,7 +953,7 @@ test "a vague failure doesn't hide a certain one" with scenarios {
 
     """
   events = ["2026-12-01T10:00 pass stop", "2026-12-01 fail stop", "2026-12-01T15:00 fail stop"]
-  with_example(() => {
+  at_test_time(() => {
     expect run_on(brake_and_gate, events) == CommandResult { exit_code: 1, stdout }
   })
 }
@@ -1006,7 +988,7 @@ test "of the failures that may be latest, the first certain one is named, or els
     "2026-12-01 fail latch",
     "2026-11-30..2026-12-02 fail latch",
   ]
-  with_example(() => {
+  at_test_time(() => {
     expect run_on(plan, events) == CommandResult { exit_code: 1, stdout }
   })
 }
@@ -1037,7 +1019,7 @@ test "one mistyped test doesn't bury the report in its results" with scenarios {
     "2026-12-01 fail walk",
     "2026-12-02 pass walk",
   ]
-  with_example(() => {
+  at_test_time(() => {
     expect run_on(plan, events) == CommandResult { exit_code: 1, stdout }
   })
 }
@@ -1068,7 +1050,7 @@ test "a test with no record is reported once, but a component each time" with sc
     "2026-11-04 repair R2 touches gaet",
     "2026-12-01T10:00 pass stop",
   ]
-  with_example(() => {
+  at_test_time(() => {
     expect run_on(brake_and_gate, events) == CommandResult { exit_code: 1, stdout }
   })
 }
@@ -1094,7 +1076,7 @@ test "a problem shows invisible and control characters by their codes" with scen
     "\u{feff}2026-12-03 pass stop",
     "2026-12-04 pass stop \"ok\u{200f} \u{7}\"",
   ]
-  with_example(() => {
+  at_test_time(() => {
     expect run_on(brake_and_gate, events) == CommandResult { exit_code: 1, stdout }
   })
 }
@@ -1129,7 +1111,7 @@ test "so does one in the ride file, but notes and visible letters stay as they a
     "2026-12-02 defect D1 on gate \"gap of 3\u{a0}mm\"",
     "2026-12-03 pass arrêt",
   ]
-  with_example(() => {
+  at_test_time(() => {
     expect run_on(plan, events) == CommandResult { exit_code: 1, stdout }
   })
 }

@@ -10,7 +10,7 @@ pub fn moment(written: Str) -> Moment { time.parse(written) else panic("{written
 pub const test_time = moment("2027-01-06T12:00:00Z")
 
 // The text of either file. Its records begin on line 2.
-pub fn file_of(ride_name: Str, records: [Text]) -> Text {
+pub fn file_of(ride_name: Str, records: [Str]) -> Text {
   "ride {ride_name}\n{records.join("\n")}\nend\n"
 }
 
