@@ -11,6 +11,8 @@ pub const brake_and_gate: List<Text> = [
   "test stop covers brake",
 ]
 
+pub const daily_stop: List<Text> = ["component brake", "test stop covers brake every 1 day"]
+
 // Runs `scene` with the machine's clock at `test_time`, and with these files on its disk.
 pub fn at_test_time(files: [(Str, [u8])] = [], scene: fn()) {
   scenarios.run(main.main, autostart: false, files: files, () => {
