@@ -1,22 +1,7 @@
 import random
 import tzdata
-import ./tests/helpers/records { file_of, numbered, read_texts }
-
-const plan_text = """
-  ride R
-  zone Asia/Tokyo
-  component train
-  component brakes in train
-  component pad in brakes
-  component seat in train
-  test stop covers brakes
-  end
-  """
-
-// The records begin on line 2, and are read at 21:00 on 6 January in Tokyo.
-fn ride_of(records: [Text]) -> Ride { read_texts(plan_text, file_of("R", records)) }
-
-fn problems_in(records: [Text]) -> List<Text> { numbered(ride_of(records).problems) }
+import ./tests/helpers/histories { event_forms, plan_text, problems_in, problems_refusing, ride_of }
+import ./tests/helpers/records { read_texts }
 
 test "records are joined by name, in whatever order they're written" {
   ride = ride_of([
@@ -48,110 +33,6 @@ test "a name with no record is a problem" {
       "4: there's no record of component `pda`",
       "4: there's no record of defect `D-8`",
     ]
-}
-
-test "a name can't be used twice" {
-  expect problems_in(["2027-01-01 defect D on pad", "2027-01-02 defect D on seat"])
-    == ["3: there's already a defect called `D`"]
-  expect problems_in(["2027-01-01 repair R touches pad", "2027-01-02 repair R touches seat"])
-    == ["3: there's already a repair called `R`"]
-}
-
-// These are on lines 2 to 5.
-const originals: List<Text> = [
-  "2027-01-01 defect A on pad",
-  "2027-01-01 defect B on pad",
-  `2027-01-01 defect C on pad depends-on A, B "worn"`,
-  "2027-01-02 repair R touches pad, seat fixes A, B",
-]
-
-fn ride_adding(records: [Text]) -> Ride { ride_of(originals + records) }
-
-fn problems_adding(records: [Text]) -> List<Text> { problems_in(originals + records) }
-
-test "a repeat is skipped, and the first line keeps its note or lack of one" {
-  ride = ride_adding([
-    each(
-      "2027-01-01 defect A on pad",
-      `2027-01-01 defect A on pad "cracked"`,
-      "2027-01-01 defect C on pad depends-on A, B",
-      `2027-01-01  defect C on pad depends-on B,A "worn out"`,
-      "2027-01-02 repair R touches pad, seat fixes A, B",
-      "2027-01-02\trepair R touches pad ,seat fixes B, A",
-      `2027-01-02 repair R touches pad, seat, pad fixes A, B, A "new pad"`,
-    ),
-  ])
-  expect ride == Ride { ..ride_adding([]), repeats_skipped: 1 }
-}
-
-test "a defect with another time, component or dependency is no repeat" {
-  record = each(
-    "2027-01-03 defect C on pad depends-on A, B",
-    "2026-12-31 defect C on pad depends-on A, B",
-    "2027-01-01T08:00 defect C on pad depends-on A, B",
-    "2027-01-01 defect C on seat depends-on A, B",
-    "2027-01-01 defect C on pad depends-on A, B, C",
-    "2027-01-01 defect C on pad depends-on A, Z",
-    "2027-01-01 defect C on pad",
-  )
-  expect problems_adding([record]) == ["6: there's already a defect called `C`"]
-}
-
-test "nor is a repair with another time, other fixes, or other components or order of them" {
-  record = each(
-    "2027-01-04 repair R touches pad, seat fixes A, B",
-    "2026-12-31 repair R touches pad, seat fixes A, B",
-    "2027-01-02..2099-01-01 repair R touches pad, seat fixes A, B",
-    "2027-01-02 repair R touches seat, pad fixes A, B",
-    "2027-01-02 repair R touches pad fixes A, B",
-    "2027-01-02 repair R touches pad, seat, train fixes A, B",
-    "2027-01-02 repair R touches pad, seat fixes A, B, C",
-    "2027-01-02 repair R touches pad, seat fixes A",
-  )
-  expect problems_adding([record]) == ["6: there's already a repair called `R`"]
-}
-
-test "a repeated record's problem is reported once, on its first line" {
-  record = each(
-    "2027-01-03 defect D on pda",
-    "2027-01-03 defect D on pad depends-on D",
-    "2027-01-03 repair S touches pad fixes Z",
-    "2027-01-03 repair S touches seat fixes C",
-    "2026-12-31 repair S touches pad fixes C",
-  )
-  expect problems_adding([record]).size == 1
-  expect problems_adding([record, record]) == problems_adding([record])
-}
-
-test "a record that's refused for its name is reported once too, and its repeats are counted" {
-  (defect, repair) = ("2027-01-03 defect A on seat", "2027-01-03 repair R touches seat")
-  records: List<Text> = [defect, repair, defect, repair, "2027-01-03 defect B on seat", repair]
-  expect problems_adding(records) == [
-    "6: there's already a defect called `A`",
-    "7: there's already a repair called `R`",
-    "10: there's already a defect called `B`",
-  ]
-  expect ride_adding(records).repeats_skipped == 3
-}
-
-test "a repair is no repeat of a defect" {
-  repair = "2027-01-01 repair A touches pad"
-  ride = ride_adding([repair, "2027-01-01 defect A on seat", "2027-01-01 repair A touches seat"])
-  expect ride.repairs.map(each => each.name) == ["R", "A"]
-  expect ride.problems.map(each => each.line else 0) == [7, 8]
-  expect ride.repeats_skipped == 0
-}
-
-test "a line that can't be read or is in the future is a problem each time" {
-  record = each(
-    "2027-01-01 defect A on pad seat",
-    `2027-01-01 defect A on pad "cracked`,
-    "2027-01-07 defect D on pad",
-    "2027-01-07 repair S touches pad",
-  )
-  ride = ride_adding([record, record])
-  expect ride.problems.map(each => each.line else 0) == [6, 7]
-  expect ride.repeats_skipped == 0
 }
 
 test "a record needs a time that has come, and a kind" {
@@ -203,34 +84,15 @@ test "another ride's history is a problem" {
     == ["it's the history of `S`, and not of `R`"]
 }
 
-// One of each form that a record can have, without its time. They may name defect `D`.
-const events: List<Text> = [
-  "pass stop",
-  "fail stop",
-  "defect E on pad",
-  "defect E on pad depends-on D",
-  "repair R touches pad",
-  "repair R touches seat, pad",
-  "repair R touches pad fixes D",
-]
-
-// The record is on line 3, and has to be left out.
-fn problems_refusing(record: Str) -> List<Text> {
-  ride = ride_of(["2027-01-01 defect D on pad", record])
-  expect ride.defects.size == 1 and ride.repairs.is_empty()
-  expect ride.tests[0].passes.is_empty() and ride.tests[0].failures.is_empty()
-  numbered(ride.problems)
-}
-
 test "a word that's left over is a problem, in every kind of record" {
-  event = each(events)
+  event = each(event_forms)
   expect problems_in(["2027-01-01 defect D on pad", "2027-01-02 {event}"]).is_empty()
   expect problems_refusing("2027-01-02 {event} seat")
     == ["3: expected the end of the record, but found `seat`"]
 }
 
 test "a time that's in the future or can't be read is a problem, in every kind of record" {
-  event = each(events)
+  event = each(event_forms)
   for future in ["2027-01-06T21:00:01", "2027-01-07", "2062-12-02..2062-12-03", "9999-12-31"] {
     expect problems_refusing("{future} {event}") == ["3: {future} is in the future"]
   }
@@ -240,7 +102,7 @@ test "a time that's in the future or can't be read is a problem, in every kind o
 }
 
 test "so is a time that begins before 1900, whenever it ends" {
-  event = each(events)
+  event = each(event_forms)
   for early in ["0000-01-01", "0202-12-01T10:00", "1899-12-31T23:59:59", "1899-12-31..2099-01-01"] {
     expect problems_refusing("{early} {event}") == ["3: {early} is before 1900"]
   }
@@ -253,7 +115,7 @@ test "in any zone, a record is too old just if its first written year is before 
   for year in [rng.below(1900), 1899, 1900, 1900 + rng.below(127)] {
     start = ["01-01", "01-01T00:00", "12-31", "12-31T23:59:59"][rng.below(4)]
     written = "{year.zero_pad(4)}-{start}{["", "..2027-01-02"][rng.below(2)]}"
-    text = "ride R\n1900-01-01 defect D on pad\n{written} {events[rng.below(events.size)]}\nend"
+    text = "ride R\n1900-01-01 defect D on pad\n{written} {event_forms[rng.below(event_forms.size)]}\nend"
     messages = read_texts(ride_text, text).problems.map(each => each.message)
     expect messages == if year < 1900 { ["{written} is before 1900"] } else { [] }
   }

@@ -310,209 +310,6 @@ test "`--on` leaves the report on a file that can't be read as it is" with scena
   })
 }
 
-test "a history that's pasted in twice still clears the ride" with scenarios {
-  stdout = """
-    CLEARED: X may reopen.
-
-    Tests that count:
-      stop, passed 2026-12-01T10:00
-
-    Defects closed: 1 of 1
-    Repeated lines skipped: 2
-
-    """
-  events = [
-    "2026-12-01T08:00 defect D1 on brake",
-    "2026-12-01T09:00 repair R1 touches brake fixes D1",
-    "2026-12-01T10:00 pass stop",
-    "2026-12-01T08:00 defect D1 on brake",
-    "2026-12-01T09:00 repair R1 touches brake fixes D1",
-    "2026-12-01T10:00 pass stop",
-  ]
-  at_test_time(() => {
-    expect run_on(brake_and_gate, events) == CommandResult { exit_code: 0, stdout }
-  })
-}
-
-test "a repeated record is listed once, with its first note, and each repeat is counted"
-    with scenarios {
-  stdout = """
-    BLOCKED: X may not reopen.
-
-    Open defects:
-      D1 on brake, found 2026-12-02T08:00: "squeals"
-        - it needs a pass that counts, from stop
-
-    Tests still needed:
-      stop, whose pass (2026-12-01T10:00) doesn't count
-        - repair R1 to brake (2026-12-02T09:00) came after that pass
-
-    Defects closed: 0 of 1
-    Repeated lines skipped: 3
-
-    """
-  events = [
-    "2026-12-01T10:00 pass stop",
-    `2026-12-02T08:00 defect D1 on brake "squeals"`,
-    "2026-12-02T09:00 repair R1 touches brake, gate fixes D1",
-    `2026-12-02T08:00 defect D1 on brake "squeals when cold"`,
-    `2026-12-02T09:00  repair R1  touches brake,gate fixes D1 "new pads"`,
-    "2026-12-02T08:00 defect D1 on brake",
-  ]
-  at_test_time(() => {
-    expect run_on(brake_and_gate, events) == CommandResult { exit_code: 1, stdout }
-  })
-}
-
-test "a name that's used again with other components still blocks the ride" with scenarios {
-  stdout = """
-    BLOCKED: X may not reopen.
-
-    Problems in the records (until they're mended, the lists below may be wrong):
-      h:5: there's already a defect called `W1`
-      h:6: there's already a repair called `W1`
-
-    Tests that count:
-      stop, passed 2026-12-01T10:00
-
-    Defects closed: 1 of 1
-
-    """
-  events = [
-    "2026-12-01T08:00 defect W1 on brake",
-    "2026-12-01T09:00 repair W1 touches brake fixes W1",
-    "2026-12-01T10:00 pass stop",
-    "2026-12-01T08:00 defect W1 on gate",
-    "2026-12-01T09:00 repair W1 touches brake, gate fixes W1",
-    "2026-12-01T10:00 pass stop",
-  ]
-  at_test_time(() => {
-    expect run_on(brake_and_gate, events) == CommandResult { exit_code: 1, stdout }
-  })
-}
-
-test "a repeat's problem is reported once, but a time in the future each time" with scenarios {
-  stdout = """
-    BLOCKED: X may not reopen.
-
-    Problems in the records (until they're mended, the lists below may be wrong):
-      h:2: there's no record of component `gaet`
-      h:3: 2098-12-01T09:00 is in the future
-      h:6: 2098-12-01T09:00 is in the future
-
-    Tests that count:
-      stop, passed 2026-12-01T10:00
-
-    Defects closed: 0 of 0
-    Repeated lines skipped: 1
-
-    """
-  events = [
-    "2026-12-01T09:00 repair R1 touches gaet",
-    "2098-12-01T09:00 repair R2 touches gate",
-    "2026-12-01T10:00 pass stop",
-    "2026-12-01T09:00 repair R1 touches gaet",
-    "2098-12-01T09:00 repair R2 touches gate",
-  ]
-  at_test_time(() => {
-    expect run_on(brake_and_gate, events) == CommandResult { exit_code: 1, stdout }
-  })
-}
-
-test "an unfinished repair that's repeated is listed once" with scenarios {
-  stdout = """
-    BLOCKED: X may not reopen.
-
-    Repairs not finished:
-      R1 to gate (2027-01-05..2099-02-01): "new latch"
-
-    Tests that count:
-      stop, passed 2027-01-05T10:00
-
-    Defects closed: 0 of 0
-    Repeated lines skipped: 1
-
-    """
-  events = [
-    "2027-01-05T10:00 pass stop",
-    `2027-01-05..2099-02-01 repair R1 touches gate "new latch"`,
-    `2027-01-05..2099-02-01 repair R1 touches gate "latch on order"`,
-  ]
-  at_test_time(() => {
-    expect run_on(brake_and_gate, events) == CommandResult { exit_code: 1, stdout }
-  })
-}
-
-test "a record that's repeated in the ride file blocks the ride" with scenarios {
-  stdout = """
-    BLOCKED: X may not reopen.
-
-    Problems in the records (until they're mended, the lists below may be wrong):
-      r:5: there's already a component called `gate`
-
-    Tests that count:
-      stop, passed 2026-12-01T10:00
-
-    Defects closed: 0 of 0
-
-    """
-  plan: List<Text> = [
-    "component brake",
-    "component gate",
-    "component gate",
-    "test stop covers brake",
-  ]
-  events = ["2026-12-01T10:00 pass stop"]
-  at_test_time(() => {
-    expect run_on(plan, events) == CommandResult { exit_code: 1, stdout }
-  })
-}
-
-test "repeats are counted with `--on` too" with scenarios {
-  stdout = """
-    CLEARED: X may reopen on 2099-01-01.
-    This holds through 2101-11-30, unless the records change.
-
-    Tests that count:
-      stop, passed 2026-12-01T10:00, good through 2101-11-30
-
-    Defects closed: 0 of 0
-    Repeated lines skipped: 1
-
-    """
-  plan: List<Text> = ["component brake", "component gate", "test stop covers brake every 75 years"]
-  events = [
-    "2026-12-01T09:00 repair R1 touches brake",
-    "2026-12-01T10:00 pass stop",
-    "2026-12-01T09:00 repair R1 touches brake",
-  ]
-  at_test_time(() => {
-    write_records(plan, events)
-    expect run_command("r h --on 2099-01-01") == CommandResult { exit_code: 0, stdout }
-  })
-}
-
-test "a line that uses a name again can't hide work or a defect from the gate" with scenarios {
-  sound = """
-    2026-12-01T08:00 defect D1 on brake
-    2026-12-01T09:00 repair R1 touches brake fixes D1
-    2026-12-01T10:00 pass stop
-    """
-  again = each(
-    "2026-12-02T09:00 repair R1 touches brake fixes D1",
-    "2026-12-01T09:00..2099-01-01 repair R1 touches brake fixes D1",
-    "2026-12-01T09:00 repair R1 touches brake fixes D1, D2",
-    "2026-12-02T08:00 defect D1 on brake",
-    "2026-12-01T08:00 defect D1 on brake depends-on D2",
-  )
-  at_test_time(() => {
-    expect run_on(brake_and_gate, [sound]).exit_code == 0
-    outcome = run_on(brake_and_gate, [sound, again])
-    expect outcome.exit_code == 1 and outcome.stdout.contains("h:5: there's already a ")
-    expect not outcome.stdout.contains("Repeated")
-  })
-}
-
 test "an impossible year can't hide a failure" with scenarios {
   stdout = """
     BLOCKED: X may not reopen.
