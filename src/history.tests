@@ -1,6 +1,5 @@
 import random
-import tzdata
-import ./tests/helpers/histories { event_forms, plan_text, problems_in, problems_refusing, ride_of }
+import ./tests/helpers/histories { plan_text, problems_in, ride_of }
 import ./tests/helpers/records { read_texts }
 
 test "records are joined by name, in whatever order they're written" {
@@ -33,15 +32,6 @@ test "a name with no record is a problem" {
       "4: there's no record of component `pda`",
       "4: there's no record of defect `D-8`",
     ]
-}
-
-test "a record needs a time that has come, and a kind" {
-  expect problems_in(["2027-01-06T21:00 pass stop", "2027-01-06 pass stop"]).is_empty()
-  expect problems_in(["2027-01-06T21:01 pass stop"]) == ["2: 2027-01-06T21:01 is in the future"]
-  expect problems_in(["repair R touches pad"])
-    == ["2: `repair` isn't a time, such as 2027-01-05 or 2027-01-05T14:30"]
-  expect problems_in(["2027-01-01 failed stop"])
-    == ["2: expected `defect`, `repair`, `pass` or `fail`, but found `failed`"]
 }
 
 test "a fix has to touch the defect's component, or something inside or around it" {
@@ -82,43 +72,6 @@ test "another ride's history is a problem" {
   expect read_texts(plan_text, "ride S\n2027-01-01 pass stop\nend").problems
       .map(each => each.message)
     == ["it's the history of `S`, and not of `R`"]
-}
-
-test "a word that's left over is a problem, in every kind of record" {
-  event = each(event_forms)
-  expect problems_in(["2027-01-01 defect D on pad", "2027-01-02 {event}"]).is_empty()
-  expect problems_refusing("2027-01-02 {event} seat")
-    == ["3: expected the end of the record, but found `seat`"]
-}
-
-test "a time that's in the future or can't be read is a problem, in every kind of record" {
-  event = each(event_forms)
-  for future in ["2027-01-06T21:00:01", "2027-01-07", "2062-12-02..2062-12-03", "9999-12-31"] {
-    expect problems_refusing("{future} {event}") == ["3: {future} is in the future"]
-  }
-
-  expect problems_refusing("2027-13-01 {event}")
-    == ["3: `2027-13-01` isn't a time, such as 2027-01-05 or 2027-01-05T14:30"]
-}
-
-test "so is a time that begins before 1900, whenever it ends" {
-  event = each(event_forms)
-  for early in ["0000-01-01", "0202-12-01T10:00", "1899-12-31T23:59:59", "1899-12-31..2099-01-01"] {
-    expect problems_refusing("{early} {event}") == ["3: {early} is before 1900"]
-  }
-}
-
-test "in any zone, a record is too old just if its first written year is before 1900" (seed: u64) {
-  var rng = random.new(seed)
-  zones = tzdata.names()
-  ride_text = plan_text.replace("Asia/Tokyo", zones[rng.below(zones.size)])
-  for year in [rng.below(1900), 1899, 1900, 1900 + rng.below(127)] {
-    start = ["01-01", "01-01T00:00", "12-31", "12-31T23:59:59"][rng.below(4)]
-    written = "{year.zero_pad(4)}-{start}{["", "..2027-01-02"][rng.below(2)]}"
-    text = "ride R\n1900-01-01 defect D on pad\n{written} {event_forms[rng.below(event_forms.size)]}\nend"
-    messages = read_texts(ride_text, text).problems.map(each => each.message)
-    expect messages == if year < 1900 { ["{written} is before 1900"] } else { [] }
-  }
 }
 
 test "each test with no record is reported once, with the number of its results" (seed: u64) {

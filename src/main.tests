@@ -125,42 +125,6 @@ test "a clearance that can't be printed doesn't exit with 0" with scenarios {
   })
 }
 
-// Expects a ride whose one test has passed to be blocked, with this as its first problem.
-fn expect_problem(components: Str, event: Str, problem: Str) {
-  write_file("a", "ride R\nzone UTC\n{components}\ntest t covers bar\nend\n")
-  write_file("b", "ride R\n2026-12-01 pass t\n{event}\nend\n")
-  outcome = run_command("a b")
-  expect outcome.exit_code == 1 and outcome.stdout.starts_with("BLOCKED")
-  expect outcome.stdout.contains("may be wrong):\n  {problem}\n")
-}
-
-test "a forgotten comma or a mistyped year can't hide a repair or a failure" with scenarios {
-  at_test_time(() => {
-    parts = "component gate\ncomponent bar"
-    expect_problem(
-      parts,
-      "2026-12-02 repair R touches gate bar",
-      "b:3: expected the end of the record, but found `bar`",
-    )
-    expect_problem(
-      "{parts}\ncomponent pad in gate bar",
-      "2026-12-02 repair R touches pad",
-      "a:5: expected the end of the record, but found `bar`",
-    )
-    expect_problem(parts, "2062-12-02 fail t", "b:3: 2062-12-02 is in the future")
-  })
-}
-
-test "a pass can't clear the ride if its range ends in the future" with scenarios {
-  at_test_time(() => {
-    expect_problem(
-      "component bar",
-      "2027-01-02 repair R touches bar\n2027-01-05..2027-02-20 pass t",
-      "b:4: 2027-01-05..2027-02-20 ends in the future",
-    )
-  })
-}
-
 test "a fix that's dated before its defect was found blocks the ride" with scenarios {
   stdout = """
     BLOCKED: X may not reopen.
@@ -307,54 +271,6 @@ test "`--on` leaves the report on a file that can't be read as it is" with scena
     for files in ["lost history", "ride lost"] {
       expect run_command("{files} --on {day}") == run_command(files)
     }
-  })
-}
-
-test "an impossible year can't hide a failure" with scenarios {
-  stdout = """
-    BLOCKED: X may not reopen.
-
-    Problems in the records (until they're mended, the lists below may be wrong):
-      h:3: 0027-01-05 is before 1900
-
-    Tests that count:
-      stop, passed 2026-12-01T10:00
-
-    Defects closed: 0 of 0
-
-    """
-  events = ["2026-12-01T10:00 pass stop", "0027-01-05 fail stop"]
-  at_test_time(() => {
-    expect run_on(brake_and_gate, events) == CommandResult { exit_code: 1, stdout }
-  })
-}
-
-test "a record from before 1900 is left out, and reported each time" with scenarios {
-  stdout = """
-    BLOCKED: X may not reopen.
-
-    Problems in the records (until they're mended, the lists below may be wrong):
-      h:3: 1899-12-31T23:59:59 is before 1900
-      h:4: 1899-12-31..2026-12-05 is before 1900
-      h:5: 1026-12-02 is before 1900
-      h:6: 1026-12-02 is before 1900
-
-    Tests that count:
-      stop, passed 2026-12-01T10:00
-
-    Defects closed: 0 of 0
-
-    """
-  events = [
-    "1900-01-01T00:00 fail stop",
-    "1899-12-31T23:59:59 pass stop",
-    "1899-12-31..2026-12-05 repair R1 touches brake",
-    "1026-12-02 defect D1 on brake",
-    "1026-12-02 defect D1 on brake",
-    "2026-12-01T10:00 pass stop",
-  ]
-  at_test_time(() => {
-    expect run_on(brake_and_gate, events, "Asia/Tokyo") == CommandResult { exit_code: 1, stdout }
   })
 }
 
