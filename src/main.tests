@@ -1,6 +1,6 @@
-// These tests run the real main on a simulated machine.
+// The example, the command line and the exit codes. Each rule's own tests are in src/tests.
 import server/scenarios { CommandResult, move_clock, run_command, start_command, write_file }
-import ./tests/helpers/command { at_test_time, brake_and_gate, daily_stop, run_on, write_records }
+import ./tests/helpers/command { at_test_time, daily_stop, write_records }
 import ./tests/helpers/records { read_texts }
 
 const ride_file: [u8] = embed "../example/thunder-run.ride"
@@ -125,101 +125,6 @@ test "a clearance that can't be printed doesn't exit with 0" with scenarios {
   })
 }
 
-test "a fix that's dated before its defect was found blocks the ride" with scenarios {
-  stdout = """
-    BLOCKED: X may not reopen.
-
-    Problems in the records (until they're mended, the lists below may be wrong):
-      h:5: R2 fixes D1, but is dated before it was found
-
-    Tests that count:
-      stop, passed 2026-12-01T10:00
-
-    Defects closed: 1 of 1
-
-    """
-  events = [
-    "2026-12-01T08:00 defect D1 on brake",
-    "2026-12-01T09:00 repair R1 touches brake fixes D1",
-    "2026-12-01T10:00 pass stop",
-    "2026-01-04T09:00 repair R2 touches brake fixes D1",
-  ]
-  at_test_time(() => {
-    expect run_on(brake_and_gate, events) == CommandResult { exit_code: 1, stdout }
-  })
-}
-
-test "a fix that's too close to tell doesn't, and nor does finished work on a gate" with scenarios {
-  stdout = """
-    CLEARED: X may reopen.
-
-    Tests that count:
-      stop, passed 2026-12-02T10:00
-
-    Defects closed: 1 of 1
-
-    """
-  events = [
-    "2026-12-01T08:00 defect D1 on brake",
-    "2026-12-01 repair R1 touches brake fixes D1",
-    "2026-12-02T09:00 repair R2 touches brake fixes D1",
-    "2026-12-02T10:00 pass stop",
-    "2026-12-03..2026-12-04 repair R3 touches gate",
-  ]
-  at_test_time(() => {
-    expect run_on(brake_and_gate, events) == CommandResult { exit_code: 0, stdout }
-  })
-}
-
-test "a repair that isn't finished blocks the ride, though no test covers it" with scenarios {
-  stdout = """
-    BLOCKED: X may not reopen.
-
-    Repairs not finished:
-      R1 to gate (2027-01-05..2099-02-01)
-
-    Tests that count:
-      stop, passed 2027-01-05T10:00
-
-    Defects closed: 0 of 0
-
-    """
-  events = ["2027-01-05T10:00 pass stop", "2027-01-05..2099-02-01 repair R1 touches gate"]
-  at_test_time(() => {
-    expect run_on(brake_and_gate, events) == CommandResult { exit_code: 1, stdout }
-  })
-}
-
-test "unfinished repairs are listed as they were written, and undermine tests" with scenarios {
-  stdout = """
-    BLOCKED: X may not reopen.
-
-    Repairs not finished:
-      R2 to fence, gate (2027-01-05..2099-02-01): "new latch"
-      R1 to gate, brake (2027-01-04..2099-01-01)
-
-    Open defects:
-      D1 on brake, found 2027-01-03
-        - it needs a pass that counts, from stop
-
-    Tests still needed:
-      stop, whose pass (2027-01-02T10:00) doesn't count
-        - repair R1 to brake (2027-01-04..2099-01-01) came after that pass
-
-    Defects closed: 0 of 1
-
-    """
-  events = [
-    "2027-01-02T10:00 pass stop",
-    "2027-01-03 defect D1 on brake",
-    `2027-01-05..2099-02-01 repair R2 touches fence, gate "new latch"`,
-    "2027-01-04..2099-01-01 repair R1 touches gate, brake fixes D1",
-  ]
-  at_test_time(() => {
-    expect run_on(brake_and_gate, events) == CommandResult { exit_code: 1, stdout }
-  })
-}
-
 fn expect_on_refused(arguments: Str) {
   outcome = run_command(arguments)
   expect outcome.exit_code == 2 and outcome.stdout == "" and outcome.stderr.contains("--on")
@@ -271,128 +176,5 @@ test "`--on` leaves the report on a file that can't be read as it is" with scena
     for files in ["lost history", "ride lost"] {
       expect run_command("{files} --on {day}") == run_command(files)
     }
-  })
-}
-
-test "one mistyped test doesn't bury the report in its results" with scenarios {
-  stdout = """
-    BLOCKED: X may not reopen.
-
-    Problems in the records (until they're mended, the lists below may be wrong):
-      r:6: expected an interval, such as `every 7 days`
-      h:3: there's no record of test `walk` (3 results)
-
-    Tests that count:
-      stop, passed 2026-12-01T10:00
-
-    Defects closed: 0 of 0
-
-    """
-  plan: List<Text> = [
-    "component brake",
-    "component gate",
-    "test stop covers brake",
-    "test walk covers gate every 7 dys",
-  ]
-  events = [
-    "2026-12-01T10:00 pass stop",
-    "2026-12-03 pass walk",
-    "2026-12-01 fail walk",
-    "2026-12-02 pass walk",
-  ]
-  at_test_time(() => {
-    expect run_on(plan, events) == CommandResult { exit_code: 1, stdout }
-  })
-}
-
-test "a test with no record is reported once, but a component each time" with scenarios {
-  stdout = """
-    BLOCKED: X may not reopen.
-
-    Problems in the records (until they're mended, the lists below may be wrong):
-      h:2: 2098-12-01 is in the future
-      h:3: there's no record of test `old` (2 results)
-      h:4: there's no record of component `gaet`
-      h:5: there's no record of test `stpo`
-      h:7: there's no record of component `gaet`
-
-    Tests that count:
-      stop, passed 2026-12-01T10:00
-
-    Defects closed: 0 of 0
-
-    """
-  events = [
-    "2098-12-01 pass old",
-    "2026-11-01 pass old",
-    "2026-11-02 repair R1 touches gaet",
-    "2026-11-03 fail stpo",
-    "2026-11-01 pass old",
-    "2026-11-04 repair R2 touches gaet",
-    "2026-12-01T10:00 pass stop",
-  ]
-  at_test_time(() => {
-    expect run_on(brake_and_gate, events) == CommandResult { exit_code: 1, stdout }
-  })
-}
-
-test "a problem shows invisible and control characters by their codes" with scenarios {
-  stdout = """
-    BLOCKED: X may not reopen.
-
-    Problems in the records (until they're mended, the lists below may be wrong):
-      h:3: there's no record of test `stop<U+00A0>`
-      h:4: `<U+FEFF>2026-12-03` isn't a time, such as 2027-01-05 or 2027-01-05T14:30
-      h:5: the line has a control character, <U+200F>
-
-    Tests that count:
-      stop, passed 2026-12-01T10:00
-
-    Defects closed: 0 of 0
-
-    """
-  events = [
-    "2026-12-01T10:00 pass stop",
-    "2026-12-02 fail stop\u{a0}",
-    "\u{feff}2026-12-03 pass stop",
-    "2026-12-04 pass stop \"ok\u{200f} \u{7}\"",
-  ]
-  at_test_time(() => {
-    expect run_on(brake_and_gate, events) == CommandResult { exit_code: 1, stdout }
-  })
-}
-
-test "so does one in the ride file, but notes and visible letters stay as they are" with scenarios {
-  stdout = """
-    BLOCKED: X may not reopen.
-
-    Problems in the records (until they're mended, the lists below may be wrong):
-      r:6: there's no record of component `<U+200B>brake<U+200B>`
-      h:4: there's no record of test `arrêt`
-
-    Open defects:
-      D1 on gate, found 2026-12-02: "gap of 3\u{a0}mm"
-        - it hasn't been repaired
-        - no test covers its component
-
-    Tests that count:
-      stop, passed 2026-12-01T10:00
-
-    Defects closed: 0 of 1
-
-    """
-  plan: List<Text> = [
-    "component brake",
-    "component gate",
-    "test stop covers brake",
-    "component pad in \u{200b}brake\u{200b}",
-  ]
-  events = [
-    "2026-12-01T10:00 pass stop",
-    "2026-12-02 defect D1 on gate \"gap of 3\u{a0}mm\"",
-    "2026-12-03 pass arrêt",
-  ]
-  at_test_time(() => {
-    expect run_on(plan, events) == CommandResult { exit_code: 1, stdout }
   })
 }
