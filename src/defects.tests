@@ -22,7 +22,7 @@ test "a repair and then a covering pass close a defect" {
   expect repaired_pad([test_of(each(pad, brakes, train), [hour(3)])]).is_closed
 }
 
-test "the pass has to be certainly after the repair" {
+test "a pass only closes a defect if it's certainly after the repair" {
   found = repaired_pad([test_of(pad, [each(hour(1), hour(2), between(2, 3))])])
   expect not found.is_closed and found.retest is :needed
 }
@@ -84,7 +84,7 @@ test "a defect only waits for tests if it was repaired, and tested after all of 
   expect waiting([defect_on(seat, hour(1), [0])]) == [false]
 }
 
-test "every covering test has to have passed since, and a closed defect doesn't wait" {
+test "a defect only waits for tests if it's open, and each covering test passed after its fixes" {
   failed = test_of(pad, [hour(3)], [hour(5)])
   expect repaired_pad([failed, test_of(train, [hour(4), hour(1)])]).only_waits_for_tests
   expect repaired_pad([failed, test_of(seat, [])]).only_waits_for_tests

@@ -46,7 +46,7 @@ test "the example is blocked" with scenarios {
   })
 }
 
-test "it's cleared once the needed tests have passed" with scenarios {
+test "the example is cleared once its needed tests have passed" with scenarios {
   with_example(() => {
     outcome = run_command("ride retested")
     expect outcome.exit_code == 0 and outcome.stderr == ""

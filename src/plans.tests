@@ -51,7 +51,7 @@ test "components can't be inside themselves" {
     == ["5: components are inside each other in a circle: a, b"]
 }
 
-test "a word that's left over is a problem, in every kind of record" {
+test "a word that's left over is a problem, in every kind of record in the ride file" {
   record = each(
     "zone UTC",
     "component pad",

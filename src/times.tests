@@ -55,7 +55,7 @@ test "a time's day is the one that's written first" {
   expect in_new_york(written)?.day == time.Date.of(2027, 1, 5)
 }
 
-test "anything else isn't a time" {
+test "only a real day, minute or second, or a range of two, is a time" {
   written = each(
     "",
     "yesterday",
@@ -129,7 +129,7 @@ test "in every zone, a time lasts from when the clocks first show it until they 
   })
 }
 
-test "a backward range isn't a time in the hour that's skipped either" {
+test "a backward range isn't a time, even in an hour that the clocks skip" {
   expect in_new_york("2026-03-08T02:50..2026-03-08T{each("01:55", "02:10")}") is none
 }
 

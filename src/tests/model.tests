@@ -470,7 +470,7 @@ test "a random ride gets the model's verdict" (seed: u64) {
   _ = compare(random_world(edit rng), edit rng)
 }
 
-test "so do 3,000 fixed ones, with enough cleared of defects, and enough defects that only wait" {
+test "3,000 fixed rides get the model's verdict, with enough defects that close or only wait" {
   set_time_limit(120s)
   var rng = random.new(1), cleared_of_defects = 0, waiting = 0
   for _ in 0..3000 {
@@ -483,12 +483,12 @@ test "so do 3,000 fixed ones, with enough cleared of defects, and enough defects
   expect waiting >= 100
 }
 
-test "so does a random ride whose tests fall due" (seed: u64) {
+test "a random ride whose tests fall due gets the model's verdict" (seed: u64) {
   var rng = random.new(seed)
   _ = compare(random_aging_world(edit rng), edit rng)
 }
 
-test "so do 3,000 fixed ones, with enough on a last good day, and enough on the day after" {
+test "3,000 fixed rides get the model's verdict, with enough on a last good day or the next" {
   set_time_limit(120s)
   var rng = random.new(1), cleared_on_last_day = 0, just_run_out = 0
   for _ in 0..3000 {
@@ -503,7 +503,7 @@ test "so do 3,000 fixed ones, with enough on a last good day, and enough on the 
   expect just_run_out >= 100
 }
 
-test "so does a random ride with many failures around a pass" (seed: u64) {
+test "a random ride with many failures around a pass gets the model's verdict" (seed: u64) {
   var rng = random.new(seed)
   var world = random_world(edit rng)
   world.runs = List.filled_by(2 + rng.below(12), at => Run {

@@ -44,7 +44,7 @@ test "a record needs a time that has come, and a kind" {
     == ["2: expected `defect`, `repair`, `pass` or `fail`, but found `failed`"]
 }
 
-test "a word that's left over is a problem, in every kind of record" {
+test "a word that's left over is a problem, in every kind of record in the history" {
   event = each(event_forms)
   expect problems_in(["2027-01-01 defect D on pad", "2027-01-02 {event}"]).is_empty()
   expect problems_refusing("2027-01-02 {event} seat")

@@ -74,7 +74,7 @@ fn is_refused_at(source: Source, lines: [Text], number: Int) -> Bool {
     and ride.problems.any(problem => problem.source == source and problem.line == number)
 }
 
-test "the ride is cleared as it's written" {
+test "the ride with every form of record is cleared if it has no slip" {
   expect judge(ride_with(:ride_file, ride_lines)).is_cleared
 }
 
