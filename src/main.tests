@@ -178,3 +178,11 @@ test "`--on` leaves the report on a file that can't be read as it is" with scena
     }
   })
 }
+
+test "a file that can't be read is reported ahead of an `--on` that's past" with scenarios {
+  stdout = "BLOCKED: the records can't be read.\n\n  \"lost\": no such file or folder\n"
+  at_test_time(() => {
+    write_records(["component brake", "component gate", "test stop covers brake"], [])
+    expect run_command("r lost --on 2020-01-01") == CommandResult { exit_code: 1, stdout }
+  })
+}

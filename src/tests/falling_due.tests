@@ -252,3 +252,21 @@ test "`--on` doesn't take planned work for done work" with scenarios {
     expect run_command("r h --on 2099-01-01") == CommandResult { exit_code: 1, stdout }
   })
 }
+
+test "of the passes that count, the one that's good for longest is shown" with scenarios {
+  stdout = """
+    CLEARED: X may reopen.
+    This holds through 2120-03-07, unless the records change.
+
+    Tests that count:
+      stop, passed 2020-03-08T00:10, good through 2120-03-07
+
+    Defects closed: 0 of 0
+
+    """
+  plan: List<Text> = ["component brake", "test stop covers brake every 100 years"]
+  events = ["2020-03-07T23:45 pass stop", "2020-03-08T00:10 pass stop"]
+  at_test_time(() => {
+    expect run_on(plan, events, "America/Havana") == CommandResult { exit_code: 0, stdout }
+  })
+}

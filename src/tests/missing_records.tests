@@ -1,7 +1,7 @@
 // A name in the history that has no record blocks the ride. A test's is only reported once.
 import random
-import server/scenarios { CommandResult }
-import ./helpers/command { at_test_time, brake_and_gate, run_on }
+import server/scenarios { CommandResult, run_command, write_file }
+import ./helpers/command { at_test_time, brake_and_gate, run_on, write_records }
 import ./helpers/histories { plan_text, problems_in }
 import ./helpers/records { read_texts }
 
@@ -120,5 +120,65 @@ test "a test with no record is reported once, but a component each time" with sc
   ]
   at_test_time(() => {
     expect run_on(brake_and_gate, events) == CommandResult { exit_code: 1, stdout }
+  })
+}
+
+test "a defect stays open if no test covers it, or its dependency has no record" with scenarios {
+  stdout = """
+    BLOCKED: X may not reopen.
+
+    Problems in the records (until they're mended, the lists below may be wrong):
+      h:3: there's no record of defect `D9`
+
+    Open defects:
+      D1 on brake, found 2026-12-01
+        - no test covers its component
+      D2 on pad, found 2026-12-02
+        - it depends on a defect that has no record
+
+    Tests that count:
+      wear, passed 2026-12-04
+
+    Defects closed: 0 of 2
+
+    """
+  plan: List<Text> = ["component brake", "component pad in brake", "test wear covers pad"]
+  events = [
+    "2026-12-01 defect D1 on brake",
+    "2026-12-02 defect D2 on pad depends-on D9",
+    "2026-12-03 repair R1 touches pad fixes D1, D2",
+    "2026-12-04 pass wear",
+  ]
+  at_test_time(() => {
+    expect run_on(plan, events) == CommandResult { exit_code: 1, stdout }
+  })
+}
+
+test "the ride file's problems are listed before the history's" with scenarios {
+  stdout = """
+    BLOCKED: X may not reopen.
+
+    Problems in the records (until they're mended, the lists below may be wrong):
+      r:4: components are inside each other in a circle: car, train
+      r:6: there's no record of component `bell`
+      h: it doesn't finish with `end`, so records may be missing
+      h: it's the history of `Y`, and not of `X`
+
+    Tests that count:
+      stop, passed 2026-12-01T10:00
+
+    Defects closed: 0 of 0
+
+    """
+  plan: List<Text> = [
+    "component brake",
+    "component car in train",
+    "component train in car",
+    "test stop covers brake, bell",
+  ]
+  at_test_time(() => {
+    write_records(plan, [])
+    write_file("h", "ride Y\n2026-12-01T10:00 pass stop\n")
+    expect run_command("r h") == CommandResult { exit_code: 1, stdout }
   })
 }

@@ -1,4 +1,5 @@
-// A fix has to touch its defect and can't be dated before it, and every repair has to be finished.
+// A fix has to touch its defect and can't be dated before it. Every repair has to be finished, and
+// undermines the passes that may be earlier.
 import server/scenarios { CommandResult }
 import ./helpers/command { at_test_time, brake_and_gate, run_on }
 import ./helpers/histories { problems_in }
@@ -122,5 +123,65 @@ test "unfinished repairs are listed as they were written, and undermine tests" w
   ]
   at_test_time(() => {
     expect run_on(brake_and_gate, events) == CommandResult { exit_code: 1, stdout }
+  })
+}
+
+test "an assembly that only shares a part undermines a test, but can't fix a defect"
+    with scenarios {
+  stdout = """
+    BLOCKED: X may not reopen.
+
+    Problems in the records (until they're mended, the lists below may be wrong):
+      h:5: R1 fixes D1, but doesn't touch its component `brake`
+
+    Open defects:
+      D1 on brake, found 2026-12-02
+        - it hasn't been repaired
+        - it needs a pass after a repair, from stop
+
+    Tests still needed:
+      stop, whose pass (2026-12-01T10:00) doesn't count
+        - repair R1 to controls (2026-12-03) came after that pass
+
+    Tests that count:
+      wear, passed 2026-12-01T10:30
+
+    Defects closed: 0 of 1
+
+    """
+  plan: List<Text> = [
+    "component brake",
+    "component controls",
+    "component sensor in brake, controls",
+    "component pad in brake",
+    "test stop covers brake",
+    "test wear covers pad",
+  ]
+  events = [
+    "2026-12-01T10:00 pass stop",
+    "2026-12-01T10:30 pass wear",
+    "2026-12-02 defect D1 on brake",
+    "2026-12-03 repair R1 touches controls fixes D1",
+  ]
+  at_test_time(() => {
+    expect run_on(plan, events) == CommandResult { exit_code: 1, stdout }
+  })
+}
+
+test "a repair in the hour that the clocks repeat undermines a pass in that hour" with scenarios {
+  stdout = """
+    BLOCKED: X may not reopen.
+
+    Tests still needed:
+      stop, whose pass (2026-11-01T01:50) doesn't count
+        - repair R1 to brake (2026-11-01T01:10) can't be put in order with that pass
+
+    Defects closed: 0 of 0
+
+    """
+  plan: List<Text> = ["component brake", "component gate", "test stop covers brake"]
+  events = ["2026-11-01T01:10 repair R1 touches brake", "2026-11-01T01:50 pass stop"]
+  at_test_time(() => {
+    expect run_on(plan, events, "America/New_York") == CommandResult { exit_code: 1, stdout }
   })
 }

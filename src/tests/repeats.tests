@@ -310,3 +310,35 @@ test "repeats are counted with `--on`" with scenarios {
     expect run_command("r h --on 2099-01-01") == CommandResult { exit_code: 0, stdout }
   })
 }
+
+test "a refused line's repeats are skipped, with their defects in any order" with scenarios {
+  stdout = """
+    BLOCKED: X may not reopen.
+
+    Problems in the records (until they're mended, the lists below may be wrong):
+      h:6: there's already a repair called `R1`
+      h:8: there's already a defect called `D1`
+
+    Tests that count:
+      stop, passed 2026-12-01T10:00
+
+    Defects closed: 2 of 2
+    Repeated lines skipped: 3
+
+    """
+  plan: List<Text> = ["component brake", "component gate", "test stop covers brake"]
+  events = [
+    "2026-12-01T08:00 defect D1 on brake",
+    "2026-12-01T08:00 defect D2 on brake",
+    "2026-12-01T09:00 repair R1 touches brake, gate fixes D1, D2",
+    "2026-12-01T09:00 repair R1 touches brake, gate fixes D2, D1",
+    "2026-12-01T09:00 repair R1 touches gate, brake fixes D1, D2",
+    "2026-12-01T09:00 repair R1 touches gate, brake fixes D2, D1",
+    "2026-12-01T08:00:00 defect D1 on brake",
+    `2026-12-01T08:00:00 defect D1 on brake "again"`,
+    "2026-12-01T10:00 pass stop",
+  ]
+  at_test_time(() => {
+    expect run_on(plan, events) == CommandResult { exit_code: 1, stdout }
+  })
+}
