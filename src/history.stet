@@ -21,9 +21,16 @@ import ./times { When }
 const first_year = 1900
 
 // These three are records as they were written, with their names not yet looked up.
-data DefectLine { line: Int, when: When, component: Text, depends_on: List<Text>, note: Text }
-data RepairLine { line: Int, when: When, touches: List<Text>, fixes: List<Text>, note: Text }
-data ResultLine { line: Int, when: When, test: Text, has_passed: Bool }
+data DefectLine {
+  line_number: Int,
+  when: When,
+  component: Text,
+  depends_on: List<Text>,
+  note: Text,
+}
+
+data RepairLine { line_number: Int, when: When, touches: List<Text>, fixes: List<Text>, note: Text }
+data ResultLine { line_number: Int, when: When, test: Text, has_passed: Bool }
 
 // What a defect or a repair says, apart from its name and its note. A repeat has to match in all of
 // this. Skipping a line with another time or other defects could hide a later repair, or a link to
@@ -117,7 +124,7 @@ pub fn read_ride(plan: Plan, text: Str, now: Moment) -> Ride {
   }
 
   defects = in_dependency_order(as_written, history, edit problems)
-  problems.sort_by(each => (Int(each.source), each.line else 0))
+  problems.sort_by(each => (Int(each.source), each.line_number else 0))
   ride = Ride {
     name: plan.name,
     read_at: now,
@@ -159,7 +166,7 @@ fn history_of(
     }
 
     history.add(record, clocks, now) catch mistake {
-      problems.push(problem(record.number, mistake.message))
+      problems.push(problem(record.line_number, mistake.message))
     }
   }
 
@@ -177,7 +184,7 @@ fn History.add(edit self, record: Record, clocks: Zone, now: Moment) {
     @named_lines() == (old self).named_lines() + Int(is_defect_or_repair(record.content))
   }
 
-  var line = Line.parse(record)
+  var line = Line.parse(record.content)
   written = line.word("a time")
   when = times.parse(written, clocks) else fail Mistake {
     message: "`{written}` isn't a time, such as 2027-01-05 or 2027-01-05T14:30",
@@ -196,7 +203,13 @@ fn History.add(edit self, record: Record, clocks: Zone, now: Moment) {
     component = line.word("a component")
     depends_on = line.list_after("depends-on", "a defect")
     line.finish()
-    defect = DefectLine { line: line.number, when, component, depends_on, note: line.note }
+    defect = DefectLine {
+      line_number: record.line_number,
+      when,
+      component,
+      depends_on,
+      note: line.note,
+    }
 
     // A line may repeat the first of its name, or one that was refused, for which `add` is false.
     if @defects.get(name) is some(first)
@@ -212,7 +225,7 @@ fn History.add(edit self, record: Record, clocks: Zone, now: Moment) {
     touches = line.list("a component")
     fixes = line.list_after("fixes", "a defect")
     line.finish()
-    repair = RepairLine { line: line.number, when, touches, fixes, note: line.note }
+    repair = RepairLine { line_number: record.line_number, when, touches, fixes, note: line.note }
     if @repairs.get(name) is some(first)
         and (repair.repeats(first) or not @refused_repairs.add((name, repair.gist()))) {
       prove if @has_refused_none() { says_repair_line(record.content, name, first, clocks, now) }
@@ -234,7 +247,7 @@ fn History.add(edit self, record: Record, clocks: Zone, now: Moment) {
       fail Mistake { message: "{written} ends in the future" }
     }
 
-    @results.push(ResultLine { line: line.number, when, test, has_passed })
+    @results.push(ResultLine { line_number: record.line_number, when, test, has_passed })
   }
 }
 
@@ -245,12 +258,13 @@ fn tests_of(plan: Plan, history: History, edit problems: List<Problem>) -> List<
   claim if problems.size == 0 { keep_results(result, history.results) }
 
   // Each test with no record adds one problem, on the line of its first result.
-  claim problems.map(each => each.line)
-    == (old problems).map(each => each.line) + first_lines_of_unknown_tests(plan, history.results)
+  claim problems.map(each => each.line_number)
+    == (old problems).map(each => each.line_number)
+      + first_lines_of_unknown_tests(plan, history.results)
 
   var tests = plan.tests.values(), unknown = Map<Text, UnknownTest>()
   for done, run in history.results {
-    invariant unknown.values().map(each => some(each.first_line))
+    invariant unknown.values().map(each => some(each.line_number))
       == first_lines_of_unknown_tests(plan, history.results[..done])
     invariant every name: Text {
       unknown.has(name)
@@ -261,7 +275,8 @@ fn tests_of(plan: Plan, history: History, edit problems: List<Problem>) -> List<
     invariant if unknown.size == 0 { keep_results(tests, history.results[..done]) }
 
     at = plan.tests.position(run.test) else {
-      unknown.get_or_insert(run.test, UnknownTest { first_line: run.line }).results += 1
+      unknown.get_or_insert(run.test, UnknownTest { line_number: run.line_number }).results += 1
+
       continue
     }
 
@@ -272,11 +287,11 @@ fn tests_of(plan: Plan, history: History, edit problems: List<Problem>) -> List<
   tests
 }
 
-// A test that has results, but no record.
-data UnknownTest { first_line: Int, results: Int = 0 }
+// A test that has results, but no record. The line is that of its first result.
+data UnknownTest { line_number: Int, results: Int = 0 }
 
 fn unknown_test_problem(name: Str, test: UnknownTest) -> Problem {
-  var found = no_record(test.first_line, "test", name)
+  var found = no_record(test.line_number, "test", name)
   if test.results > 1 { found.message += " ({test.results} results)" }
   found
 }
@@ -289,7 +304,7 @@ fn repairs_of(plan: Plan, history: History, edit problems: List<Problem>) -> Lis
   history.repairs.map((name, repair) => Repair {
     name,
     when: repair.when,
-    touches: find_components(plan, repair.touches, repair.line, edit problems),
+    touches: find_components(plan, repair.touches, repair.line_number, edit problems),
     touches_as_written: repair.touches.join(", "),
     note: repair.note,
   })
@@ -317,11 +332,11 @@ fn defects_of(plan: Plan, history: History, edit problems: List<Problem>) -> Lis
     }
 
     written = history.defects.value_at(at)
-    depends_on = history.find_defects(written.depends_on, written.line, edit problems)
+    depends_on = history.find_defects(written.depends_on, written.line_number, edit problems)
     defects.push(Defect {
       name: history.defects.key_at(at),
       when: written.when,
-      component: find_component(plan, written.component, written.line, edit problems),
+      component: find_component(plan, written.component, written.line_number, edit problems),
       fixes: [],
       has_missing_dependency: depends_on.size < written.depends_on.size,
       depends_on,
@@ -372,18 +387,18 @@ fn add_fixes(
         history.are_fixed_by(defects, repair_at, written.fixes[..named])
       }
 
-      at = history.find_defect(name, written.line, edit problems) else continue
+      at = history.find_defect(name, written.line_number, edit problems) else continue
       if defects[at].component is some(part) and not work.is_on(plan, part) {
         part_name = plan.components.list[part].name
         message = "{repair.name} fixes {name}, but doesn't touch its component `{part_name}`"
-        problems.push(problem(written.line, message))
+        problems.push(problem(written.line_number, message))
         continue
       }
 
       // One of the dates is mistyped, so the work may really be later than any pass.
       if repair.when.is_before(defects[at].when) {
         message = "{repair.name} fixes {name}, but is dated before it was found"
-        problems.push(problem(written.line, message))
+        problems.push(problem(written.line_number, message))
       }
 
       defects[at].fixes.push(repair_at)
@@ -423,8 +438,8 @@ fn in_dependency_order(
   sorted = ordering.of(defects.map(defect => defect.depends_on))
   for circle in sorted.circles {
     names = circle.map(at => defects[at].name).join(", ")
-    line = history.defects.value_at(circle[0]).line
-    problems.push(problem(line, "defects depend on each other in a circle: {names}"))
+    line_number = history.defects.value_at(circle[0]).line_number
+    problems.push(problem(line_number, "defects depend on each other in a circle: {names}"))
   }
 
   sorted.order.map(at => Defect {
@@ -436,42 +451,44 @@ fn in_dependency_order(
 fn find_components(
   plan: Plan,
   names: [Text],
-  line: Int,
+  line_number: Int,
   edit problems: List<Problem>,
 ) -> List<Size> {
   proved require plan.is_ready()
   claim problems.size >= old problems.size
   claim if problems.size == 0 { are_named(plan.components, result, names) }
 
-  names.filter_map(name => find_component(plan, name, line, edit problems))
+  names.filter_map(name => find_component(plan, name, line_number, edit problems))
 }
 
-fn find_component(plan: Plan, name: Str, line: Int, edit problems: List<Problem>) -> Size? {
+fn find_component(plan: Plan, name: Str, line_number: Int, edit problems: List<Problem>) -> Size? {
   if plan.component_positions.get(name) is some(at) { return at }
-  problems.push(no_record(line, "component", name))
+  problems.push(no_record(line_number, "component", name))
   none
 }
 
 fn History.find_defects(
   self,
   names: [Text],
-  line: Int,
+  line_number: Int,
   edit problems: List<Problem>,
 ) -> List<Size> {
   claim problems.size >= old problems.size
   claim if problems.size == 0 { @are_at(names, result) }
 
-  names.filter_map(name => @find_defect(name, line, edit problems))
+  names.filter_map(name => @find_defect(name, line_number, edit problems))
 }
 
-fn History.find_defect(self, name: Str, line: Int, edit problems: List<Problem>) -> Size? {
+fn History.find_defect(self, name: Str, line_number: Int, edit problems: List<Problem>) -> Size? {
   if @defects.position(name) is some(at) { return at }
-  problems.push(no_record(line, "defect", name))
+  problems.push(no_record(line_number, "defect", name))
   none
 }
 
-fn no_record(line: Int, kind: Str, name: Str) -> Problem {
-  problem(line, "there's no record of {kind} `{name}`")
+fn no_record(line_number: Int, kind: Str, name: Str) -> Problem {
+  problem(line_number, "there's no record of {kind} `{name}`")
 }
 
-fn problem(line: Int?, message: Str) -> Problem { Problem { source: :history_file, line, message } }
+fn problem(line_number: Int?, message: Str) -> Problem {
+  Problem { source: :history_file, line_number, message }
+}

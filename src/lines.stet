@@ -9,15 +9,10 @@ import ./rides { Problem, Source }
 pub data Mistake { message: Text }
 
 pub data File { ride_name: Text?, records: List<Record> }
-pub data Record { number: Int, content: Str }
+pub data Record { line_number: Int, content: Str }
 
-// One record, which is read a word at a time.
-pub type Line {
-  pub readonly number: Int,
-  pub readonly note: Str,
-  pub readonly words: List<Str>,
-  pub readonly at: Size = 0,
-}
+// What a record says, which is read a word at a time.
+pub type Line { pub readonly note: Str, pub readonly words: List<Str>, pub readonly at: Size = 0 }
   claim @at <= @words.size
 
 // Returns the ride's name and the lines that hold records. A line that's out of place becomes a
@@ -48,12 +43,12 @@ pub fn read_file(text: Str, source: Source, edit problems: List<Problem>) -> Fil
       every line in raw_lines[..index] { is_printable(line) }
     }
 
-    number = index + 1
+    line_number = index + 1
     {
       content = content_of(raw) else continue
       was_first = replace(edit is_first, false)
       if has_ended {
-        problems.push(Problem { source, line: number, message: "this is after `end`" })
+        problems.push(Problem { source, line_number, message: "this is after `end`" })
       }
 
       if content == "end" {
@@ -66,20 +61,24 @@ pub fn read_file(text: Str, source: Source, edit problems: List<Problem>) -> Fil
         name = content.words().list()[1..].join(" ")
         if not name.is_empty() { ride_name = name }
       } else {
-        records.push(Record { number, content })
+        records.push(Record { line_number, content })
       }
     } catch mistake {
-      problems.push(Problem { source, line: number, message: mistake.message })
+      problems.push(Problem { source, line_number, message: mistake.message })
     }
   }
 
   if ride_name is none {
-    problems.push(Problem { source, line: none, message: "it doesn't begin with `ride NAME`" })
+    problems.push(Problem {
+      source,
+      line_number: none,
+      message: "it doesn't begin with `ride NAME`",
+    })
   }
 
   if not has_ended {
     message = "it doesn't finish with `end`, so records may be missing"
-    problems.push(Problem { source, line: none, message })
+    problems.push(Problem { source, line_number: none, message })
   }
 
   File { ride_name, records }
@@ -106,11 +105,11 @@ fn content_of(raw: Str) -> Str? {
   if content.is_empty() or content.starts_with("#") { none } else { content }
 }
 
-pub fn Line.parse(record: Record) -> Line {
-  claim succeeds == has_nothing_after_note(record.content)
-  claim if succeeds { result.words == words_in(record.content) and result.at == 0 }
+pub fn Line.parse(content: Str) -> Line {
+  claim succeeds == has_nothing_after_note(content)
+  claim if succeeds { result.words == words_in(content) and result.at == 0 }
 
-  (unquoted, quoted) = record.content.cut('"')
+  (unquoted, quoted) = content.cut('"')
   (note, after) = (quoted else "\"").cut('"')
   if after != "" {
     fail Mistake { message: "a note goes last, inside one pair of quotes" }
@@ -127,7 +126,7 @@ pub fn Line.parse(record: Record) -> Line {
     prove words == before + piece.word_list()
   }
 
-  Line { number: record.number, note, words }
+  Line { note, words }
 }
 
 // Moves past `keyword` if it comes next.

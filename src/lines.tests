@@ -6,13 +6,17 @@ fn outcome(text: Str) -> Text {
   file = read_file(text, :ride_file, edit problems)
   for each in file.records {
     {
-      var line = Line.parse(each)
+      var line = Line.parse(each.content)
       line.keyword("has")
       names = line.list("a name")
       line.finish()
       records.push("{names.join("+")}({line.note})")
     } catch mistake {
-      problems.push(Problem { source: :ride_file, line: each.number, message: mistake.message })
+      problems.push(Problem {
+        source: :ride_file,
+        line_number: each.line_number,
+        message: mistake.message,
+      })
     }
   }
 

@@ -27,7 +27,7 @@ pub data Plan {
 
 // A component and the assemblies that it's in, or a test and the components that it covers.
 data Declaration {
-  line: Int,
+  line_number: Int,
   components: List<Text>,
   interval: Interval? = none,  // only for a test
 }
@@ -92,7 +92,7 @@ fn draft_of(records: [Record], edit problems: List<Problem>) -> Draft {
   for at, record in records {
     invariant if problems.size == 0 { draft.matches(contents[..at]) }
 
-    draft.add(record) catch mistake { problems.push(problem(record.number, mistake.message)) }
+    draft.add(record) catch mistake { problems.push(problem(record.line_number, mistake.message)) }
   }
 
   draft
@@ -101,7 +101,7 @@ fn draft_of(records: [Record], edit problems: List<Problem>) -> Draft {
 fn Draft.add(edit self, record: Record) {
   claim if succeeds { @extends(old self, record.content) }
 
-  var line = Line.parse(record)
+  var line = Line.parse(record.content)
   if line.accept("zone") {
     name = line.word("a time zone")
     line.finish()
@@ -114,7 +114,7 @@ fn Draft.add(edit self, record: Record) {
     assemblies = line.list_after("in", "an assembly")
     line.finish()
     add_new(edit @components, "component", name, Declaration {
-      line: line.number,
+      line_number: record.line_number,
       components: assemblies,
     })
   } else if line.accept("test") {
@@ -128,7 +128,7 @@ fn Draft.add(edit self, record: Record) {
       none
     }
 
-    declared = Declaration { line: line.number, components: covered, interval }
+    declared = Declaration { line_number: record.line_number, components: covered, interval }
     add_new(edit @tests, "test", name, declared)
   } else {
     fail line.expected("`zone`, `component` or `test`")
@@ -183,8 +183,8 @@ fn nest(declared: Map<Text, Declaration>, edit problems: List<Problem>) -> Compo
     invariant problems.size == known + done
 
     names = circle.map(at => "{declared.key_at(at)}").join(", ")
-    line = declared.value_at(circle[0]).line
-    problems.push(problem(line, "components are inside each other in a circle: {names}"))
+    line_number = declared.value_at(circle[0]).line_number
+    problems.push(problem(line_number, "components are inside each other in a circle: {names}"))
   }
 
   var list = List<Component>()
@@ -277,11 +277,13 @@ fn look_up(
     if find(name) is some(at) {
       found.push(at)
     } else {
-      problems.push(problem(declared.line, "there's no record of component `{name}`"))
+      problems.push(problem(declared.line_number, "there's no record of component `{name}`"))
     }
   }
 
   found
 }
 
-fn problem(line: Int?, message: Str) -> Problem { Problem { source: :ride_file, line, message } }
+fn problem(line_number: Int?, message: Str) -> Problem {
+  Problem { source: :ride_file, line_number, message }
+}

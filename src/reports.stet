@@ -136,7 +136,7 @@ fn problem_entry(problem: Problem, files: FileNames) -> Text {
     :history_file => files.history
   })
 
-  place = if problem.line is some(line) { "{file}:{line}" } else { file }
+  place = if problem.line_number is some(line_number) { "{file}:{line_number}" } else { file }
   entry("{place}: {show_invisible(problem.message)}", [])
 }
 

@@ -139,7 +139,7 @@ test "a full row of names has no comma at its end, and no empty row after it" {
 }
 
 test "a file's name can't add a line to the report" {
-  problem = Problem { source: :ride_file, line: 2, message: "a slip" }
+  problem = Problem { source: :ride_file, line_number: 2, message: "a slip" }
   expect problem_entry(problem, FileNames { ride: "a\nCLEARED", history: "b" })
     == "  a\u{fffd}CLEARED:2: a slip\n"
 }
@@ -149,7 +149,7 @@ test "of all that a line may hold, a problem shows just the invisible characters
   for code in u32(0)..0x20000 {
     c = Char.of(code) else continue
     if c != '\t' and c.is_unsafe_to_print() { continue }
-    problem = Problem { source: :ride_file, line: none, message: "{c}" }
+    problem = Problem { source: :ride_file, line_number: none, message: "{c}" }
     text = problem_entry(problem, FileNames { ride: "a", history: "b" })
     if text != "  a: {c}\n" { changed.push(text) }
   }
@@ -160,7 +160,7 @@ test "of all that a line may hold, a problem shows just the invisible characters
 }
 
 test "a file's name keeps its invisible characters" {
-  problem = Problem { source: :ride_file, line: 2, message: "a\u{a0}slip" }
+  problem = Problem { source: :ride_file, line_number: 2, message: "a\u{a0}slip" }
   expect problem_entry(problem, FileNames { ride: "my\u{a0}ride", history: "b" })
     == "  my\u{a0}ride:2: a<U+00A0>slip\n"
 }

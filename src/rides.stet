@@ -35,7 +35,7 @@ pub data Defect {
 pub type Source = ride_file | history_file
 
 // Something wrong with the records themselves. It has no line if it's about the whole file.
-pub data Problem { source: Source, line: Int?, message: Text }
+pub data Problem { source: Source, line_number: Int?, message: Text }
 
 pub data Ride {
   name: Text?,

@@ -22,7 +22,7 @@ test "a blocked verdict has each needed test and each open defect" {
 }
 
 test "a problem in the records blocks the ride, and so does having no tests" {
-  problem = Problem { source: :history_file, line: 1, message: "unreadable" }
+  problem = Problem { source: :history_file, line_number: 1, message: "unreadable" }
   expect not judge(Ride { ..sound_ride(), problems: [problem] }).is_cleared
   expect not judge(ride_with([], [])).is_cleared
 }

@@ -124,7 +124,7 @@ spec fn first_lines_of_unknown_tests(plan: Plan, results: [ResultLine]) -> [Int?
   last = results.last() else return []
   above = results[..results.size - 1]
   is_new = not plan.tests.has(last.test) and every run in above { run.test != last.test }
-  first_lines_of_unknown_tests(plan, above) + if is_new { [some(last.line)] } else { [] }
+  first_lines_of_unknown_tests(plan, above) + if is_new { [some(last.line_number)] } else { [] }
 }
 
 spec fn History.has_repairs(self, repairs: [Repair], components: Components) -> Bool {

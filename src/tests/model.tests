@@ -581,7 +581,7 @@ test "a slip in a random ride blocks it, and is reported with its line" (seed: u
   expect not judge(ride).is_cleared
   expect ride.problems.any(problem => {
     Int(problem.source) == file
-      and problem.line == at + 2
+      and problem.line_number == at + 2
       and not problem.message.contains("circle")
   })
 }
@@ -662,6 +662,6 @@ test "just the repeats are skipped, and each other line with a taken name is ref
   expect ride.repeats_skipped == repeats
   expect ride.problems
       .filter(each => each.message.contains("already"))
-      .filter_map(each => each.line)
+      .filter_map(each => each.line_number)
     == refused
 }

@@ -92,7 +92,7 @@ test "a repair is no repeat of a defect" {
   repair = "2027-01-01 repair A touches pad"
   ride = ride_adding([repair, "2027-01-01 defect A on seat", "2027-01-01 repair A touches seat"])
   expect ride.repairs.map(each => each.name) == ["R", "A"]
-  expect ride.problems.map(each => each.line else 0) == [7, 8]
+  expect ride.problems.map(each => each.line_number else 0) == [7, 8]
   expect ride.repeats_skipped == 0
 }
 
@@ -104,7 +104,7 @@ test "a line that can't be read or is in the future is a problem each time" {
     "2027-01-07 repair S touches pad",
   )
   ride = ride_adding([record, record])
-  expect ride.problems.map(each => each.line else 0) == [6, 7]
+  expect ride.problems.map(each => each.line_number else 0) == [6, 7]
   expect ride.repeats_skipped == 0
 }
 

@@ -71,7 +71,7 @@ fn ride_with(source: Source, lines: [Text]) -> Ride {
 fn is_refused_at(source: Source, lines: [Text], number: Int) -> Bool {
   ride = ride_with(source, lines)
   not judge(ride).is_cleared
-    and ride.problems.any(problem => problem.source == source and problem.line == number)
+    and ride.problems.any(problem => problem.source == source and problem.line_number == number)
 }
 
 test "the ride with every form of record is cleared if it has no slip" {

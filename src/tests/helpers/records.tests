@@ -20,5 +20,5 @@ pub fn read_texts(ride_text: Str, history_text: Str, now: Moment = test_time) ->
 
 // Each problem as `LINE: MESSAGE`, with 0 for the line of one that's about a whole file.
 pub fn numbered(problems: [Problem]) -> List<Text> {
-  problems.map(problem => "{problem.line else 0}: {problem.message}")
+  problems.map(problem => "{problem.line_number else 0}: {problem.message}")
 }
