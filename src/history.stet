@@ -263,7 +263,7 @@ fn tests_of(plan: Plan, history: History, edit problems: List<Problem>) -> List<
       + first_lines_of_unknown_tests(plan, history.results)
 
   var tests = plan.tests.values(), unknown = Map<Text, UnknownTest>()
-  for done, run in history.results {
+  for done, outcome in history.results {
     invariant unknown.values().map(each => some(each.line_number))
       == first_lines_of_unknown_tests(plan, history.results[..done])
     invariant every name: Text {
@@ -274,13 +274,19 @@ fn tests_of(plan: Plan, history: History, edit problems: List<Problem>) -> List<
 
     invariant if unknown.size == 0 { keep_results(tests, history.results[..done]) }
 
-    at = plan.tests.position(run.test) else {
-      unknown.get_or_insert(run.test, UnknownTest { line_number: run.line_number }).results += 1
+    at = plan.tests.position(outcome.test) else {
+      unknown.get_or_insert(outcome.test, UnknownTest {
+        line_number: outcome.line_number,
+      }).results += 1
 
       continue
     }
 
-    if run.has_passed { tests[at].passes.push(run.when) } else { tests[at].failures.push(run.when) }
+    if outcome.has_passed {
+      tests[at].passes.push(outcome.when)
+    } else {
+      tests[at].failures.push(outcome.when)
+    }
   }
 
   problems += unknown.map((name, test) => unknown_test_problem(name, test))

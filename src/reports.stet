@@ -17,7 +17,7 @@ pub data FileNames { ride: Str, history: Str }
 pub fn report(ride: Ride, verdict: Verdict, files: FileNames) -> Text {
   claim result.starts_with("CLEARED") == verdict.is_cleared
   claim if verdict.is_cleared and verdict.holds_through is some(last) {
-    result.contains(term_line(last))
+    result.contains(holds_through_line(last))
   }
 
   claim every at in verdict.unfinished_repairs { result.contains(repair_entry(ride.repairs[at])) }
@@ -37,14 +37,16 @@ pub fn report(ride: Ride, verdict: Verdict, files: FileNames) -> Text {
   on = verdict.on.map(day => " on {day}") else ""
   details = details_of(ride, verdict, files)
   if verdict.is_cleared {
-    term = verdict.holds_through.map(last => term_line(last)) else ""
-    "CLEARED: {name} may reopen{on}.\n{term}{details}"
+    holds_through = verdict.holds_through.map(last => holds_through_line(last)) else ""
+    "CLEARED: {name} may reopen{on}.\n{holds_through}{details}"
   } else {
     "BLOCKED: {name} may not reopen{on}.\n{details}"
   }
 }
 
-fn term_line(last: Date) -> Text { "This holds through {last}, unless the records change.\n" }
+fn holds_through_line(last: Date) -> Text {
+  "This holds through {last}, unless the records change.\n"
+}
 
 pub fn unreadable(reason: Str) -> Text {
   "BLOCKED: the records can't be read.\n\n  {printf.replace_control_chars(reason)}\n"
@@ -81,8 +83,8 @@ fn details_of(ride: Ride, verdict: Verdict, files: FileNames) -> Text {
   var counting = List<Text>()
   for at, test in ride.tests {
     pass = verdict.counting_passes[at] else continue
-    term = test.last_good_day(pass).map(last => ", good through {last}") else ""
-    counting.push(entry("{test.name}, passed {pass.written}{term}", []))
+    good_through = test.last_good_day(pass).map(last => ", good through {last}") else ""
+    counting.push(entry("{test.name}, passed {pass.written}{good_through}", []))
   }
 
   section("Problems in the records (until they're mended, the lists below may be wrong)", problems)

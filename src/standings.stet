@@ -136,11 +136,11 @@ fn latest_dated(ride: Ride, test: Test, latest: When) -> When {
     if is_intact(ride, test, pass) { pass.day <= result.day }
   }
 
-  later = test.passes.filter(pass => pass.day > latest.day and has_no_setback(ride, test, pass))
+  later = test.passes.filter(pass => pass.day > latest.day and is_pass_intact(ride, test, pass))
   later.max_by(pass => pass.day) else latest
 }
 
-fn has_no_setback(ride: Ride, test: Test, pass: When) -> Bool {
+fn is_pass_intact(ride: Ride, test: Test, pass: When) -> Bool {
   claim result == is_intact(ride, test, pass)
 
   test.failures.all(failure => failure.is_before(pass))

@@ -31,19 +31,19 @@ spec fn says_repair_line(
     and are_same_names(repair.fixes, fixed_in(words))
 }
 
-spec fn says_result_line(record: [u8], run: ResultLine, clocks: Zone, now: Moment) -> Bool {
+spec fn says_result_line(record: [u8], outcome: ResultLine, clocks: Zone, now: Moment) -> Bool {
   words = words_in(record)
-  is_result(words, run.has_passed)
-    and is_dated(run.when, words[0], clocks, now)
-    and words[2] == run.test
-    and if run.has_passed { run.when.end_earliest <= now }
+  is_result(words, outcome.has_passed)
+    and is_dated(outcome.when, words[0], clocks, now)
+    and words[2] == outcome.test
+    and if outcome.has_passed { outcome.when.end_earliest <= now }
 }
 
 spec fn History.keeps(self, record: [u8], clocks: Zone, now: Moment) -> Bool {
   has_nothing_after_note(record)
     and ((any name, defect in @defects { says_defect_line(record, name, defect, clocks, now) })
       or (any name, repair in @repairs { says_repair_line(record, name, repair, clocks, now) })
-      or any run in @results { says_result_line(record, run, clocks, now) })
+      or any outcome in @results { says_result_line(record, outcome, clocks, now) })
 }
 
 spec fn History.matches(self, records: [[u8]], clocks: Zone, now: Moment) -> Bool {
@@ -54,8 +54,8 @@ spec fn History.matches(self, records: [[u8]], clocks: Zone, now: Moment) -> Boo
     and (every name, repair in @repairs {
       any record in records { says_repair_line(record, name, repair, clocks, now) }
     })
-    and every run in @results {
-      any record in records { says_result_line(record, run, clocks, now) }
+    and every outcome in @results {
+      any record in records { says_result_line(record, outcome, clocks, now) }
     }
 }
 
@@ -99,16 +99,20 @@ spec fn is_defect_or_repair(record: [u8]) -> Bool {
 spec fn History.named_lines(self) -> Int { @defects.size + @repairs.size + @repeats_skipped }
 
 spec fn has_result(results: [ResultLine], test: Test, has_passed: Bool, when: When) -> Bool {
-  any run in results {
-    run.test == test.name and run.has_passed == has_passed and run.when == when
+  any outcome in results {
+    outcome.test == test.name and outcome.has_passed == has_passed and outcome.when == when
   }
 }
 
 spec fn keep_results(tests: [Test], results: [ResultLine]) -> Bool {
-  every run in results {
+  every outcome in results {
     any test in tests {
-      test.name == run.test
-        and if run.has_passed { test.passes.has(run.when) } else { test.failures.has(run.when) }
+      test.name == outcome.test
+        and if outcome.has_passed {
+          test.passes.has(outcome.when)
+        } else {
+          test.failures.has(outcome.when)
+        }
     }
   }
 }
@@ -123,7 +127,7 @@ spec fn have_only_results(tests: [Test], results: [ResultLine]) -> Bool {
 spec fn first_lines_of_unknown_tests(plan: Plan, results: [ResultLine]) -> [Int?] {
   last = results.last() else return []
   above = results[..results.size - 1]
-  is_new = not plan.tests.has(last.test) and every run in above { run.test != last.test }
+  is_new = not plan.tests.has(last.test) and every outcome in above { outcome.test != last.test }
   first_lines_of_unknown_tests(plan, above) + if is_new { [some(last.line_number)] } else { [] }
 }
 

@@ -13,7 +13,7 @@ import ../verdicts { judge }
 // Records are named by their numbers.
 data Fault { when: Span, part: Int, needs: List<Int> }
 data Work { when: Span, parts: List<Int>, fixes: List<Int> }
-data Run { when: Span, test: Int, has_passed: Bool }
+data Outcome { when: Span, test: Int, has_passed: Bool }
 
 data Period { count: Int, unit: Text }
 
@@ -23,7 +23,7 @@ data World {
   coverage: List<List<Int>>,
   faults: List<Fault>,
   works: List<Work>,
-  runs: List<Run>,
+  outcomes: List<Outcome>,
   periods: Map<Int, Period> = Map(),  // for the tests that have an interval
   read_at: Int? = none,               // if it's later than it has to be
   days_ahead: Int? = none,            // for `--on`
@@ -43,21 +43,21 @@ fn World.reaches(self, touched: Int, test: Int) -> Bool {
   numbers(part_count).any(part => @is_inside(part, [touched]) and @is_inside(part, @coverage[test]))
 }
 
-fn World.undermines(self, work: Work, run: Run) -> Bool {
-  not is_before(work.when, run.when) and work.parts.any(part => @reaches(part, run.test))
+fn World.undermines(self, work: Work, outcome: Outcome) -> Bool {
+  not is_before(work.when, outcome.when) and work.parts.any(part => @reaches(part, outcome.test))
 }
 
-fn World.is_intact(self, run: Run) -> Bool {
-  run.has_passed
-    and not @works.any(work => @undermines(work, run))
-    and @runs.all(
-      other => other.test != run.test or other.has_passed or is_before(other.when, run.when)
+fn World.is_intact(self, outcome: Outcome) -> Bool {
+  outcome.has_passed
+    and not @works.any(work => @undermines(work, outcome))
+    and @outcomes.all(
+      other => other.test != outcome.test or other.has_passed or is_before(other.when, outcome.when)
     )
 }
 
 fn days_after(date: Date, days: Int) -> Date { date.plus_days(days) else panic("a day") }
 
-fn World.last_good_day(self, pass: Run) -> Date? {
+fn World.last_good_day(self, pass: Outcome) -> Date? {
   period = try @periods.get(pass.test)
   from = Date.parse(pass.when.written[..10]) else panic("a time begins with a day")
   if period.unit.starts_with("day") { return days_after(from, period.count - 1) }
@@ -72,16 +72,18 @@ fn World.last_good_day(self, pass: Run) -> Date? {
 // The day that the passes have to be good through.
 fn World.day(self) -> Date { days_after(@calendar.day_at(@now()), @days_ahead else 0) }
 
-fn World.has_run_out(self, pass: Run) -> Bool {
+fn World.has_run_out(self, pass: Outcome) -> Bool {
   @last_good_day(pass) is some(last) and last < @day()
 }
 
-fn World.counts(self, run: Run) -> Bool { @is_intact(run) and not @has_run_out(run) }
+fn World.counts(self, outcome: Outcome) -> Bool {
+  @is_intact(outcome) and not @has_run_out(outcome)
+}
 
 fn World.good_through(self, test: Int) -> Date? {
-  @runs
-    .filter(run => run.test == test and @counts(run))
-    .filter_map(run => @last_good_day(run))
+  @outcomes
+    .filter(outcome => outcome.test == test and @counts(outcome))
+    .filter_map(outcome => @last_good_day(outcome))
     .max()
 }
 
@@ -89,12 +91,12 @@ fn World.is_closed(self, number: Int, asked_by: [Int]) -> Bool {
   if asked_by.has(number) { return false }
   fault = @faults[number]
   fixes = @works.filter(work => work.fixes.has(number))
-  covering = @runs.filter(run => @is_inside(fault.part, @coverage[run.test]))
+  covering = @outcomes.filter(outcome => @is_inside(fault.part, @coverage[outcome.test]))
   fixes.any(fix => is_before(fault.when, fix.when))
-    and covering.any(run => {
-      @is_intact(run)
-        and fixes.all(fix => is_before(fix.when, run.when))
-        and covering.all(other => other.has_passed or is_before(other.when, run.when))
+    and covering.any(outcome => {
+      @is_intact(outcome)
+        and fixes.all(fix => is_before(fix.when, outcome.when))
+        and covering.all(other => other.has_passed or is_before(other.when, outcome.when))
     })
     and fault.needs.all(other => @is_closed(other, asked_by + [number]))
 }
@@ -104,10 +106,12 @@ fn World.only_waits(self, number: Int, asked_by: [Int]) -> Bool {
   fault = @faults[number]
   fixes = @works.filter(work => work.fixes.has(number))
   tests = numbers(@coverage.size).filter(test => @is_inside(fault.part, @coverage[test]))
-  later = @runs.filter(run => run.has_passed and fixes.all(fix => is_before(fix.when, run.when)))
+  later = @outcomes.filter(
+    outcome => outcome.has_passed and fixes.all(fix => is_before(fix.when, outcome.when))
+  )
   fixes.any(fix => is_before(fault.when, fix.when))
     and not tests.is_empty()
-    and tests.all(test => later.any(run => run.test == test))
+    and tests.all(test => later.any(outcome => outcome.test == test))
     and fault.needs.all(other => @is_closed(other, []) or @only_waits(other, asked_by + [number]))
 }
 
@@ -136,12 +140,12 @@ fn random_world(edit rng: Rng) -> World {
     Work { when: calendar.random_span(edit rng, 5), parts, fixes }
   })
 
-  runs = List.filled_by(rng.below(9), _ => {
+  outcomes = List.filled_by(rng.below(9), _ => {
     has_passed = rng.below(5) > 0
-    Run { when: calendar.random_span(edit rng, 8), test: rng.below(coverage.size), has_passed }
+    Outcome { when: calendar.random_span(edit rng, 8), test: rng.below(coverage.size), has_passed }
   })
 
-  World { calendar, parents, coverage, faults, works, runs }
+  World { calendar, parents, coverage, faults, works, outcomes }
 }
 
 // Most of its tests have intervals, and it's often judged close to the end of one.
@@ -154,7 +158,8 @@ fn random_aging_world(edit rng: Rng) -> World {
   }
 
   world.read_at = world.now() + rng.below(2) * rng.below(48) * 3600
-  last = rng.choice(world.runs.filter_map(run => world.last_good_day(run))) else world.day()
+  last =
+    rng.choice(world.outcomes.filter_map(outcome => world.last_good_day(outcome))) else world.day()
   days = max(time.days_between(world.day(), last) + rng.below(3) - 1, 0)
   match rng.below(3) {
     0 => world.days_ahead = days
@@ -198,8 +203,8 @@ fn World.ride_records(self) -> List<Text> {
 }
 
 fn World.history_records(self) -> List<Text> {
-  var records = @runs.map(run => {
-    "{run.when.written} {if run.has_passed { "pass" } else { "fail" }} {run.test}"
+  var records = @outcomes.map(outcome => {
+    "{outcome.when.written} {if outcome.has_passed { "pass" } else { "fail" }} {outcome.test}"
   })
 
   for n, fault in @faults {
@@ -255,7 +260,7 @@ fn entries_under(report: Str, title: Str) -> List<Entry> {
 }
 
 // The line that each repair which undermines `pass` should have, under that test.
-fn World.repairs_against(self, pass: Run) -> List<Text> {
+fn World.repairs_against(self, pass: Outcome) -> List<Text> {
   var reasons = List<Text>()
   for number, work in @works {
     if not @undermines(work, pass) { continue }
@@ -274,10 +279,10 @@ fn World.repairs_against(self, pass: Run) -> List<Text> {
 
 // Any of these would be right as the line that says which failure outweighs `pass`. There are only
 // several on a tie, which goes by the order of the shuffled file.
-fn World.failures_against(self, pass: Run) -> List<Text> {
-  failures = @runs
-    .filter(run => run.test == pass.test and not run.has_passed)
-    .map(run => run.when)
+fn World.failures_against(self, pass: Outcome) -> List<Text> {
+  failures = @outcomes
+    .filter(outcome => outcome.test == pass.test and not outcome.has_passed)
+    .map(outcome => outcome.when)
     .filter(when => not is_before(when, pass.when))
   certain = failures.filter(when => is_before(pass.when, when))
   (candidates, order) = if certain.is_empty() {
@@ -295,8 +300,8 @@ fn World.expect_tests_reported(self, report: Str, needed: [Int]) {
   entries = entries_under(report, "Tests still needed")
   expect entries.map(entry => entry.number).sorted() == needed
   for entry in entries {
-    runs = @runs.filter(run => run.test == entry.number)
-    passes = runs.filter(run => run.has_passed)
+    outcomes = @outcomes.filter(outcome => outcome.test == entry.number)
+    passes = outcomes.filter(outcome => outcome.has_passed)
     repairs = entry.reasons.filter(reason => reason.starts_with("repair "))
     if passes.is_empty() {
       expect entry.heading == "{entry.number}" and repairs.is_empty()
@@ -327,11 +332,11 @@ fn World.expect_tests_reported(self, report: Str, needed: [Int]) {
   expect (counting.map(entry => entry.number) + needed).sorted() == numbers(@coverage.size)
   expect counting.all(entry => {
     last = @good_through(entry.number)
-    term = last.map(day => ", good through {day}") else ""
-    @runs.any(run => {
-      @counts(run)
-        and @last_good_day(run) == last
-        and entry.heading == "{run.test}, passed {run.when.written}{term}"
+    good_through = last.map(day => ", good through {day}") else ""
+    @outcomes.any(outcome => {
+      @counts(outcome)
+        and @last_good_day(outcome) == last
+        and entry.heading == "{outcome.test}, passed {outcome.when.written}{good_through}"
     })
   })
 }
@@ -347,12 +352,15 @@ fn World.test_advice(self, number: Int, test_order: [Int]) -> List<Text> {
     return ["it needs a pass after a repair, from {choices}"]
   }
 
-  runs = @runs.filter(run => tests.has(run.test))
-  passes = runs.filter(run => @is_intact(run))
+  outcomes = @outcomes.filter(outcome => tests.has(outcome.test))
+  passes = outcomes.filter(outcome => @is_intact(outcome))
   if passes.is_empty() { return ["it needs a pass that counts, from {choices}"] }
-  runs
-    .filter(run => not run.has_passed and not passes.any(pass => is_before(run.when, pass.when)))
-    .map(run => "it needs a pass after the failure of {run.test} ({run.when.written})")
+  outcomes
+    .filter(
+      outcome => not outcome.has_passed
+        and not passes.any(pass => is_before(outcome.when, pass.when))
+    )
+    .map(outcome => "it needs a pass after the failure of {outcome.test} ({outcome.when.written})")
 }
 
 fn World.expect_defects_reported(self, report: Str, open: [Int], test_order: [Int]) {
@@ -389,10 +397,12 @@ fn World.expect_defects_reported(self, report: Str, open: [Int], test_order: [In
 }
 
 fn World.spans(self) -> List<Span> {
-  @faults.map(each => each.when) + @works.map(each => each.when) + @runs.map(each => each.when)
+  @faults.map(each => each.when) + @works.map(each => each.when) + @outcomes.map(each => each.when)
 }
 
-fn World.passes(self) -> List<Span> { @runs.filter(run => run.has_passed).map(run => run.when) }
+fn World.passes(self) -> List<Span> {
+  @outcomes.filter(outcome => outcome.has_passed).map(outcome => outcome.when)
+}
 
 // By default, the first second in which no record is in the future, and nor is the end of a pass's
 // range.
@@ -433,8 +443,8 @@ fn World.headline(self, is_cleared: Bool) -> Text {
   on = if @days_ahead is none { "" } else { " on {@day()}" }
   if not is_cleared { return "BLOCKED: R may not reopen{on}." }
   last = numbers(@coverage.size).filter_map(test => @good_through(test)).min()
-  term = last.map(day => "\nThis holds through {day}, unless the records change.") else ""
-  "CLEARED: R may reopen{on}.{term}"
+  holds_through = last.map(day => "\nThis holds through {day}, unless the records change.") else ""
+  "CLEARED: R may reopen{on}.{holds_through}"
 }
 
 // Returns whether the ride was cleared.
@@ -447,7 +457,7 @@ fn compare(world: World, edit rng: Rng) -> Bool {
     == misdated.sorted()
 
   needed = numbers(world.coverage.size).filter(test => {
-    not world.runs.any(run => run.test == test and world.counts(run))
+    not world.outcomes.any(outcome => outcome.test == test and world.counts(outcome))
   })
 
   open = numbers(world.faults.size).filter(number => not world.is_closed(number, []))
@@ -493,8 +503,8 @@ test "3,000 fixed rides get the model's verdict, with enough on a last good day 
   var rng = random.new(1), cleared_on_last_day = 0, just_run_out = 0
   for _ in 0..3000 {
     world = random_aging_world(edit rng)
-    intact = world.runs.filter(run => world.is_intact(run))
-    last_days = intact.filter_map(run => world.last_good_day(run))
+    intact = world.outcomes.filter(outcome => world.is_intact(outcome))
+    last_days = intact.filter_map(outcome => world.last_good_day(outcome))
     if compare(world, edit rng) and last_days.has(world.day()) { cleared_on_last_day += 1 }
     if last_days.has(days_after(world.day(), -1)) { just_run_out += 1 }
   }
@@ -506,7 +516,7 @@ test "3,000 fixed rides get the model's verdict, with enough on a last good day 
 test "a random ride with many failures around a pass gets the model's verdict" (seed: u64) {
   var rng = random.new(seed)
   var world = random_world(edit rng)
-  world.runs = List.filled_by(2 + rng.below(12), at => Run {
+  world.outcomes = List.filled_by(2 + rng.below(12), at => Outcome {
     when: world.calendar.random_span(edit rng, 8),
     test: 0,
     has_passed: at == 0,
