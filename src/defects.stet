@@ -1,4 +1,5 @@
 // Decides whether each defect has closed, and if not, what it's waiting for.
+import ./lists { positions_where }
 import ./rides { Defect, Ride, Test }
 import ./standings { Standing, intact_pass_decides, is_intact, describes, has_intact_pass }
 import ./times { When }
@@ -139,12 +140,7 @@ fn covering_tests(coverage: [List<Bool>], defect: Defect) -> List<Size> {
   }
 
   part = defect.component else return []
-  var covering = List<Size>()
-  for at, is_covered in coverage {
-    if is_covered[part] { covering.push(at) }
-  }
-
-  covering
+  positions_where(coverage, is_covered => is_covered[part])
 }
 
 fn retest_of(ride: Ride, standings: [Standing], defect: Defect, covering: [Size]) -> Retest {

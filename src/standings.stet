@@ -1,5 +1,6 @@
 // Decides whether a required test has a pass that still counts, and if not, why.
 import time { Date }
+import ./lists { positions_where }
 import ./rides { Repair, Ride, Test }
 import ./times { When }
 
@@ -76,14 +77,9 @@ fn undermining_repairs(ride: Ride, test: Test, pass: When) -> List<Size> {
   claim every at, repair in ride.repairs { result.has(at) == undermines(ride, repair, test, pass) }
 
   is_exposed = ride.components.overlapping(test.covers)
-  var found = List<Size>()
-  for at, repair in ride.repairs {
-    if not repair.when.is_before(pass) and repair.touches.any(part => is_exposed[part]) {
-      found.push(at)
-    }
-  }
-
-  found
+  positions_where(ride.repairs, repair => {
+    not repair.when.is_before(pass) and repair.touches.any(part => is_exposed[part])
+  })
 }
 
 // Returns the test's last failure, unless that was certainly before `pass`.

@@ -1,6 +1,7 @@
 // The gate itself: may the ride reopen?
 import time { Date }
 import ./defects { Finding, are_standings_of, findings_of, has_closed, only_waits }
+import ./lists { positions_where }
 import ./rides { Repair, Ride, Test }
 import ./standings { Standing, counting_pass, is_satisfied, standing_of }
 import ./times { When }
@@ -92,16 +93,4 @@ fn earliest_last_day(tests: [Test], passes: [When?]) -> Date? {
     .filled_by(tests.size, at => tests[at].last_good_day(try passes[at]))
     .filter_map(day => day)
     .min()
-}
-
-fn positions_where<T>(items: [T], is_wanted: fn(T) -> Bool) -> List<Size> {
-  claim every at, item in items { result.has(at) == is_wanted(item) }
-  claim result.is_empty() == not items.any(is_wanted)
-
-  var positions = List<Size>()
-  for at, item in items {
-    if is_wanted(item) { positions.push(at) }
-  }
-
-  positions
 }
