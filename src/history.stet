@@ -13,11 +13,13 @@ import ./matching {
   are_defects_named, are_fixes_in_time, are_named, are_same_tests, is_dated, is_read_on,
   matches_history, says_defect, says_repair,
 }
+import ./names { Referrer, name_taken, no_record }
 import ./ordering
-import ./plans { Plan, add_new }
-import ./rides { Defect, Problem, Repair, Ride, Test }
+import ./plans { Plan }
+import ./rides { Defect, Problem, Repair, Ride, Source, Test }
 import ./times { When }
 
+const source = Source.history_file
 const first_year = 1900
 
 // These three are records as they were written, with their names not yet looked up.
@@ -106,10 +108,10 @@ pub fn read_ride(plan: Plan, text: Str, now: Moment) -> Ride {
   claim if result.problems.size == 0 { are_in_dependency_order(result.defects) }
 
   var problems = plan.problems
-  file = lines.read_file(text, :history_file, edit problems)
+  file = lines.read_file(text, source, edit problems)
   history = history_of(file.records, plan.clocks, now, edit problems)
   if plan.name is some(planned) and file.ride_name is some(recorded) and planned != recorded {
-    problems.push(problem(none, "it's the history of `{recorded}`, and not of `{planned}`"))
+    problems.push(source.problem(none, "it's the history of `{recorded}`, and not of `{planned}`"))
   }
 
   tests = tests_of(plan, history, edit problems)
@@ -166,7 +168,7 @@ fn history_of(
     }
 
     history.add(record, clocks, now) catch mistake {
-      problems.push(problem(record.line_number, mistake.message))
+      problems.push(source.problem(record.line_number, mistake.message))
     }
   }
 
@@ -216,8 +218,10 @@ fn History.add(edit self, record: Record, clocks: Zone, now: Moment) {
         and (defect.repeats(first) or not @refused_defects.add((name, defect.gist()))) {
       prove if @has_refused_none() { says_defect_line(record.content, name, first, clocks, now) }
       @repeats_skipped += 1
+    } else if @defects.has(name) {
+      fail name_taken("defect", name)
     } else {
-      add_new(edit @defects, "defect", name, defect)
+      @defects[name] = defect
     }
   } else if line.accept("repair") {
     name = line.word("the repair's name")
@@ -230,8 +234,10 @@ fn History.add(edit self, record: Record, clocks: Zone, now: Moment) {
         and (repair.repeats(first) or not @refused_repairs.add((name, repair.gist()))) {
       prove if @has_refused_none() { says_repair_line(record.content, name, first, clocks, now) }
       @repeats_skipped += 1
+    } else if @repairs.has(name) {
+      fail name_taken("repair", name)
     } else {
-      add_new(edit @repairs, "repair", name, repair)
+      @repairs[name] = repair
     }
   } else {
     has_passed = line.accept("pass")
@@ -297,9 +303,8 @@ fn tests_of(plan: Plan, history: History, edit problems: List<Problem>) -> List<
 data UnknownTest { line_number: Int, results: Int = 0 }
 
 fn unknown_test_problem(name: Str, test: UnknownTest) -> Problem {
-  var found = no_record(test.line_number, "test", name)
-  if test.results > 1 { found.message += " ({test.results} results)" }
-  found
+  count = if test.results > 1 { " ({test.results} results)" } else { "" }
+  source.problem(test.line_number, no_record("test", name) + count)
 }
 
 fn repairs_of(plan: Plan, history: History, edit problems: List<Problem>) -> List<Repair> {
@@ -307,12 +312,17 @@ fn repairs_of(plan: Plan, history: History, edit problems: List<Problem>) -> Lis
   claim problems.size >= old problems.size
   claim if problems.size == 0 { history.has_repairs(result, plan.components) }
 
-  history.repairs.map((name, repair) => Repair {
-    name,
-    when: repair.when,
-    touches: find_components(plan, repair.touches, repair.line_number, edit problems),
-    touches_as_written: repair.touches.join(", "),
-    note: repair.note,
+  history.repairs.map((name, written) => {
+    referrer = Referrer { source, line_number: written.line_number }
+    touches =
+      referrer.find_all("component", written.touches, part => plan.position_of(part), edit problems)
+    Repair {
+      name,
+      when: written.when,
+      touches,
+      touches_as_written: written.touches.join(", "),
+      note: written.note,
+    }
   })
 }
 
@@ -338,11 +348,19 @@ fn defects_of(plan: Plan, history: History, edit problems: List<Problem>) -> Lis
     }
 
     written = history.defects.value_at(at)
-    depends_on = history.find_defects(written.depends_on, written.line_number, edit problems)
+    referrer = Referrer { source, line_number: written.line_number }
+    depends_on = referrer.find_all(
+      "defect",
+      written.depends_on,
+      name => history.defects.position(name),
+      edit problems,
+    )
+    component =
+      referrer.find("component", written.component, part => plan.position_of(part), edit problems)
     defects.push(Defect {
       name: history.defects.key_at(at),
       when: written.when,
-      component: find_component(plan, written.component, written.line_number, edit problems),
+      component,
       fixes: [],
       has_missing_dependency: depends_on.size < written.depends_on.size,
       depends_on,
@@ -381,6 +399,7 @@ fn add_fixes(
     written = history.repairs.value_at(repair_at)
     if written.fixes.is_empty() { continue }
 
+    referrer = Referrer { source, line_number: written.line_number }
     work = Work { touched: Set.of(repair.touches), around: around(plan, repair.touches) }
     for named, name in written.fixes {
       invariant if problems.size == 0 {
@@ -393,18 +412,19 @@ fn add_fixes(
         history.are_fixed_by(defects, repair_at, written.fixes[..named])
       }
 
-      at = history.find_defect(name, written.line_number, edit problems) else continue
+      at = referrer.find("defect", name, each => history.defects.position(each), edit problems)
+        else continue
       if defects[at].component is some(part) and not work.is_on(plan, part) {
         part_name = plan.components.list[part].name
         message = "{repair.name} fixes {name}, but doesn't touch its component `{part_name}`"
-        problems.push(problem(written.line_number, message))
+        problems.push(source.problem(written.line_number, message))
         continue
       }
 
       // One of the dates is mistyped, so the work may really be later than any pass.
       if repair.when.is_before(defects[at].when) {
         message = "{repair.name} fixes {name}, but is dated before it was found"
-        problems.push(problem(written.line_number, message))
+        problems.push(source.problem(written.line_number, message))
       }
 
       defects[at].fixes.push(repair_at)
@@ -445,56 +465,11 @@ fn in_dependency_order(
   for circle in sorted.circles {
     names = circle.map(at => defects[at].name).join(", ")
     line_number = history.defects.value_at(circle[0]).line_number
-    problems.push(problem(line_number, "defects depend on each other in a circle: {names}"))
+    problems.push(source.problem(line_number, "defects depend on each other in a circle: {names}"))
   }
 
   sorted.order.map(at => Defect {
     ..defects[at],
     depends_on: defects[at].depends_on.map(other => sorted.positions[other]),
   })
-}
-
-fn find_components(
-  plan: Plan,
-  names: [Text],
-  line_number: Int,
-  edit problems: List<Problem>,
-) -> List<Size> {
-  proved require plan.is_ready()
-  claim problems.size >= old problems.size
-  claim if problems.size == 0 { are_named(plan.components, result, names) }
-
-  names.filter_map(name => find_component(plan, name, line_number, edit problems))
-}
-
-fn find_component(plan: Plan, name: Str, line_number: Int, edit problems: List<Problem>) -> Size? {
-  if plan.component_positions.get(name) is some(at) { return at }
-  problems.push(no_record(line_number, "component", name))
-  none
-}
-
-fn History.find_defects(
-  self,
-  names: [Text],
-  line_number: Int,
-  edit problems: List<Problem>,
-) -> List<Size> {
-  claim problems.size >= old problems.size
-  claim if problems.size == 0 { @are_at(names, result) }
-
-  names.filter_map(name => @find_defect(name, line_number, edit problems))
-}
-
-fn History.find_defect(self, name: Str, line_number: Int, edit problems: List<Problem>) -> Size? {
-  if @defects.position(name) is some(at) { return at }
-  problems.push(no_record(line_number, "defect", name))
-  none
-}
-
-fn no_record(line_number: Int, kind: Str, name: Str) -> Problem {
-  problem(line_number, "there's no record of {kind} `{name}`")
-}
-
-fn problem(line_number: Int?, message: Str) -> Problem {
-  Problem { source: :history_file, line_number, message }
 }

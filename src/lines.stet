@@ -48,7 +48,7 @@ pub fn read_file(text: Str, source: Source, edit problems: List<Problem>) -> Fil
       content = content_of(raw) else continue
       was_first = replace(edit is_first, false)
       if has_ended {
-        problems.push(Problem { source, line_number, message: "this is after `end`" })
+        problems.push(source.problem(line_number, "this is after `end`"))
       }
 
       if content == "end" {
@@ -64,21 +64,17 @@ pub fn read_file(text: Str, source: Source, edit problems: List<Problem>) -> Fil
         records.push(Record { line_number, content })
       }
     } catch mistake {
-      problems.push(Problem { source, line_number, message: mistake.message })
+      problems.push(source.problem(line_number, mistake.message))
     }
   }
 
   if ride_name is none {
-    problems.push(Problem {
-      source,
-      line_number: none,
-      message: "it doesn't begin with `ride NAME`",
-    })
+    problems.push(source.problem(none, "it doesn't begin with `ride NAME`"))
   }
 
   if not has_ended {
     message = "it doesn't finish with `end`, so records may be missing"
-    problems.push(Problem { source, line_number: none, message })
+    problems.push(source.problem(none, message))
   }
 
   File { ride_name, records }

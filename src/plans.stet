@@ -13,8 +13,11 @@ import ./lines { Line, Mistake, Record }
 import ./matching {
   are_named, is_zone_called, matches_ride_file, says_component, says_test, says_zone,
 }
+import ./names { Referrer, name_taken }
 import ./ordering
-import ./rides { Problem, Test }
+import ./rides { Problem, Source, Test }
+
+const source = Source.ride_file
 
 pub data Plan {
   name: Text?,
@@ -24,6 +27,8 @@ pub data Plan {
   tests: Map<Text, Test>,  // which have no results yet
   problems: List<Problem>,
 }
+
+pub fn Plan.position_of(self, component: Str) -> Size? { @component_positions.get(component) }
 
 // A component and the assemblies that it's in, or a test and the components that it covers.
 data Declaration {
@@ -62,13 +67,15 @@ pub fn read_plan(text: Str) -> Plan {
   }
 
   var problems = List<Problem>()
-  file = lines.read_file(text, :ride_file, edit problems)
+  file = lines.read_file(text, source, edit problems)
   draft = draft_of(file.records, edit problems)
   if draft.clocks is none {
-    problems.push(problem(none, "it has no time zone, such as `zone UTC`"))
+    problems.push(source.problem(none, "it has no time zone, such as `zone UTC`"))
   }
 
-  if draft.tests.is_empty() { problems.push(problem(none, "it has no required tests")) }
+  if draft.tests.is_empty() {
+    problems.push(source.problem(none, "it has no required tests"))
+  }
 
   components = nest(draft.components, edit problems)
   component_positions = positions_of(components)
@@ -92,7 +99,9 @@ fn draft_of(records: [Record], edit problems: List<Problem>) -> Draft {
   for at, record in records {
     invariant if problems.size == 0 { draft.matches(contents[..at]) }
 
-    draft.add(record) catch mistake { problems.push(problem(record.line_number, mistake.message)) }
+    draft.add(record) catch mistake {
+      problems.push(source.problem(record.line_number, mistake.message))
+    }
   }
 
   draft
@@ -143,11 +152,8 @@ fn read_interval(words: [Str]) -> Interval {
   fail Mistake { message: "expected an interval, such as `every 7 days`" }
 }
 
-pub fn add_new<T>(edit records: Map<Text, T>, kind: Str, name: Str, take record: T) {
-  if records.has(name) {
-    fail Mistake { message: "there's already a {kind} called `{name}`" }
-  }
-
+fn add_new<T>(edit records: Map<Text, T>, kind: Str, name: Str, take record: T) {
+  if records.has(name) { fail name_taken(kind, name) }
   records[name] = record
 }
 
@@ -165,8 +171,11 @@ fn nest(declared: Map<Text, Declaration>, edit problems: List<Problem>) -> Compo
 
   claim every component in result.list { declared.has(component.name) }
 
-  assemblies =
-    declared.map((_, each) => look_up(each, name => declared.position(name), edit problems))
+  assemblies = declared.map((_, each) => {
+    referrer = Referrer { source, line_number: each.line_number }
+    referrer.find_all("component", each.components, name => declared.position(name), edit problems)
+  })
+
   spec is_sound = problems.size == 0
   prove if is_sound {
     every at, found in assemblies {
@@ -184,7 +193,9 @@ fn nest(declared: Map<Text, Declaration>, edit problems: List<Problem>) -> Compo
 
     names = circle.map(at => "{declared.key_at(at)}").join(", ")
     line_number = declared.value_at(circle[0]).line_number
-    problems.push(problem(line_number, "components are inside each other in a circle: {names}"))
+    problems.push(
+      source.problem(line_number, "components are inside each other in a circle: {names}")
+    )
   }
 
   var list = List<Component>()
@@ -254,36 +265,11 @@ fn tests_of(
 
   var tests = Map<Text, Test>()
   for name, each in declared {
-    covers = look_up(each, part => positions.get(part), edit problems)
+    referrer = Referrer { source, line_number: each.line_number }
+    covers =
+      referrer.find_all("component", each.components, part => positions.get(part), edit problems)
     tests[name] = Test { name, covers, interval: each.interval, passes: [], failures: [] }
   }
 
   tests
-}
-
-fn look_up(
-  declared: Declaration,
-  find: fn(Str) -> Int?,
-  edit problems: List<Problem>,
-) -> List<Size> {
-  claim problems.size >= old problems.size
-  claim if problems.size == 0 {
-    result.size == declared.components.size
-      and every at, name in declared.components { find(name) == result[at] }
-  }
-
-  var found = List<Size>()
-  for name in declared.components {
-    if find(name) is some(at) {
-      found.push(at)
-    } else {
-      problems.push(problem(declared.line_number, "there's no record of component `{name}`"))
-    }
-  }
-
-  found
-}
-
-fn problem(line_number: Int?, message: Str) -> Problem {
-  Problem { source: :ride_file, line_number, message }
 }

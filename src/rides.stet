@@ -37,6 +37,10 @@ pub type Source = ride_file | history_file
 // Something wrong with the records themselves. It has no line if it's about the whole file.
 pub data Problem { source: Source, line_number: Int?, message: Text }
 
+pub fn Source.problem(self, line_number: Int?, take message: Text) -> Problem {
+  Problem { source: self, line_number, message }
+}
+
 pub data Ride {
   name: Text?,
   read_at: Moment,
