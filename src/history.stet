@@ -114,7 +114,7 @@ pub fn read_ride(plan: Plan, text: Str, now: Moment) -> Ride {
     problems.push(source.problem(none, "it's the history of `{recorded}`, and not of `{planned}`"))
   }
 
-  tests = tests_of(plan, history, edit problems)
+  tests = tests_with_results(plan, history, edit problems)
   repairs = repairs_of(plan, history, edit problems)
   var as_written = defects_of(plan, history, edit problems)
   spec unfixed = as_written
@@ -257,7 +257,7 @@ fn History.add(edit self, record: Record, clocks: Zone, now: Moment) {
   }
 }
 
-fn tests_of(plan: Plan, history: History, edit problems: List<Problem>) -> List<Test> {
+fn tests_with_results(plan: Plan, history: History, edit problems: List<Problem>) -> List<Test> {
   proved require plan.is_ready()
   claim problems.size >= old problems.size
   claim are_same_tests(result, plan.tests.values()) and have_only_results(result, history.results)

@@ -30,17 +30,14 @@ pub data Plan {
 
 pub fn Plan.position_of(self, component: Str) -> Size? { @component_positions.get(component) }
 
-// A component and the assemblies that it's in, or a test and the components that it covers.
-data Declaration {
-  line_number: Int,
-  components: List<Text>,
-  interval: Interval? = none,  // only for a test
-}
+// These two are records as they were written, with their names not yet looked up.
+data ComponentLine { line_number: Int, assemblies: List<Text> }
+data TestLine { line_number: Int, covers: List<Text>, interval: Interval? }
 
 data Draft {
   clocks: Zone? = none,
-  components: Map<Text, Declaration> = Map(),
-  tests: Map<Text, Declaration> = Map(),
+  components: Map<Text, ComponentLine> = Map(),
+  tests: Map<Text, TestLine> = Map(),
 }
 
 // Whether the maps lead to the right records, and the tests have no results yet.
@@ -79,7 +76,7 @@ pub fn read_plan(text: Str) -> Plan {
 
   components = nest(draft.components, edit problems)
   component_positions = positions_of(components)
-  tests = tests_of(draft.tests, components, component_positions, edit problems)
+  tests = required_tests(draft.tests, components, component_positions, edit problems)
 
   proof if problems.size == 0 {
     lookups_keep_records(records_in(text), draft, components, tests)
@@ -122,14 +119,12 @@ fn Draft.add(edit self, record: Record) {
     name = line.word("the component's name")
     assemblies = line.list_after("in", "an assembly")
     line.finish()
-    add_new(edit @components, "component", name, Declaration {
-      line_number: record.line_number,
-      components: assemblies,
-    })
+    component = ComponentLine { line_number: record.line_number, assemblies }
+    add_new(edit @components, "component", name, component)
   } else if line.accept("test") {
     name = line.word("the test's name")
     line.keyword("covers")
-    covered = line.list("a component")
+    covers = line.list("a component")
     interval: Interval? = if line.accept("every") {
       read_interval(line.words[line.at..])
     } else {
@@ -137,8 +132,8 @@ fn Draft.add(edit self, record: Record) {
       none
     }
 
-    declared = Declaration { line_number: record.line_number, components: covered, interval }
-    add_new(edit @tests, "test", name, declared)
+    test = TestLine { line_number: record.line_number, covers, interval }
+    add_new(edit @tests, "test", name, test)
   } else {
     fail line.expected("`zone`, `component` or `test`")
   }
@@ -158,13 +153,13 @@ fn add_new<T>(edit records: Map<Text, T>, kind: Str, name: Str, take record: T) 
 }
 
 // Puts each assembly before what's inside it.
-fn nest(declared: Map<Text, Declaration>, edit problems: List<Problem>) -> Components {
+fn nest(declared: Map<Text, ComponentLine>, edit problems: List<Problem>) -> Components {
   claim problems.size >= old problems.size
   claim result.list.all_distinct(component => component.name)
   claim if problems.size == 0 {
     every name, each in declared {
       any component in result.list {
-        component.name == name and are_named(result, component.assemblies, each.components)
+        component.name == name and are_named(result, component.assemblies, each.assemblies)
       }
     }
   }
@@ -173,14 +168,14 @@ fn nest(declared: Map<Text, Declaration>, edit problems: List<Problem>) -> Compo
 
   assemblies = declared.map((_, each) => {
     referrer = Referrer { source, line_number: each.line_number }
-    referrer.find_all("component", each.components, name => declared.position(name), edit problems)
+    referrer.find_all("component", each.assemblies, name => declared.position(name), edit problems)
   })
 
   spec is_sound = problems.size == 0
   prove if is_sound {
     every at, found in assemblies {
-      found.size == declared.value_at(at).components.size
-        and every i, name in declared.value_at(at).components {
+      found.size == declared.value_at(at).assemblies.size
+        and every i, name in declared.value_at(at).assemblies {
           found[i] < declared.size and declared.key_at(found[i]) == name
         }
     }
@@ -223,7 +218,7 @@ fn nest(declared: Map<Text, Declaration>, edit problems: List<Problem>) -> Compo
         and are_named(
           components,
           components.list[nesting.positions[at]].assemblies,
-          declared.value_at(at).components,
+          declared.value_at(at).assemblies,
         )
     }
   }
@@ -241,8 +236,8 @@ fn positions_of(components: Components) -> Map<Text, Size> {
   positions
 }
 
-fn tests_of(
-  declared: Map<Text, Declaration>,
+fn required_tests(
+  declared: Map<Text, TestLine>,
   components: Components,
   positions: Map<Text, Size>,
   edit problems: List<Problem>,
@@ -266,8 +261,7 @@ fn tests_of(
   var tests = Map<Text, Test>()
   for name, each in declared {
     referrer = Referrer { source, line_number: each.line_number }
-    covers =
-      referrer.find_all("component", each.components, part => positions.get(part), edit problems)
+    covers = referrer.find_all("component", each.covers, part => positions.get(part), edit problems)
     tests[name] = Test { name, covers, interval: each.interval, passes: [], failures: [] }
   }
 

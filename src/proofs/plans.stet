@@ -1,30 +1,30 @@
 // What holds between reading the ride file's records and looking up their names.
 part of plans
 
-spec fn says_declared_component(record: [u8], name: Str, declared: Declaration) -> Bool {
+spec fn says_component_line(record: [u8], name: Str, declared: ComponentLine) -> Bool {
   words = words_in(record)
   is_component(words)
     and words[1] == name
-    and are_same_names(declared.components, assemblies_in(words))
+    and are_same_names(declared.assemblies, assemblies_in(words))
 }
 
-spec fn says_declared_test(record: [u8], name: Str, declared: Declaration) -> Bool {
+spec fn says_test_line(record: [u8], name: Str, declared: TestLine) -> Bool {
   words = words_in(record)
   is_test(words)
     and words[1] == name
-    and are_same_names(declared.components, covered_in(words))
+    and are_same_names(declared.covers, covered_in(words))
     and gives_interval(words, declared.interval)
 }
 
-spec fn is_looked_up(test: Test, declared: Declaration, components: Components) -> Bool {
-  are_named(components, test.covers, declared.components) and test.interval == declared.interval
+spec fn is_looked_up(test: Test, declared: TestLine, components: Components) -> Bool {
+  are_named(components, test.covers, declared.covers) and test.interval == declared.interval
 }
 
 spec fn Draft.keeps(self, record: [u8]) -> Bool {
   has_nothing_after_note(record)
     and (@clocks is some(clocks) and says_zone(record, clocks)
-      or (any name, declared in @components { says_declared_component(record, name, declared) })
-      or any name, declared in @tests { says_declared_test(record, name, declared) })
+      or (any name, declared in @components { says_component_line(record, name, declared) })
+      or any name, declared in @tests { says_test_line(record, name, declared) })
 }
 
 spec fn Draft.matches(self, records: [[u8]]) -> Bool {
@@ -33,10 +33,10 @@ spec fn Draft.matches(self, records: [[u8]]) -> Bool {
       any record in records { says_zone(record, clocks) }
     })
     and (every name, declared in @components {
-      any record in records { says_declared_component(record, name, declared) }
+      any record in records { says_component_line(record, name, declared) }
     })
     and every name, declared in @tests {
-      any record in records { says_declared_test(record, name, declared) }
+      any record in records { says_test_line(record, name, declared) }
     }
 }
 
@@ -51,12 +51,12 @@ spec fn Draft.extends(self, before: Draft, record: [u8]) -> Bool {
         and identical(self, Draft { ..before, clocks: @clocks })
     } else if is_component(words_in(record)) {
       components.last() is some(added)
-        and says_declared_component(record, added.key, added.value)
+        and says_component_line(record, added.key, added.value)
         and components == before.components.entry_list() + [added]
         and identical(self, Draft { ..before, components: @components })
     } else {
       tests.last() is some(added)
-        and says_declared_test(record, added.key, added.value)
+        and says_test_line(record, added.key, added.value)
         and tests == before.tests.entry_list() + [added]
         and identical(self, Draft { ..before, tests: @tests })
     }
@@ -72,7 +72,7 @@ proof fn lookups_keep_records(
   require components.list.all_distinct(component => component.name)
   require every name, each in draft.components {
     any component in components.list {
-      component.name == name and are_named(components, component.assemblies, each.components)
+      component.name == name and are_named(components, component.assemblies, each.assemblies)
     }
   }
 
@@ -88,7 +88,7 @@ proof fn lookups_keep_records(
 
   prove every component in components.list {
     draft.components.get(component.name) is some(each)
-      and are_named(components, component.assemblies, each.components)
+      and are_named(components, component.assemblies, each.assemblies)
   }
 
   prove every component in components.list {
@@ -105,7 +105,7 @@ proof fn lookups_keep_records(
 
   prove every record in records {
     every name, each in draft.components {
-      if says_declared_component(record, name, each) {
+      if says_component_line(record, name, each) {
         any component in components.list { says_component(record, components, component) }
       }
     }
@@ -113,7 +113,7 @@ proof fn lookups_keep_records(
 
   prove every record in records {
     every name, each in draft.tests {
-      if says_declared_test(record, name, each) {
+      if says_test_line(record, name, each) {
         any test in tests.values() { says_test(record, components, test) }
       }
     }
