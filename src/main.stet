@@ -7,7 +7,7 @@ import tasks
 import time { Date }
 import zone { Zone }
 import ./formats { records_in }
-import ./history { read_ride }
+import ./joining { read_ride }
 import ./matching { is_read_from, results_leave_the_plan_alone }
 import ./plans { read_plan }
 import ./reports { FileNames }

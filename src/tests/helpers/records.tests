@@ -1,6 +1,6 @@
 // Reads a ride from the texts of its two files, for the tests that don't need the whole command.
 import time
-import ../../history { read_ride }
+import ../../joining { read_ride }
 import ../../plans { read_plan }
 import ../../rides { Problem, Ride }
 
