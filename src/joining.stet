@@ -4,11 +4,10 @@ part proofs/joining
 import graph
 import zone { Zone }
 import ./components { Components }
+import ./events { DefectLine, ResultLine, says_defect_line, says_repair_line }
 import ./formats { is_whole_file, records_in }
-import ./history {
-  DefectLine, History, ResultLine, history_of, is_defect_or_repair, says_defect_line,
-  says_repair_line,
-}
+import ./history { History, history_of, is_defect_or_repair }
+import ./lines
 import ./matching {
   are_defects_named, are_fixes_in_time, are_named, are_same_tests, matches_history, says_defect,
   says_repair,
@@ -18,7 +17,6 @@ import ./ordering
 import ./plans { Plan }
 import ./rides { Defect, Problem, Repair, Ride, Source, Test }
 import ./times { When }
-import ./lines
 
 const source = Source.history_file
 

@@ -1,44 +1,6 @@
 // What it means for a history to hold just what its lines say.
 part of history
 
-pub spec fn says_defect_line(
-  record: [u8],
-  name: Str,
-  defect: DefectLine,
-  clocks: Zone,
-  now: Moment,
-) -> Bool {
-  words = words_in(record)
-  is_defect(words)
-    and is_dated(defect.when, words[0], clocks, now)
-    and words[2] == name
-    and words[4] == defect.component
-    and are_same_names(defect.depends_on, dependencies_in(words))
-}
-
-pub spec fn says_repair_line(
-  record: [u8],
-  name: Str,
-  repair: RepairLine,
-  clocks: Zone,
-  now: Moment,
-) -> Bool {
-  words = words_in(record)
-  is_repair(words)
-    and is_dated(repair.when, words[0], clocks, now)
-    and words[2] == name
-    and are_same_names(repair.touches, touched_in(words))
-    and are_same_names(repair.fixes, fixed_in(words))
-}
-
-pub spec fn says_result_line(record: [u8], outcome: ResultLine, clocks: Zone, now: Moment) -> Bool {
-  words = words_in(record)
-  is_result(words, outcome.has_passed)
-    and is_dated(outcome.when, words[0], clocks, now)
-    and words[2] == outcome.test
-    and if outcome.has_passed { outcome.when.end_earliest <= now }
-}
-
 spec fn History.keeps(self, record: [u8], clocks: Zone, now: Moment) -> Bool {
   has_nothing_after_note(record)
     and ((any name, defect in @defects { says_defect_line(record, name, defect, clocks, now) })
@@ -87,9 +49,7 @@ spec fn History.skips(self, before: History, record: [u8], clocks: Zone, now: Mo
     and identical(self, History { ..before, repeats_skipped: @repeats_skipped })
 }
 
-spec fn History.has_refused_none(self) -> Bool {
-  @refused_defects.size == 0 and @refused_repairs.size == 0
-}
+spec fn History.has_refused_none(self) -> Bool { @refused.size == 0 }
 
 pub spec fn is_defect_or_repair(record: [u8]) -> Bool {
   is_defect(words_in(record)) or is_repair(words_in(record))
