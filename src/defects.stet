@@ -16,7 +16,7 @@ pub data Finding {
 pub type Retest =
   | passed
   | needed
-  | outweighed(test: Size)  // a covering test passed, but this one may have failed since
+  | outweighed(test: Size, failure: When)  // a covering test passed, but this may be later
 
 pub spec fn was_repaired(ride: Ride, defect: Defect) -> Bool {
   any at, repair in ride.repairs {
@@ -152,8 +152,8 @@ fn retest_of(ride: Ride, standings: [Standing], defect: Defect, covering: [Size]
   pass = best_intact_pass(ride, standings, covering) else return :needed
   if not defect.fixes.all(fix => ride.repairs[fix].when.is_before(pass)) { return :needed }
 
-  if covering.first_where(test => standings[test].failure_against(pass) is not none) is some(test) {
-    return :outweighed(test)
+  for test in covering {
+    if standings[test].failure_against(pass) is some(failure) { return :outweighed(test, failure) }
   }
 
   :passed

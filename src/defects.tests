@@ -49,7 +49,7 @@ test "a later repair opens a defect again" {
 
 test "a newer failure of another covering test keeps a defect open" {
   found = repaired_pad([test_of(pad, [hour(3)]), test_of(brakes, [], [hour(4)])])
-  expect not found.is_closed and found.retest is :outweighed(1)
+  expect not found.is_closed and found.retest == :outweighed(1, hour(4))
   expect repaired_pad([test_of(pad, [hour(5)]), test_of(brakes, [], [hour(4)])]).is_closed
   expect repaired_pad([test_of(pad, [hour(3)]), test_of(seat, [], [hour(4)])]).is_closed
 }

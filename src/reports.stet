@@ -25,7 +25,7 @@ pub fn report(ride: Ride, verdict: Verdict, files: FileNames) -> Text {
     if verdict.findings[at].only_waits_for_tests {
       result.contains(ride.defects[at].name)
     } else {
-      result.contains(defect_entry(ride, verdict, ride.defects[at], verdict.findings[at]))
+      result.contains(defect_entry(ride, ride.defects[at], verdict.findings[at]))
     }
   }
 
@@ -58,7 +58,7 @@ fn details_of(ride: Ride, verdict: Verdict, files: FileNames) -> Text {
     if verdict.findings[at].only_waits_for_tests {
       result.contains(ride.defects[at].name)
     } else {
-      result.contains(defect_entry(ride, verdict, ride.defects[at], verdict.findings[at]))
+      result.contains(defect_entry(ride, ride.defects[at], verdict.findings[at]))
     }
   }
 
@@ -73,7 +73,7 @@ fn details_of(ride: Ride, verdict: Verdict, files: FileNames) -> Text {
   )
   in_full = open
     .filter(at => not verdict.findings[at].only_waits_for_tests)
-    .map(at => defect_entry(ride, verdict, ride.defects[at], verdict.findings[at]))
+    .map(at => defect_entry(ride, ride.defects[at], verdict.findings[at]))
   waiting =
     open.filter(at => verdict.findings[at].only_waits_for_tests).map(at => ride.defects[at].name)
   needed = verdict.needed_tests.map(
@@ -151,7 +151,7 @@ fn repair_entry(repair: Repair) -> Text {
   )
 }
 
-fn defect_entry(ride: Ride, verdict: Verdict, defect: Defect, finding: Finding) -> Text {
+fn defect_entry(ride: Ride, defect: Defect, finding: Finding) -> Text {
   claim result.starts_with("  {defect.name} on ")
 
   var reasons = List<Text>()
@@ -170,8 +170,7 @@ fn defect_entry(ride: Ride, verdict: Verdict, defect: Defect, finding: Finding) 
     tests = finding.covering.map(at => ride.tests[at].name).join(" or ")
     after = if finding.is_repaired { "that counts" } else { "after a repair" }
     reasons.push("it needs a pass {after}, from {tests}")
-  } else if finding.retest is :outweighed(at) {
-    failure = verdict.standings[at].last_failure else panic("only a failure outweighs a pass")
+  } else if finding.retest is :outweighed(at, failure) {
     reasons.push("it needs a pass after the failure of {ride.tests[at].name} ({failure.written})")
   }
 
