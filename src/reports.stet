@@ -5,8 +5,9 @@ import printf
 import time { Date }
 import ./characters { show_invisible }
 import ./defects { Finding }
+import ./lists { positions_where }
 import ./rides { Defect, Problem, Repair, Ride, Test }
-import ./standings { Standing }
+import ./statuses { Discounted, Status, Undermining }
 import ./times { When }
 import ./verdicts { Verdict }
 
@@ -30,7 +31,7 @@ pub fn report(ride: Ride, verdict: Verdict, files: FileNames) -> Text {
   }
 
   claim every at in verdict.needed_tests {
-    result.contains(test_entry(ride, ride.tests[at], verdict.standings[at], verdict.on))
+    result.contains(test_entry(ride, ride.tests[at], verdict.statuses[at]))
   }
 
   name = ride.name else "the ride"
@@ -63,7 +64,7 @@ fn details_of(ride: Ride, verdict: Verdict, files: FileNames) -> Text {
   }
 
   claim every at in verdict.needed_tests {
-    result.contains(test_entry(ride, ride.tests[at], verdict.standings[at], verdict.on))
+    result.contains(test_entry(ride, ride.tests[at], verdict.statuses[at]))
   }
 
   problems = ride.problems.map(problem => problem_entry(problem, files))
@@ -76,16 +77,10 @@ fn details_of(ride: Ride, verdict: Verdict, files: FileNames) -> Text {
     .map(at => defect_entry(ride, ride.defects[at], verdict.findings[at]))
   waiting =
     open.filter(at => verdict.findings[at].only_waits_for_tests).map(at => ride.defects[at].name)
-  needed = verdict.needed_tests.map(
-    at => test_entry(ride, ride.tests[at], verdict.standings[at], verdict.on)
-  )
+  needed = verdict.needed_tests.map(at => test_entry(ride, ride.tests[at], verdict.statuses[at]))
 
-  var counting = List<Text>()
-  for at, test in ride.tests {
-    pass = verdict.counting_passes[at] else continue
-    good_through = test.last_good_day(pass).map(last => ", good through {last}") else ""
-    counting.push(entry("{test.name}, passed {pass.written}{good_through}", []))
-  }
+  counting = positions_where(verdict.statuses, status => status is :counts(_, _))
+    .map(at => test_entry(ride, ride.tests[at], verdict.statuses[at]))
 
   section("Problems in the records (until they're mended, the lists below may be wrong)", problems)
     + section("Repairs not finished", unfinished)
@@ -184,79 +179,69 @@ fn defect_entry(ride: Ride, defect: Defect, finding: Finding) -> Text {
   entry("{defect.name} on {part}, found {defect.when.written}{quoted(defect.note)}", reasons)
 }
 
-fn test_entry(ride: Ride, test: Test, standing: Standing, on: Date?) -> Text {
+fn test_entry(ride: Ride, test: Test, status: Status) -> Text {
   claim result.starts_with("  {test.name}")
-  claim if standing.pass is not none {
-    every at in standing.undermined_by {
-      result.contains("    - repair {ride.repairs[at].name} to ")
+  claim if status is :discounted(why) { result == discounted_entry(ride, test, why) }
+
+  match status {
+    :counts(pass, last_good_day) => {
+      good_through = last_good_day.map(last => ", good through {last}") else ""
+      entry("{test.name}, passed {pass.written}{good_through}", [])
     }
+    :no_result => entry(test.name, ["it has no recorded result"])
+    :never_passed(failure) =>
+      entry(test.name, ["it failed ({failure.written}), and has never passed"])
+    :discounted(why) => discounted_entry(ride, test, why)
+  }
+}
+
+fn discounted_entry(ride: Ride, test: Test, why: Discounted) -> Text {
+  claim result.starts_with("  {test.name}, whose pass ({why.pass.written})")
+  claim every each in why.repairs {
+    result.contains("    - repair {ride.repairs[each.repair].name} to ")
   }
 
-  // If the test has certainly failed since the pass that's shown, the entry says so.
-  claim if standing.pass is some(shown) {
-    result.starts_with("  {test.name}, whose pass ({shown.written})")
-  }
-
-  claim every failure in test.failures {
-    if standing.pass is some(shown) and shown.latest < failure.earliest {
-      any named in test.failures {
-        shown.latest < named.earliest
-          and failure.latest <= named.latest
-          and result.contains("    - a failure ({named.written}) came after that pass\n")
-      }
-    }
-  }
-
-  pass = standing.pass else {
-    failure = standing.last_failure else return entry(test.name, ["it has no recorded result"])
-    return entry(test.name, ["it failed ({failure.written}), and has never passed"])
+  claim if why.failure is some(failure) and why.pass.latest < failure.earliest {
+    result.contains("    - a failure ({failure.written}) came after that pass\n")
   }
 
   var reasons = List<Text>()
-  if failure_to_name(test, standing, pass) is some(failure) {
-    reasons.push("a failure ({failure.written}) {order_against(failure, pass)}")
+  if why.failure is some(failure) {
+    reasons.push("a failure ({failure.written}) {order_against(failure, why.pass)}")
   }
 
-  is_exposed = ride.components.overlapping(test.covers)
-  reasons += standing.undermined_by
-    .sorted_by(at => ride.repairs[at].when.earliest)
-    .map(at => repair_reason(ride, ride.repairs[at], is_exposed, pass))
-
-  if test.interval is some(interval) {
-    last = interval.last_good_day(pass.day)
-    if last < (on else ride.today) {
-      reasons.push("it's due every {interval.written}, and that pass is only good through {last}")
-    }
+  reasons += why.repairs.map(each => repair_reason(ride, each, why.pass))
+  if why.expiry is some(expiry) {
+    reasons.push(
+      "it's due every {expiry.interval.written}, "
+        + "and that pass is only good through {expiry.last_good_day}"
+    )
   }
 
-  text = entry("{test.name}, whose pass ({pass.written}) doesn't count", reasons)
+  text = entry("{test.name}, whose pass ({why.pass.written}) doesn't count", reasons)
 
-  prove every at in standing.undermined_by {
+  prove every each in why.repairs {
     every reason in reasons {
-      if reason.starts_with("repair {ride.repairs[at].name} to ") {
-        text.contains("    - repair {ride.repairs[at].name} to ")
+      if reason.starts_with("repair {ride.repairs[each.repair].name} to ") {
+        text.contains("    - repair {ride.repairs[each.repair].name} to ")
       }
     }
   } by {
-    start_is_found_too(text, "    - {reason}\n", "    - repair {ride.repairs[at].name} to ")
+    start_is_found_too(
+      text,
+      "    - {reason}\n",
+      "    - repair {ride.repairs[each.repair].name} to ",
+    )
   }
 
   text
 }
 
-// A failure that's certainly after the pass is named ahead of a vague one, even if that may be
-// later.
-fn failure_to_name(test: Test, standing: Standing, pass: When) -> When? {
-  certain = test.failures.filter(failure => pass.is_before(failure))
-  certain.max_by(failure => failure.latest) else standing.failure_against(pass)
-}
+fn repair_reason(ride: Ride, undermining: Undermining, pass: When) -> Text {
+  claim result.starts_with("repair {ride.repairs[undermining.repair].name} to ")
 
-// `is_exposed` flags the components whose repair disturbs the test.
-fn repair_reason(ride: Ride, repair: Repair, is_exposed: [Bool], pass: When) -> Text {
-  claim result.starts_with("repair {repair.name} to ")
-
-  parts =
-    repair.touches.filter(part => is_exposed[part]).map(part => ride.components.list[part].name)
+  repair = ride.repairs[undermining.repair]
+  parts = undermining.parts.map(part => ride.components.list[part].name)
   "repair {repair.name} to {parts.join(", ")} ({repair.when.written}) "
     + "{order_against(repair.when, pass)}{quoted(repair.note)}"
 }

@@ -1,4 +1,4 @@
-// Decides whether a required test has a pass that still counts, and if not, why.
+// Decides which of a required test's passes are intact, and which count on a given day.
 import time { Date }
 import ./lists { positions_where }
 import ./rides { Repair, Ride, Test }

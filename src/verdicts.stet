@@ -1,10 +1,10 @@
 // The gate itself: may the ride reopen?
 import time { Date }
-import ./defects { Finding, are_standings_of, findings_of, has_closed, only_waits }
+import ./defects { Finding, findings_of, has_closed, only_waits }
 import ./lists { positions_where }
-import ./rides { Repair, Ride, Test }
-import ./standings { Standing, counting_pass, is_satisfied, standing_of }
-import ./times { When }
+import ./rides { Repair, Ride }
+import ./standings { is_satisfied, standing_of }
+import ./statuses { Status, explains, status_of }
 
 pub data Verdict {
   on: Date?,  // the day that was asked about, if any
@@ -13,9 +13,8 @@ pub data Verdict {
   unfinished_repairs: List<Size>,
   needed_tests: List<Size>,
   open_defects: List<Size>,
-  standings: List<Standing>,     // one for each test
-  counting_passes: List<When?>,  // one for each test
-  findings: List<Finding>,       // one for each defect
+  statuses: List<Status>,   // one for each test
+  findings: List<Finding>,  // one for each defect
 }
 
 pub spec fn is_finished(ride: Ride, repair: Repair) -> Bool {
@@ -57,17 +56,21 @@ pub fn judge(ride: Ride, on: Date? = none) -> Verdict {
     finding.only_waits_for_tests == only_waits(ride, at)
   }
 
-  claim are_standings_of(result.standings, ride)
+  claim result.statuses.size == ride.tests.size
+  claim every at, status in result.statuses {
+    explains(status, ride, ride.tests[at])
+      and result.needed_tests.has(at) == (status is not :counts(_, _))
+  }
 
   standings = ride.tests.map(test => standing_of(ride, test))
-  counting_passes = List.filled_by(ride.tests.size, at => {
-    counting_pass(ride, ride.tests[at], standings[at], on else ride.today)
+  statuses = List.filled_by(ride.tests.size, at => {
+    status_of(ride, ride.tests[at], standings[at], on else ride.today)
   })
 
   findings = findings_of(ride, standings)
   unfinished_repairs =
     positions_where(ride.repairs, repair => repair.when.ends_in_future(ride.read_at))
-  needed_tests = positions_where(counting_passes, pass => pass is none)
+  needed_tests = positions_where(statuses, status => status is not :counts(_, _))
   open_defects = positions_where(findings, finding => not finding.is_closed)
   is_cleared = ride.problems.is_empty()
     and not ride.tests.is_empty()
@@ -77,20 +80,15 @@ pub fn judge(ride: Ride, on: Date? = none) -> Verdict {
   Verdict {
     on,
     is_cleared,
-    holds_through: if is_cleared { earliest_last_day(ride.tests, counting_passes) } else { none },
+    holds_through: if is_cleared { earliest_last_day(statuses) } else { none },
     unfinished_repairs,
     needed_tests,
     open_defects,
-    standings,
-    counting_passes,
+    statuses,
     findings,
   }
 }
 
-// `passes` has one for each test.
-fn earliest_last_day(tests: [Test], passes: [When?]) -> Date? {
-  List
-    .filled_by(tests.size, at => tests[at].last_good_day(try passes[at]))
-    .filter_map(day => day)
-    .min()
+fn earliest_last_day(statuses: [Status]) -> Date? {
+  statuses.filter_map(status => if status is :counts(_, last) { last } else { none }).min()
 }
