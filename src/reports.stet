@@ -5,7 +5,6 @@ import printf
 import time { Date }
 import ./characters { show_invisible }
 import ./defects { Finding }
-import ./lists { positions_where }
 import ./rides { Defect, Problem, Repair, Ride, Test }
 import ./statuses { Discounted, Status, Undermining }
 import ./times { When }
@@ -68,32 +67,42 @@ fn details_of(ride: Ride, verdict: Verdict, files: FileNames) -> Text {
   }
 
   problems = ride.problems.map(problem => problem_entry(problem, files))
-  unfinished = verdict.unfinished_repairs.map(at => repair_entry(ride.repairs[at]))
-  open = verdict.open_defects.sorted_by(
-    at => (ride.defects[at].when.earliest, ride.defects[at].name[..])
-  )
-  in_full = open
-    .filter(at => not verdict.findings[at].only_waits_for_tests)
-    .map(at => defect_entry(ride, ride.defects[at], verdict.findings[at]))
-  waiting =
-    open.filter(at => verdict.findings[at].only_waits_for_tests).map(at => ride.defects[at].name)
-  needed = verdict.needed_tests.map(at => test_entry(ride, ride.tests[at], verdict.statuses[at]))
-
-  counting = positions_where(verdict.statuses, status => status is :counts(_, _))
-    .map(at => test_entry(ride, ride.tests[at], verdict.statuses[at]))
-
   section("Problems in the records (until they're mended, the lists below may be wrong)", problems)
-    + section("Repairs not finished", unfinished)
-    + section("Open defects", in_full)
-    + section("Tests still needed", needed)
-    + section("Open defects that only wait for those tests", rows_of(waiting))
-    + section("Tests that count", counting)
-    + "\nDefects closed: {ride.defects.size - open.size} of {ride.defects.size}\n"
-    + repeats_line(ride.repeats_skipped)
+    + section("Repairs not finished", repair_entries(ride, verdict))
+    + section("Open defects", defect_entries(ride, verdict))
+    + section("Tests still needed", test_entries(ride, verdict, verdict.needed_tests))
+    + section("Open defects that only wait for those tests", rows_of(waiting_names(ride, verdict)))
+    + section("Tests that count", test_entries(ride, verdict, verdict.counting_tests))
+    + totals(ride, verdict)
 }
 
-fn repeats_line(count: Int) -> Text {
-  if count == 0 { "" } else { "Repeated lines skipped: {count}\n" }
+fn repair_entries(ride: Ride, verdict: Verdict) -> List<Text> {
+  verdict.unfinished_repairs.map(at => repair_entry(ride.repairs[at]))
+}
+
+fn defect_entries(ride: Ride, verdict: Verdict) -> List<Text> {
+  in_full = verdict.open_defects.filter(at => not verdict.findings[at].only_waits_for_tests)
+  oldest_first(ride, in_full).map(at => defect_entry(ride, ride.defects[at], verdict.findings[at]))
+}
+
+fn waiting_names(ride: Ride, verdict: Verdict) -> List<Text> {
+  waiting = verdict.open_defects.filter(at => verdict.findings[at].only_waits_for_tests)
+  oldest_first(ride, waiting).map(at => ride.defects[at].name)
+}
+
+fn oldest_first(ride: Ride, defects: [Size]) -> List<Size> {
+  defects.sorted_by(at => (ride.defects[at].when.earliest, ride.defects[at].name[..]))
+}
+
+fn test_entries(ride: Ride, verdict: Verdict, tests: [Size]) -> List<Text> {
+  tests.map(at => test_entry(ride, ride.tests[at], verdict.statuses[at]))
+}
+
+fn totals(ride: Ride, verdict: Verdict) -> Text {
+  closed = ride.defects.size - verdict.open_defects.size
+  skipped = ride.repeats_skipped
+  repeats = if skipped == 0 { "" } else { "Repeated lines skipped: {skipped}\n" }
+  "\nDefects closed: {closed} of {ride.defects.size}\n{repeats}"
 }
 
 fn section(title: Str, entries: [Text]) -> Text {
@@ -149,26 +158,8 @@ fn repair_entry(repair: Repair) -> Text {
 fn defect_entry(ride: Ride, defect: Defect, finding: Finding) -> Text {
   claim result.starts_with("  {defect.name} on ")
 
-  var reasons = List<Text>()
-  if not finding.is_repaired {
-    if defect.fixes.is_empty() { reasons.push("it hasn't been repaired") }
-    for at in defect.fixes {
-      fix = ride.repairs[at]
-      order = if fix.when.is_before(defect.when) { "is before" } else { too_vague }
-      reasons.push("repair {fix.name} ({fix.when.written}) {order} the time that it was found")
-    }
-  }
-
-  if finding.covering.is_empty() {
-    reasons.push("no test covers its component")
-  } else if not finding.is_repaired or finding.retest is :needed {
-    tests = finding.covering.map(at => ride.tests[at].name).join(" or ")
-    after = if finding.is_repaired { "that counts" } else { "after a repair" }
-    reasons.push("it needs a pass {after}, from {tests}")
-  } else if finding.retest is :outweighed(at, failure) {
-    reasons.push("it needs a pass after the failure of {ride.tests[at].name} ({failure.written})")
-  }
-
+  var reasons = if finding.is_repaired { [] } else { unrepaired_reasons(ride, defect) }
+  if retest_reason(ride, finding) is some(reason) { reasons.push(reason) }
   for at in finding.waiting_for {
     reasons.push("it depends on {ride.defects[at].name}, which is open")
   }
@@ -178,6 +169,31 @@ fn defect_entry(ride: Ride, defect: Defect, finding: Finding) -> Text {
   part = defect.component.map(at => ride.components.list[at].name) else "an unknown component"
   entry("{defect.name} on {part}, found {defect.when.written}{quoted(defect.note)}", reasons)
 }
+
+fn unrepaired_reasons(ride: Ride, defect: Defect) -> List<Text> {
+  if defect.fixes.is_empty() { return ["it hasn't been repaired"] }
+  defect.fixes.map(at => {
+    fix = ride.repairs[at]
+    order = if fix.when.is_before(defect.when) { "is before" } else { too_vague }
+    "repair {fix.name} ({fix.when.written}) {order} the time that it was found"
+  })
+}
+
+fn retest_reason(ride: Ride, finding: Finding) -> Text? {
+  if finding.covering.is_empty() { return "no test covers its component" }
+  if not finding.is_repaired {
+    return "it needs a pass after a repair, from {any_of(ride, finding.covering)}"
+  }
+
+  match finding.retest {
+    :passed => none
+    :needed => "it needs a pass that counts, from {any_of(ride, finding.covering)}"
+    :outweighed(at, failure) =>
+      "it needs a pass after the failure of {ride.tests[at].name} ({failure.written})"
+  }
+}
+
+fn any_of(ride: Ride, tests: [Size]) -> Text { tests.map(at => ride.tests[at].name).join(" or ") }
 
 fn test_entry(ride: Ride, test: Test, status: Status) -> Text {
   claim result.starts_with("  {test.name}")

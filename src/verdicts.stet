@@ -12,6 +12,7 @@ pub data Verdict {
   holds_through: Date?,  // none if the ride is blocked, or no test has an interval
   unfinished_repairs: List<Size>,
   needed_tests: List<Size>,
+  counting_tests: List<Size>,
   open_defects: List<Size>,
   statuses: List<Status>,   // one for each test
   findings: List<Finding>,  // one for each defect
@@ -71,6 +72,7 @@ pub fn judge(ride: Ride, on: Date? = none) -> Verdict {
   unfinished_repairs =
     positions_where(ride.repairs, repair => repair.when.ends_in_future(ride.read_at))
   needed_tests = positions_where(statuses, status => status is not :counts(_, _))
+  counting_tests = positions_where(statuses, status => status is :counts(_, _))
   open_defects = positions_where(findings, finding => not finding.is_closed)
   is_cleared = ride.problems.is_empty()
     and not ride.tests.is_empty()
@@ -83,6 +85,7 @@ pub fn judge(ride: Ride, on: Date? = none) -> Verdict {
     holds_through: if is_cleared { earliest_last_day(statuses) } else { none },
     unfinished_repairs,
     needed_tests,
+    counting_tests,
     open_defects,
     statuses,
     findings,
