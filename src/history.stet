@@ -67,8 +67,9 @@ fn History.add(edit self, record: Record, clocks: Zone, now: Moment) {
     :keep => @keep(event)
     :skip => @repeats_skipped += 1
     :refuse(gist) => {
+      mistake = name_taken(gist.kind.name, gist.name)
       @refused.add(gist)
-      fail name_taken(gist.kind.name, gist.name)
+      fail mistake
     }
   }
 }

@@ -6,7 +6,7 @@ import time { Date }
 import ./characters { show_invisible }
 import ./defects { Finding }
 import ./rides { Defect, Problem, Repair, Ride, Test }
-import ./statuses { Discounted, Status, Undermining }
+import ./statuses { Discounted, Status }
 import ./times { When }
 import ./verdicts { Verdict }
 
@@ -213,9 +213,7 @@ fn test_entry(ride: Ride, test: Test, status: Status) -> Text {
 
 fn discounted_entry(ride: Ride, test: Test, why: Discounted) -> Text {
   claim result.starts_with("  {test.name}, whose pass ({why.pass.written})")
-  claim every each in why.repairs {
-    result.contains("    - repair {ride.repairs[each.repair].name} to ")
-  }
+  claim every at in why.repairs { result.contains("    - repair {ride.repairs[at].name} to ") }
 
   claim if why.failure is some(failure) and why.pass.latest < failure.earliest {
     result.contains("    - a failure ({failure.written}) came after that pass\n")
@@ -226,7 +224,8 @@ fn discounted_entry(ride: Ride, test: Test, why: Discounted) -> Text {
     reasons.push("a failure ({failure.written}) {order_against(failure, why.pass)}")
   }
 
-  reasons += why.repairs.map(each => repair_reason(ride, each, why.pass))
+  is_exposed = ride.components.overlapping(test.covers)
+  reasons += why.repairs.map(at => repair_reason(ride, ride.repairs[at], is_exposed, why.pass))
   if why.expiry is some(expiry) {
     reasons.push(
       "it's due every {expiry.interval.written}, "
@@ -236,28 +235,26 @@ fn discounted_entry(ride: Ride, test: Test, why: Discounted) -> Text {
 
   text = entry("{test.name}, whose pass ({why.pass.written}) doesn't count", reasons)
 
-  prove every each in why.repairs {
+  prove every at in why.repairs {
     every reason in reasons {
-      if reason.starts_with("repair {ride.repairs[each.repair].name} to ") {
-        text.contains("    - repair {ride.repairs[each.repair].name} to ")
+      if reason.starts_with("repair {ride.repairs[at].name} to ") {
+        text.contains("    - repair {ride.repairs[at].name} to ")
       }
     }
   } by {
-    start_is_found_too(
-      text,
-      "    - {reason}\n",
-      "    - repair {ride.repairs[each.repair].name} to ",
-    )
+    start_is_found_too(text, "    - {reason}\n", "    - repair {ride.repairs[at].name} to ")
   }
 
   text
 }
 
-fn repair_reason(ride: Ride, undermining: Undermining, pass: When) -> Text {
-  claim result.starts_with("repair {ride.repairs[undermining.repair].name} to ")
+// Names just the components that `is_exposed` flags, which are those whose repair disturbs the
+// test.
+fn repair_reason(ride: Ride, repair: Repair, is_exposed: [Bool], pass: When) -> Text {
+  claim result.starts_with("repair {repair.name} to ")
 
-  repair = ride.repairs[undermining.repair]
-  parts = undermining.parts.map(part => ride.components.list[part].name)
+  parts =
+    repair.touches.filter(part => is_exposed[part]).map(part => ride.components.list[part].name)
   "repair {repair.name} to {parts.join(", ")} ({repair.when.written}) "
     + "{order_against(repair.when, pass)}{quoted(repair.note)}"
 }

@@ -15,12 +15,9 @@ pub type Status =
 pub data Discounted {
   pass: When,
   failure: When?,
-  repairs: List<Undermining>,  // oldest first
+  repairs: List<Size>,  // those that undermine it, oldest first
   expiry: Expiry?,
 }
-
-// A repair that may be after the pass, and those of its components that disturb the test.
-pub data Undermining { repair: Size, parts: List<Size> }
 
 pub data Expiry { interval: Interval, last_good_day: Date }
 
@@ -37,10 +34,9 @@ pub spec fn explains(status: Status, ride: Ride, test: Test) -> Bool {
   }
 }
 
-pub spec fn are_undermining(found: [Undermining], ride: Ride, test: Test, pass: When) -> Bool {
-  (every each in found { each.repair < ride.repairs.size }) and every at, repair in ride.repairs {
-    (any each in found { each.repair == at }) == undermines(ride, repair, test, pass)
-  }
+pub spec fn are_undermining(found: [Size], ride: Ride, test: Test, pass: When) -> Bool {
+  (every at in found { at < ride.repairs.size })
+    and every at, repair in ride.repairs { found.has(at) == undermines(ride, repair, test, pass) }
 }
 
 // Whether, if any failures are certainly after the pass, `found` is the one that may be latest.
@@ -77,7 +73,7 @@ pub fn status_of(ride: Ride, test: Test, standing: Standing, day: Date) -> Statu
   :discounted(Discounted {
     pass,
     failure: outweighing_failure(test, pass),
-    repairs: underminings(ride, test, standing.undermined_by),
+    repairs: standing.undermined_by.sorted_by(at => ride.repairs[at].when.earliest),
     expiry: expiry_of(test, pass, day),
   })
 }
@@ -89,14 +85,6 @@ fn outweighing_failure(test: Test, pass: When) -> When? {
   test.failures
     .filter(failure => not failure.is_before(pass))
     .max_by(failure => (pass.is_before(failure), failure.latest))
-}
-
-fn underminings(ride: Ride, test: Test, repairs: [Size]) -> List<Undermining> {
-  is_exposed = ride.components.overlapping(test.covers)
-  repairs.sorted_by(at => ride.repairs[at].when.earliest).map(at => Undermining {
-    repair: at,
-    parts: ride.repairs[at].touches.filter(part => is_exposed[part]),
-  })
 }
 
 // Returns none unless the pass has run out by `day`.

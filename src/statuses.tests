@@ -23,14 +23,9 @@ test "a test that has never passed has its last failure, if any" {
 
 test "a discounted pass has its failure, its repairs oldest first, and its age" {
   required = every_days(1, test_of(brakes, [hour(2)], [between(0, 9), hour(3), hour(1)]))
-  repairs = [
-    Repair { ..repair_of(pad, hour(5)), touches: [seat, pad] },
-    repair_of(seat, hour(4)),
-    repair_of(brakes, hour(4)),
-  ]
+  repairs = [repair_of(pad, hour(5)), repair_of(seat, hour(4)), repair_of(brakes, hour(4))]
   :discounted(why) = status_at(24, required, repairs) else panic("the pass is discounted")
   expect why.pass == hour(2) and why.failure == hour(3)
-  expect why.repairs
-    == [Undermining { repair: 2, parts: [brakes] }, Undermining { repair: 0, parts: [pad] }]
+  expect why.repairs == [2, 0]
   expect why.expiry?.last_good_day == hour(2).day
 }
