@@ -137,7 +137,7 @@ pub fn Line.keyword(edit self, keyword: Str) {
 }
 
 // `what` describes the word, for the message if there's none.
-pub fn Line.word(edit self, what: Str) -> Text {
+pub fn Line.word(edit self, what: Str) -> Str {
   word = @words.get(@at) else fail @expected(what)
   if word == "," { fail @expected(what) }
   @at += 1
@@ -152,7 +152,7 @@ pub fn Line.list(edit self, what: Str) -> List<Text> {
     are_same_names(result, listed) and @at == old @at + 2 * listed.size - 1 and listed.size > 0
   }
 
-  var names = Set.of([@word(what)])
+  var names = Set<Text>.of([@word(what)])
   spec var done: [[u8]] = [listed[0]]
   while @accept(",") {
     invariant @words == old @words and @at == old @at + 2 * done.size - 1
