@@ -65,7 +65,10 @@ fn History.add(edit self, record: Record, clocks: Zone, now: Moment) {
   event = read_event(record, clocks, now)
   match @fate_of(event) {
     :keep => @keep(event)
-    :skip => @repeats_skipped += 1
+    :skip => {
+      proof if @has_refused_none() { @original_says_as_much(record.content, event, clocks, now) }
+      @repeats_skipped += 1
+    }
     :refuse(gist) => {
       mistake = name_taken(gist.kind.name, gist.name)
       @refused.add(gist)
@@ -77,6 +80,9 @@ fn History.add(edit self, record: Record, clocks: Zone, now: Moment) {
 type Fate = keep | skip | refuse(Gist)
 
 fn History.fate_of(self, event: Event) -> Fate {
+  claim (result is :keep) == not @has_name_of(event)
+  claim if result is :skip and @has_refused_none() { @has_original_of(event) }
+
   match event {
     :defect(name, defect) => @fate_by_name(name, defect, @defects)
     :repair(name, repair) => @fate_by_name(name, repair, @repairs)

@@ -4,7 +4,7 @@ part proofs/joining
 import graph
 import zone { Zone }
 import ./components { Components }
-import ./events { DefectLine, ResultLine, says_defect_line, says_repair_line }
+import ./events { DefectLine, RepairLine, ResultLine, says_defect_line, says_repair_line }
 import ./formats { is_whole_file, records_in }
 import ./history { History, history_of, is_defect_or_repair }
 import ./lines
@@ -112,10 +112,8 @@ fn tests_with_results(plan: Plan, history: History, edit problems: List<Problem>
     invariant if unknown.size == 0 { keep_results(tests, history.results[..done]) }
 
     at = plan.tests.position(outcome.test) else {
-      unknown.get_or_insert(outcome.test, UnknownTest {
-        line_number: outcome.line_number,
-      }).results += 1
-
+      first = UnknownTest { line_number: outcome.line_number }
+      unknown.get_or_insert(outcome.test, first).results += 1
       continue
     }
 
@@ -143,18 +141,25 @@ fn repairs_of(plan: Plan, history: History, edit problems: List<Problem>) -> Lis
   claim problems.size >= old problems.size
   claim if problems.size == 0 { has_repairs(history, result, plan.components) }
 
-  history.repairs.map((name, written) => {
-    referrer = Referrer { source, line_number: written.line_number }
-    touches =
-      referrer.find_all("component", written.touches, part => plan.position_of(part), edit problems)
-    Repair {
-      name,
-      when: written.when,
-      touches,
-      touches_as_written: written.touches.join(", "),
-      note: written.note,
-    }
-  })
+  history.repairs.map((name, written) => repair_of(name, written, plan, edit problems))
+}
+
+fn repair_of(name: Str, written: RepairLine, plan: Plan, edit problems: List<Problem>) -> Repair {
+  proved require plan.is_ready()
+  claim problems.size >= old problems.size
+  claim result.name == name and result.when == written.when
+  claim if problems.size == 0 { are_named(plan.components, result.touches, written.touches) }
+
+  referrer = Referrer { source, line_number: written.line_number }
+  touches =
+    referrer.find_all("component", written.touches, part => plan.position_of(part), edit problems)
+  Repair {
+    name,
+    when: written.when,
+    touches,
+    touches_as_written: written.touches.join(", "),
+    note: written.note,
+  }
 }
 
 // The defects are in the history's order, and have no fixes yet.

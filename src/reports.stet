@@ -6,9 +6,10 @@ import time { Date }
 import ./characters { show_invisible }
 import ./defects { Finding }
 import ./rides { Defect, Problem, Repair, Ride, Test }
+import ./standings { is_best_pass, undermines }
 import ./statuses { Discounted, Status }
 import ./times { When }
-import ./verdicts { Verdict }
+import ./verdicts { Verdict, judge }
 
 const names_per_row = 10
 
@@ -268,4 +269,34 @@ fn order_against(event: When, pass: When) -> Text {
 
 fn quoted(note: Str) -> Text {
   if note.is_empty() { "" } else { ": \"{note}\"" }
+}
+
+// Whether the entry shows the test's latest pass, and names each repair that undermines that. If
+// the test has certainly failed since, it has to say so.
+spec fn says_why(text: Str, ride: Ride, test: Test) -> Bool {
+  any shown in test.passes {
+    is_best_pass(shown, test)
+      and text.starts_with("  {test.name}, whose pass ({shown.written})")
+      and (every repair in ride.repairs {
+        if undermines(ride, repair, test, shown) { text.contains("    - repair {repair.name} to ") }
+      })
+      and every failure in test.failures {
+        if shown.latest < failure.earliest {
+          any named in test.failures {
+            shown.latest < named.earliest
+              and failure.latest <= named.latest
+              and text.contains("    - a failure ({named.written}) came after that pass\n")
+          }
+        }
+      }
+  }
+}
+
+pub proof fn needed_test_says_why(ride: Ride, on: Date?, at: Size) {
+  require at < ride.tests.size, ride.tests[at].passes.size > 0
+  claim if judge(ride, on) returns verdict {
+    if test_entry(ride, ride.tests[at], verdict.statuses[at]) returns text {
+      if verdict.needed_tests.has(at) { says_why(text, ride, ride.tests[at]) }
+    }
+  }
 }

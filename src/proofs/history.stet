@@ -49,6 +49,40 @@ spec fn History.skips(self, before: History, record: [u8], clocks: Zone, now: Mo
     and identical(self, History { ..before, repeats_skipped: @repeats_skipped })
 }
 
+spec fn History.has_name_of(self, event: Event) -> Bool {
+  match event {
+    :defect(name, _) => @defects.has(name)
+    :repair(name, _) => @repairs.has(name)
+    :result(_) => false
+  }
+}
+
+// Whether a kept line has the event's name, time, components and defects.
+spec fn History.has_original_of(self, event: Event) -> Bool {
+  match event {
+    :defect(name, defect) => @defects.get(name) is some(first)
+      and defect.when == first.when
+      and defect.component == first.component
+      and are_same_names(defect.depends_on, first.depends_on)
+    :repair(name, repair) => @repairs.get(name) is some(first)
+      and repair.when == first.when
+      and repair.touches == first.touches
+      and are_same_names(repair.fixes, first.fixes)
+    :result(_) => false
+  }
+}
+
+proof fn History.original_says_as_much(
+  self,
+  record: [u8],
+  event: Event,
+  clocks: Zone,
+  now: Moment,
+) {
+  require says_event(record, event, clocks, now), @has_original_of(event)
+  claim @keeps(record, clocks, now)
+}
+
 spec fn History.has_refused_none(self) -> Bool { @refused.size == 0 }
 
 pub spec fn is_defect_or_repair(record: [u8]) -> Bool {
