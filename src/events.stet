@@ -7,7 +7,7 @@ import ./formats {
   is_result, touched_in, words_in,
 }
 import ./lines { Line, Mistake, Record }
-import ./matching { is_dated, is_read_on }
+import ./matching { is_dated }
 import ./times { When }
 
 const first_year = 1900
@@ -61,7 +61,6 @@ fn read_time(written: Str, clocks: Zone, now: Moment) -> When {
 
   // And one on a failure or a repair would put it before every pass.
   if when.day.year < first_year { fail Mistake { message: "{written} is before {first_year}" } }
-  prove is_read_on(when, clocks)
   when
 }
 
