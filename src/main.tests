@@ -5,6 +5,9 @@ import ./tests/helpers/records { read_texts }
 
 const ride_file: [u8] = embed "../example/thunder-run.ride"
 const history_file: [u8] = embed "../example/thunder-run.history"
+const comet_ride: [u8] = embed "../example/comet.ride"
+const comet_history: [u8] = embed "../example/comet.history"
+const readme: [u8] = embed "../README.md"
 
 // The example's history, with the two passes that it still needs.
 fn retested() -> Text {
@@ -51,6 +54,29 @@ test "the example is cleared once its needed tests have passed" with scenarios {
     outcome = run_command("ride retested")
     expect outcome.exit_code == 0 and outcome.stderr == ""
     expect outcome.stdout.starts_with("CLEARED: Thunder Run may reopen.\n")
+  })
+}
+
+test "README.md shows each example's files, and what its commands print for years" with scenarios {
+  files: List<(Str, [u8])> = [
+    ("example/thunder-run.ride", ride_file),
+    ("example/thunder-run.history", history_file),
+    ("example/comet.ride", comet_ride),
+    ("example/comet.history", comet_history),
+  ]
+  page = readme.utf8_lossy()
+  for (_, contents) in files {
+    expect page.contains("```text\n{contents.utf8_lossy()}```\n")
+  }
+
+  commands = page.lines().filter_map(line => line.strip_prefix("    tmp/main "))
+  expect commands.size == 3
+  years = each(0, 1, 15)
+  at_test_time(files: files, () => {
+    move_clock(24h * 366 * years)
+    for arguments in commands {
+      expect page.contains("{arguments}\n\n```text\n{run_command(arguments).stdout}```\n")
+    }
   })
 }
 

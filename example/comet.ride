@@ -1,0 +1,6 @@
+ride Comet
+zone Europe/London
+
+component track
+test weld-survey covers track every 20 years
+end
