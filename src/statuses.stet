@@ -2,7 +2,9 @@
 import time { Date }
 import ./intervals { Interval }
 import ./rides { Ride, Test }
-import ./standings { Standing, counting_pass, describes, is_best_pass, is_satisfied, undermines }
+import ./standings {
+  Standing, counting_pass, describes, is_best_pass, is_last_failure, is_satisfied, undermines,
+}
 import ./times { When }
 
 pub type Status =
@@ -27,7 +29,7 @@ pub spec fn explains(status: Status, ride: Ride, test: Test) -> Bool {
   match status {
     :counts(_, _) => true
     :no_result => test.passes.size == 0 and test.failures.size == 0
-    :never_passed(failure) => test.passes.size == 0 and standings.is_last_failure(failure, test)
+    :never_passed(failure) => test.passes.size == 0 and is_last_failure(failure, test)
     :discounted(why) => is_best_pass(why.pass, test)
       and are_undermining(why.repairs, ride, test, why.pass)
       and is_latest_certain(why.failure, test, why.pass)

@@ -1,13 +1,13 @@
 // What holds between a history and the ride whose names were looked up in it.
 part of joining
 
-spec fn has_result(results: [ResultLine], test: rides.Test, has_passed: Bool, when: When) -> Bool {
+spec fn has_result(results: [ResultLine], test: Test, has_passed: Bool, when: When) -> Bool {
   any outcome in results {
     outcome.test == test.name and outcome.has_passed == has_passed and outcome.when == when
   }
 }
 
-spec fn keep_results(tests: [rides.Test], results: [ResultLine]) -> Bool {
+spec fn keep_results(tests: [Test], results: [ResultLine]) -> Bool {
   every outcome in results {
     any test in tests {
       test.name == outcome.test
@@ -20,21 +20,21 @@ spec fn keep_results(tests: [rides.Test], results: [ResultLine]) -> Bool {
   }
 }
 
-spec fn have_only_results(tests: [rides.Test], results: [ResultLine]) -> Bool {
+spec fn have_only_results(tests: [Test], results: [ResultLine]) -> Bool {
   every test in tests {
     (every pass in test.passes { has_result(results, test, true, pass) })
       and every failure in test.failures { has_result(results, test, false, failure) }
   }
 }
 
-spec fn first_lines_of_unknown_tests(plan: plans.Plan, results: [ResultLine]) -> [Int?] {
+spec fn first_lines_of_unknown_tests(plan: Plan, results: [ResultLine]) -> [Int?] {
   last = results.last() else return []
   above = results[..results.size - 1]
   is_new = not plan.tests.has(last.test) and every outcome in above { outcome.test != last.test }
   first_lines_of_unknown_tests(plan, above) + if is_new { [some(last.line_number)] } else { [] }
 }
 
-spec fn has_repairs(history: History, repairs: [rides.Repair], components: Components) -> Bool {
+spec fn has_repairs(history: History, repairs: [Repair], components: Components) -> Bool {
   repairs.size == history.repairs.size and every at, repair in repairs {
     repair.name == history.repairs.key_at(at)
       and repair.when == history.repairs.value_at(at).when
@@ -44,9 +44,9 @@ spec fn has_repairs(history: History, repairs: [rides.Repair], components: Compo
 
 // Whether `defect`, which is one of `defects`, has all that its line says.
 spec fn is_looked_up(
-  defect: rides.Defect,
+  defect: Defect,
   written: DefectLine,
-  defects: [rides.Defect],
+  defects: [Defect],
   components: Components,
 ) -> Bool {
   defect.when == written.when
@@ -60,7 +60,7 @@ spec fn is_looked_up(
 // The same, with the defects that it depends on given by their positions in the history.
 spec fn is_found(
   history: History,
-  defect: rides.Defect,
+  defect: Defect,
   written: DefectLine,
   components: Components,
 ) -> Bool {
@@ -79,7 +79,7 @@ spec fn are_at(history: History, names: [Text], positions: [Size]) -> Bool {
 }
 
 // The defects may be in any order.
-spec fn has_defects(history: History, defects: [rides.Defect], components: Components) -> Bool {
+spec fn has_defects(history: History, defects: [Defect], components: Components) -> Bool {
   defects.all_distinct(defect => defect.name)
     and (every name, _ in history.defects {
       any defect in defects { defect.name == name }
@@ -90,31 +90,26 @@ spec fn has_defects(history: History, defects: [rides.Defect], components: Compo
     }
 }
 
-spec fn are_fixed_by(
-  history: History,
-  defects: [rides.Defect],
-  repair_at: Int,
-  names: [Text],
-) -> Bool {
+spec fn are_fixed_by(history: History, defects: [Defect], repair_at: Int, names: [Text]) -> Bool {
   (every name in names { history.defects.has(name) })
     and every defect in defects { defect.fixes.has(repair_at) == names.has(defect.name) }
 }
 
-spec fn has_fixes(history: History, defects: [rides.Defect]) -> Bool {
+spec fn has_fixes(history: History, defects: [Defect]) -> Bool {
   every at in 0..history.repairs.size {
     are_fixed_by(history, defects, at, history.repairs.value_at(at).fixes)
   }
 }
 
-spec fn differ_only_in_fixes(these: [rides.Defect], those: [rides.Defect]) -> Bool {
+spec fn differ_only_in_fixes(these: [Defect], those: [Defect]) -> Bool {
   these.size == those.size
-    and every at, defect in these { defect == rides.Defect { ..those[at], fixes: defect.fixes } }
+    and every at, defect in these { defect == Defect { ..those[at], fixes: defect.fixes } }
 }
 
 proof fn fixes_keep_defects(
   history: History,
-  unfixed: [rides.Defect],
-  fixed: [rides.Defect],
+  unfixed: [Defect],
+  fixed: [Defect],
   components: Components,
 ) {
   require has_defects(history, unfixed, components), differ_only_in_fixes(fixed, unfixed)
@@ -124,7 +119,7 @@ proof fn fixes_keep_defects(
 proof fn lookups_keep_records(
   records: [[u8]],
   history: History,
-  ride: rides.Ride,
+  ride: Ride,
   clocks: Zone,
   now: Moment,
 ) {
